@@ -1,0 +1,47 @@
+// A black-and-white image whose rows are packed into 64-bit words. A set bit is ink, and a word's
+// highest bit is its leftmost pixel.
+//
+// The image is padded to whole tiles, and then by one word on each side and one row above and
+// below. All of that padding is blank, so vector code can read past an edge without testing for it.
+
+pub const tile_words = 4  // A tile is as wide as a 256-bit vector.
+pub const tile_rows = 16
+
+pub type Bitmap {
+  pub readonly width: Size,
+  pub readonly height: Size,
+  pub readonly stride: Size,  // the number of words from one row to the next
+  pub words: List<u64>,
+}
+
+Bitmap is Equal
+
+pub fn Bitmap.blank(width: Size, height: Size) -> Bitmap {
+  stride = width.ceil_div(64).round_up(tile_words) + 2
+  rows = height.round_up(tile_rows) + 2
+  Bitmap { width, height, stride, words: List.filled(rows * stride, u64(0)) }
+}
+
+// Returns the position in `words` of the word that has this pixel.
+pub fn Bitmap.word_index(self, x: Size, y: Size) -> Size { (y + 1) * @stride + 1 + x / 64 }
+
+fn pixel_bit(x: Size) -> u64 { u64(1) << (63 - x % 64) }
+
+// Everything outside the image counts as blank paper.
+pub fn Bitmap.has_ink(self, x: Int, y: Int) -> Bool {
+  0 <= x < @width and 0 <= y < @height and (@words[@word_index(x, y)] & pixel_bit(x)) != 0
+}
+
+pub fn Bitmap.paint(edit self, x: Size, y: Size) {
+  require x < @width, y < @height
+
+  @words[@word_index(x, y)] |= pixel_bit(x)
+}
+
+pub fn Bitmap.erase(edit self, x: Size, y: Size) {
+  require x < @width, y < @height
+
+  @words[@word_index(x, y)] &= ~pixel_bit(x)
+}
+
+pub fn Bitmap.ink_count(self) -> Int { @words.sum(word => word.count_ones()) }

@@ -1,0 +1,16 @@
+import ./pictures { picture }
+
+test "painting a pixel changes that pixel alone, and erasing it undoes that" {
+  (x, y) = (each(0, 63, 64, 255, 256), each(0, 15, 16))
+  var image = Bitmap.blank(257, 17)
+  image.paint(x, y)
+  expect image.has_ink(x, y)
+  expect image.ink_count() == 1
+  image.erase(x, y)
+  expect image == Bitmap.blank(257, 17)
+}
+
+test "there's only paper outside the image" {
+  image = picture(["##", "##"])
+  for (x, y) in [(-1, 0), (2, 0), (0, -1), (0, 2), (1000, 1000)] { expect not image.has_ink(x, y) }
+}

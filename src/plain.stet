@@ -1,0 +1,69 @@
+// Zhang-Suen thinning as the 1984 paper gives it, one pixel at a time. This is what the fast
+// version is checked against, so the two must not share any of their logic.
+import ./bitmap { Bitmap }
+
+// A pixel's eight neighbors, clockwise from north, with true for ink. The paper calls them P2 to
+// P9.
+pub type Ring = [Bool; 8]
+
+fn ring_at(image: Bitmap, x: Size, y: Size) -> Ring {
+  [
+    image.has_ink(x, y - 1),
+    image.has_ink(x + 1, y - 1),
+    image.has_ink(x + 1, y),
+    image.has_ink(x + 1, y + 1),
+    image.has_ink(x, y + 1),
+    image.has_ink(x - 1, y + 1),
+    image.has_ink(x - 1, y),
+    image.has_ink(x - 1, y - 1),
+  ]
+}
+
+// The paper's B.
+pub fn ink_neighbors(ring: Ring) -> Int {
+  var count = 0
+  for i in 0..8 { count += Int(ring[i]) }
+  count
+}
+
+// The paper's A: how often paper is followed by ink, going once around the ring.
+fn transitions(ring: Ring) -> Int {
+  var count = 0
+  for i in 0..8 { count += Int(not ring[i] and ring[(i + 1) % 8]) }
+  count
+}
+
+// Whether a pass removes an ink pixel that has these neighbors. Each round has two passes.
+pub fn is_removed(ring: Ring, is_first_pass: Bool) -> Bool {
+  (north, east, south, west) = (ring[0], ring[2], ring[4], ring[6])
+  is_exposed = if is_first_pass {
+    not (north and east and south) and not (east and south and west)
+  } else {
+    not (north and east and west) and not (north and south and west)
+  }
+
+  2 <= ink_neighbors(ring) <= 6 and transitions(ring) == 1 and is_exposed
+}
+
+// Every pixel is judged by the image as it was before the pass.
+fn after_pass(image: Bitmap, is_first_pass: Bool) -> Bitmap {
+  var after = copy image
+  for y in 0..image.height {
+    for x in 0..image.width {
+      if image.has_ink(x, y) and is_removed(ring_at(image, x, y), is_first_pass) {
+        after.erase(x, y)
+      }
+    }
+  }
+
+  after
+}
+
+pub fn thin(scan: Bitmap) -> Bitmap {
+  var lines = copy scan
+  loop {
+    next = after_pass(after_pass(lines, true), false)
+    if next == lines { return lines }
+    lines = next
+  }
+}
