@@ -1,0 +1,69 @@
+// Zhang-Suen's tests as bit logic, on 64 pixels at once. Nothing here counts or branches, so the
+// same code works on a whole vector of words.
+import ./plain
+
+// Bit k of each field is that neighbor of the pixel in bit k.
+pub data Neighbors {
+  north: u64,
+  north_east: u64,
+  east: u64,
+  south_east: u64,
+  south: u64,
+  south_west: u64,
+  west: u64,
+  north_west: u64,
+}
+
+spec fn is_set(word: u64, k: Int) -> Bool { 0 <= k < 64 and ((word >> k) & 1) == 1 }
+
+spec fn Neighbors.ring(self, k: Int) -> plain.Ring {
+  [
+    is_set(@north, k),
+    is_set(@north_east, k),
+    is_set(@east, k),
+    is_set(@south_east, k),
+    is_set(@south, k),
+    is_set(@south_west, k),
+    is_set(@west, k),
+    is_set(@north_west, k),
+  ]
+}
+
+// Where paper is followed by ink, among three neighbors in a row. That can't happen twice.
+inline fn run_starts(first: u64, second: u64, third: u64) -> u64 {
+  (~first & second) | (~second & third)
+}
+
+// Where the ink around a pixel is in more than one run, so that removing it could cut a line.
+inline fn Neighbors.is_junction(self) -> u64 {
+  a = run_starts(@north, @north_east, @east)
+  b = run_starts(@east, @south_east, @south)
+  c = run_starts(@south, @south_west, @west)
+  d = run_starts(@west, @north_west, @north)
+  (a & b) | (c & d) | ((a | b) & (c | d))
+}
+
+// Where a single run of ink has 2 to 6 pixels. Sides and corners alternate around the ring, so a
+// run has at least two if it has one of each, and at most six if it lacks one of each.
+inline fn Neighbors.has_two_to_six(self) -> u64 {
+  any_side = @north | @east | @south | @west
+  any_corner = @north_east | @south_east | @south_west | @north_west
+  all_sides = @north & @east & @south & @west
+  all_corners = @north_east & @south_east & @south_west & @north_west
+  any_side & any_corner & ~(all_sides | all_corners)
+}
+
+// The pixels that a pass removes, if they're ink.
+pub inline fn Neighbors.removable(self, is_first_pass: Bool) -> u64 {
+  claim every k in 0..64 {
+    is_set(result, k) == plain.is_removed(@ring(k), is_first_pass)
+  }
+
+  is_sheltered = if is_first_pass {
+    @east & @south & (@north | @west)
+  } else {
+    @north & @west & (@east | @south)
+  }
+
+  @has_two_to_six() & ~(@is_junction() | is_sheltered)
+}
