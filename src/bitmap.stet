@@ -11,7 +11,7 @@ pub type Bitmap {
   pub readonly width: Size,
   pub readonly height: Size,
   pub readonly stride: Size,  // the number of words from one row to the next
-  pub words: List<u64>,
+  pub readonly words: List<u64>,
 }
 
 Bitmap is Equal
@@ -20,6 +20,13 @@ pub fn Bitmap.blank(width: Size, height: Size) -> Bitmap {
   stride = width.ceil_div(64).round_up(tile_words) + 2
   rows = height.round_up(tile_rows) + 2
   Bitmap { width, height, stride, words: List.filled(rows * stride, u64(0)) }
+}
+
+// Returns an image of the same size, with some of this one's ink. So its padding is blank too.
+pub fn Bitmap.reduced_to(self, take words: List<u64>) -> Bitmap {
+  require words.size == @words.size
+
+  Bitmap { width: @width, height: @height, stride: @stride, words }
 }
 
 // Returns the position in `words` of the word that has this pixel.

@@ -1,4 +1,5 @@
 // Helpers that make images for the other tests.
+import random
 import ./bitmap { Bitmap }
 
 // Makes an image from rows of text, in which # is ink.
@@ -7,6 +8,48 @@ pub fn picture(rows: [Str]) -> Bitmap {
   for y, row in rows {
     for x, cell in row.bytes {
       if cell == '#' { image.paint(x, y) }
+    }
+  }
+
+  image
+}
+
+pub fn painted_where(width: Size, height: Size, is_ink: fn(Int, Int) -> Bool) -> Bitmap {
+  var image = Bitmap.blank(width, height)
+  for y in 0..height {
+    for x in 0..width {
+      if is_ink(x, y) { image.paint(x, y) }
+    }
+  }
+
+  image
+}
+
+// Each pixel is ink with this probability.
+pub fn noise(width: Size, height: Size, density: F64, seed: Int) -> Bitmap {
+  var rng = random.new(seed)
+  painted_where(width, height, (_, _) => rng.chance(density))
+}
+
+// Overlapping discs, boxes and diagonal bands, which take different numbers of rounds to thin. They
+// gather around the column `middle`, and may run off the edges.
+pub fn blots(width: Size, height: Size, middle: Int, seed: Int) -> Bitmap {
+  var rng = random.new(seed), image = Bitmap.blank(width, height)
+  for _ in 0..rng.between(1, 6) {
+    (center_x, center_y) = (middle + rng.between(-20, 20), rng.below(height))
+    (reach, thickness, shape) = (rng.between(1, 20), rng.between(1, 8), rng.below(4))
+    for y in max(center_y - reach, 0)..min(center_y + reach, height) {
+      for x in max(center_x - reach, 0)..min(center_x + reach, width) {
+        (dx, dy) = (x - center_x, y - center_y)
+        is_ink = match shape {
+          0 => dx * dx + dy * dy < reach * reach
+          1 => dx.abs() < thickness
+          2 => 0 <= dx + dy < thickness
+          else => 0 <= dx - dy < thickness
+        }
+
+        if is_ink { image.paint(x, y) }
+      }
     }
   }
 

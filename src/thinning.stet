@@ -1,0 +1,78 @@
+// Zhang-Suen thinning in vector instructions, 256 pixels at a time.
+import ./bitmap { Bitmap, tile_rows, tile_words }
+import ./neighbors { Neighbors }
+
+// Each of these lines up a word's pixels with the ones beside them. The pixel at the end of the
+// word finds its neighbor in the next word.
+inline fn west_of(words: [u64], at: Size) -> u64 {
+  require 1 <= at < words.size
+
+  (words[at] >> 1) | (words[at - 1] <<% 63)
+}
+
+inline fn east_of(words: [u64], at: Size) -> u64 {
+  require at + 1 < words.size
+
+  (words[at] <<% 1) | (words[at + 1] >> 63)
+}
+
+inline fn neighbors_of(words: [u64], at: Size, stride: Size) -> Neighbors {
+  require stride < at, at + stride + 1 < words.size
+
+  Neighbors {
+    north: words[at - stride],
+    north_east: east_of(words, at - stride),
+    east: east_of(words, at),
+    south_east: east_of(words, at + stride),
+    south: words[at + stride],
+    south_west: west_of(words, at + stride),
+    west: west_of(words, at),
+    north_west: west_of(words, at - stride),
+  }
+}
+
+// Runs one pass over the tile whose first word is at `corner`, and returns whether it removed any
+// ink.
+simd fn peel_tile(
+  before: [u64],
+  edit after: [u64],
+  corner: Size,
+  stride: Size,
+  is_first_pass: Bool,
+) -> Bool {
+  require after.size == before.size
+  require stride < corner, corner + tile_rows * stride + tile_words < before.size
+
+  var all_removed = [u64(0); tile_words]
+  for row in 0..tile_rows {
+    at = corner + row * stride
+    var removed = [u64(0); tile_words]
+    for k in 0..tile_words {
+      removed[k] = before[at + k] & neighbors_of(before, at + k, stride).removable(is_first_pass)
+    }
+
+    for k in 0..tile_words { after[at + k] = before[at + k] & ~removed[k] }
+    for k in 0..tile_words { all_removed[k] |= removed[k] }
+  }
+
+  all_removed.any(word => word != 0)
+}
+
+pub fn thin(scan: Bitmap) -> Bitmap {
+  var lines = copy scan.words, spare = copy scan.words
+  loop {
+    var has_changed = false
+    for is_first_pass in [true, false] {
+      for y in 0..scan.height by tile_rows {
+        for x in 0..scan.width by tile_words * 64 {
+          corner = scan.word_index(x, y)
+          if peel_tile(lines, edit spare, corner, scan.stride, is_first_pass) { has_changed = true }
+        }
+      }
+
+      swap(edit lines, edit spare)
+    }
+
+    if not has_changed { return scan.reduced_to(lines) }
+  }
+}
