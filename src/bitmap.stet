@@ -32,6 +32,14 @@ pub fn Bitmap.reduced_to(self, take words: List<u64>) -> Bitmap {
 // Returns the position in `words` of the word that has this pixel.
 pub fn Bitmap.word_index(self, x: Size, y: Size) -> Size { (y + 1) * @stride + 1 + x / 64 }
 
+pub fn Bitmap.tiles_across(self) -> Size { @width.ceil_div(64 * tile_words) }
+pub fn Bitmap.tiles_down(self) -> Size { @height.ceil_div(tile_rows) }
+
+// Returns the position in `words` of a tile's top left word.
+pub fn Bitmap.tile_index(self, column: Size, row: Size) -> Size {
+  @word_index(column * tile_words * 64, row * tile_rows)
+}
+
 fn pixel_bit(x: Size) -> u64 { u64(1) << (63 - x % 64) }
 
 // Everything outside the image counts as blank paper.

@@ -1,6 +1,7 @@
 // Zhang-Suen thinning in vector instructions, 256 pixels at a time.
 import ./bitmap { Bitmap, tile_rows, tile_words }
 import ./neighbors { Neighbors }
+import ./schedule { Schedule }
 
 // Each of these lines up a word's pixels with the ones beside them. The pixel at the end of the
 // word finds its neighbor in the next word.
@@ -58,21 +59,26 @@ simd fn peel_tile(
   all_removed.any(word => word != 0)
 }
 
+// Thins a scan until nothing more can go.
 pub fn thin(scan: Bitmap) -> Bitmap {
+  // Each pass reads `lines` and writes `spare`, and then they trade places. A tile that's skipped
+  // didn't change in the last pass, so it's the same in both.
   var lines = copy scan.words, spare = copy scan.words
-  loop {
-    var has_changed = false
-    for is_first_pass in [true, false] {
-      for y in 0..scan.height by tile_rows {
-        for x in 0..scan.width by tile_words * 64 {
-          corner = scan.word_index(x, y)
-          if peel_tile(lines, edit spare, corner, scan.stride, is_first_pass) { has_changed = true }
+  var schedule = Schedule(scan.tiles_across(), scan.tiles_down())
+  while not schedule.is_finished() {
+    for row in 0..scan.tiles_down() {
+      for column in 0..scan.tiles_across() {
+        if not schedule.is_due(column, row) { continue }
+        corner = scan.tile_index(column, row)
+        if peel_tile(lines, edit spare, corner, scan.stride, schedule.is_first_pass()) {
+          schedule.note_change(column, row)
         }
       }
-
-      swap(edit lines, edit spare)
     }
 
-    if not has_changed { return scan.reduced_to(lines) }
+    swap(edit lines, edit spare)
+    schedule.end_pass()
   }
+
+  scan.reduced_to(lines)
 }

@@ -18,3 +18,18 @@ test "noise of any density" (width: u8, height: u8, density: u8, seed: u32) {
 }
 
 test "blots where tiles meet" (seed: u32) { expect_the_rules(blots(280, 50, 256, seed)) }
+
+// The diagonal has one free end, and wears away a pixel at a time from there. So the change travels
+// into tiles where nothing has happened for many passes.
+test "a change wakes the tiles that it moves into" {
+  (step_x, step_y, offset) = (each(-1, 1), each(-1, 1), each(0, 1, 7))
+  var scan = Bitmap.blank(300, 64)
+  for i in -24..24 {
+    (x, y) = (256 + offset + i * step_x, 32 + i * step_y)
+    scan.paint(x, y)
+    if i < 20 { scan.paint(x + step_x, y) }
+  }
+
+  expect thin(scan).ink_count() < 10
+  expect_the_rules(scan)
+}
