@@ -22,9 +22,14 @@ pub fn Bitmap.blank(width: Size, height: Size) -> Bitmap {
   Bitmap { width, height, stride, words: List.filled(rows * stride, u64(0)) }
 }
 
+// Whether every bit that's set in `part` is set in `whole`.
+pub spec fn is_subset(part: [u64], whole: [u64]) -> Bool {
+  part.size == whole.size and every i in 0..part.size { (part[i] & ~whole[i]) == 0 }
+}
+
 // Returns an image of the same size, with some of this one's ink. So its padding is blank too.
 pub fn Bitmap.reduced_to(self, take words: List<u64>) -> Bitmap {
-  require words.size == @words.size
+  proved require is_subset(words, @words)
 
   Bitmap { width: @width, height: @height, stride: @stride, words }
 }
@@ -42,8 +47,16 @@ pub fn Bitmap.tile_index(self, column: Size, row: Size) -> Size {
 
 fn pixel_bit(x: Size) -> u64 { u64(1) << (63 - x % 64) }
 
+// What claims mean by ink. Unlike `has_ink`, it has an answer for any list of words.
+pub spec fn Bitmap.is_inked(self, x: Int, y: Int) -> Bool {
+  if not (0 <= x < @width and 0 <= y < @height) { return false }
+  @words.get((y + 1) * @stride + 1 + x / 64) is some(word) and ((word >> (63 - x % 64)) & 1) == 1
+}
+
 // Everything outside the image counts as blank paper.
 pub fn Bitmap.has_ink(self, x: Int, y: Int) -> Bool {
+  claim result == @is_inked(x, y)
+
   0 <= x < @width and 0 <= y < @height and (@words[@word_index(x, y)] & pixel_bit(x)) != 0
 }
 

@@ -1,5 +1,5 @@
 // Zhang-Suen thinning in vector instructions, 256 pixels at a time.
-import ./bitmap { Bitmap, tile_rows, tile_words }
+import ./bitmap { Bitmap, is_subset, tile_rows, tile_words }
 import ./neighbors { Neighbors }
 import ./schedule { Schedule }
 
@@ -44,6 +44,9 @@ simd fn peel_tile(
   require after.size == before.size
   require stride < corner, corner + tile_rows * stride + tile_words < before.size
 
+  // Whatever it writes has only ink that was there before.
+  claim every i in 0..after.size { after[i] == (old after)[i] or (after[i] & ~before[i]) == 0 }
+
   var all_removed = [u64(0); tile_words]
   for row in 0..tile_rows {
     at = corner + row * stride
@@ -61,11 +64,19 @@ simd fn peel_tile(
 
 // Thins a scan until nothing more can go.
 pub fn thin(scan: Bitmap) -> Bitmap {
+  // Thinning never puts ink where the scan had none.
+  claim result.width == scan.width and result.height == scan.height
+  claim every x: Int, y: Int {
+    if result.is_inked(x, y) { scan.is_inked(x, y) }
+  }
+
   // Each pass reads `lines` and writes `spare`, and then they trade places. A tile that's skipped
   // didn't change in the last pass, so it's the same in both.
   var lines = copy scan.words, spare = copy scan.words
   var schedule = Schedule(scan.tiles_across(), scan.tiles_down())
   while not schedule.is_finished() {
+    invariant is_subset(lines, scan.words) and is_subset(spare, scan.words)
+
     for row in 0..scan.tiles_down() {
       for column in 0..scan.tiles_across() {
         if not schedule.is_due(column, row) { continue }
