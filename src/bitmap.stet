@@ -73,3 +73,31 @@ pub fn Bitmap.erase(edit self, x: Size, y: Size) {
 }
 
 pub fn Bitmap.ink_count(self) -> Int { @words.sum(word => word.count_ones()) }
+
+// The number of bytes in a row that has eight pixels to a byte, leftmost in the highest bit.
+pub fn Bitmap.row_bytes(self) -> Size { @width.ceil_div(8) }
+
+// Replaces a row. The bits that are left over in the last byte are ignored.
+pub fn Bitmap.set_row(edit self, y: Size, bytes: [u8]) {
+  require y < @height, bytes.size == @row_bytes()
+
+  for x in 0..@width by 64 {
+    word = bytes[x / 8..].load_le64_padded().swap_bytes()
+    @words[@word_index(x, y)] = word & leftmost_bits(min(@width - x, 64))
+  }
+}
+
+// Appends a row to `bytes`, in the form that `set_row` takes.
+pub fn Bitmap.append_row(self, y: Size, edit bytes: List<u8>) {
+  require y < @height
+
+  end = bytes.size + @row_bytes()
+  for x in 0..@width by 64 { bytes.put_be64(@words[@word_index(x, y)]) }
+  bytes.truncate(end)
+}
+
+fn leftmost_bits(count: Int) -> u64 {
+  require 1 <= count <= 64
+
+  u64.max_value() <<% (64 - count)
+}
