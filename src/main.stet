@@ -1,8 +1,8 @@
 // The command line. This is the only module that reads or writes anything.
 import cli
 import io
-import system
 import ./bitmap { Bitmap }
+import ./lettering
 import ./pbm
 import ./plain
 import ./thinning
@@ -10,24 +10,25 @@ import ./thinning
 // Thins thick lettering down to center lines for engraving. Images are PBM files.
 type Command =
   | thin(scan: cli.FileOrDash, lines: cli.FileOrDash, ThinOptions)  // thin SCAN, and write LINES
+  | trial(TrialOptions)  // draw a sheet of lettering, and time its thinning
 
 data ThinOptions {
   plain: Bool,  // test each pixel separately, which gives the same lines slowly
 }
 
+data TrialOptions {
+  sheet: cli.File?,  // save the lettering here
+  lines: cli.File?,  // save its center lines here
+}
+
 Command is cli.Cli
 
-type Failure { exit_code: u8, message: Text }
-
-const bad_image: u8 = 1
-const cannot_start: u8 = 2
-const cannot_write: u8 = 3
+type WouldOverwrite {}
+type WriteFailed { cause: io.Error }
 
 fn refuse_to_overwrite(scan: io.Stat?, lines_path: Path?) {
   (some(original), some(path)) = (scan, lines_path) else return
-  if io.stat(path) is some(target) and target.is_same_file(original) {
-    fail Failure { exit_code: cannot_start, message: "the lines would overwrite the original" }
-  }
+  if io.stat(path) is some(target) and target.is_same_file(original) { fail WouldOverwrite {} }
 }
 
 // With no path, this reads standard input, which may also be redirected from the output's file.
@@ -44,34 +45,48 @@ fn read_scan(scan_path: Path?, lines_path: Path?) -> List<u8> {
 
 // With no path, this writes to standard output. A file is replaced whole or not at all.
 fn write_image(path: Path?, image: Bitmap) {
-  io.save_or_print(path, add => add(pbm.encode(image))) catch e {
-    fail Failure { exit_code: cannot_write, message: "couldn't write the image: {e}" }
-  }
+  io.save_or_print(path, add => add(pbm.encode(image))) catch cause { fail WriteFailed { cause } }
 }
 
 fn thin_file(scan_path: Path?, lines_path: Path?, options: ThinOptions) {
-  file = read_scan(scan_path, lines_path) catch io.Error(e) {
-    fail Failure { exit_code: cannot_start, message: "{e}" }
-  }
-
-  scan = pbm.decode(file) catch problem {
-    fail Failure { exit_code: bad_image, message: problem.message }
-  }
-
+  scan = pbm.decode(read_scan(scan_path, lines_path))
   lines = if options.plain { plain.thin(scan) } else { thinning.thin(scan) }
   write_image(lines_path, lines)
+}
+
+fn run_trial(sheet_path: Path?, lines_path: Path?) {
+  sheet = lettering.sheet()
+  if sheet_path is some(path) {
+    write_image(path, sheet)
+    refuse_to_overwrite(io.stat(path), lines_path)
+  }
+
+  start = Clock.monotonic()
+  lines = thinning.thin(sheet)
+  elapsed = Clock.monotonic() - start
+  if lines_path is some(path) { write_image(path, lines) }
+
+  (before, after) = (sheet.ink_count().with_commas(), lines.ink_count().with_commas())
+  io.print_error("Drew a sheet of {sheet.width} by {sheet.height} pixels, with {before} of ink.")
+  io.print_error("Thinned it to {after} in {elapsed.ms()} ms.")
 }
 
 fn run(command: Command) {
   match command {
     :thin(scan, lines, options) => thin_file(scan.path(), lines.path(), options)
+    :trial(options) => run_trial(options.sheet?.path(), options.lines?.path())
   }
 }
 
 fn main() -> u8 {
   command = cli.read<Command>("centerline") catch e { return cli.report(e) }
   run(command) catch failure {
-    return io.report(failure.exit_code, "centerline: {system.unquoted_line(failure.message)}")
+    return match failure {
+      pbm.Problem(problem) => io.report(1, "centerline: {problem.message}")
+      WouldOverwrite(_) => io.report(2, "centerline: the lines would overwrite the original")
+      io.Error(cause) => io.report(2, "centerline: {cause}")
+      WriteFailed(write) => io.report(3, "centerline: couldn't write the image: {write.cause}")
+    }
   }
 
   0

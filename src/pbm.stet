@@ -2,7 +2,7 @@
 // raw. In both, a 1 is black, which is ink.
 import ./bitmap { Bitmap }
 
-pub table Problem | message: Str {
+pub table Problem | message: LogLine {
   not_pbm         | "this isn't a black-and-white PBM image, which begins with P1 or P4"
   bad_size        | "the header needs a width and a height, as whole numbers from 1 up"
   bad_pixel       | "a pixel is neither 0 nor 1"

@@ -1,0 +1,10 @@
+test "every letter of the wording can be drawn, and its line fits on the sheet" {
+  var rng = random.new(1)
+  for line in wording {
+    expect line_width(line) < 0.95 * F64(sheet_size)
+    for letter in line.bytes {
+      var scrap = Bitmap.blank(64, 64)
+      draw_strokes(edit scrap, glyph(letter).1, Point { x: 0.0, y: 0.0 }, edit rng)
+    }
+  }
+}

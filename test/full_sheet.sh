@@ -1,0 +1,20 @@
+#!/bin/sh
+# Checks the rules on the trial's whole sheet, with the built program.
+set -eu
+
+# It takes a fraction of a second, so this limit leaves room for a slow machine.
+timeout 10 "$PROGRAM" trial --sheet sheet.pbm --lines lines.pbm 2> report
+grep -q 'sheet of 4096 by 4096 pixels' report
+
+# There's lettering on the sheet, and thinning leaves a small part of it.
+ink=$(sed -n 's/.*with \([0-9,]*\) of ink.*/\1/p' report | tr -d ,)
+left=$(sed -n 's/^Thinned it to \([0-9,]*\) in.*/\1/p' report | tr -d ,)
+test "$ink" -gt 1000000
+test "$left" -gt $((ink / 60))
+test "$left" -lt $((ink / 24))
+
+"$PROGRAM" thin --plain sheet.pbm plain.pbm
+cmp lines.pbm plain.pbm
+
+"$PROGRAM" thin lines.pbm again.pbm
+cmp lines.pbm again.pbm
