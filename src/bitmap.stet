@@ -72,6 +72,24 @@ pub fn Bitmap.erase(edit self, x: Size, y: Size) {
   @words[@word_index(x, y)] &= ~pixel_bit(x)
 }
 
+// Returns the first column in `from..to` that has ink in this row. It passes over a word at a time.
+pub fn Bitmap.find_ink(self, from: Size, to: Size, y: Size) -> Size? {
+  require to <= @width, y < @height
+
+  var x = from
+  while x < to {
+    ahead = @words[@word_index(x, y)] <<% (x % 64)
+    if ahead != 0 {
+      found = x + ahead.leading_zeros()
+      return if found < to { found } else { none }
+    }
+
+    x += 64 - x % 64
+  }
+
+  none
+}
+
 pub fn Bitmap.ink_count(self) -> Int { @words.sum(word => word.count_ones()) }
 
 // The number of bytes in a row that has eight pixels to a byte, leftmost in the highest bit.

@@ -14,3 +14,14 @@ test "there's only paper outside the image" {
   image = picture(["##", "##"])
   for (x, y) in [(-1, 0), (2, 0), (0, -1), (0, 2), (1000, 1000)] { expect not image.has_ink(x, y) }
 }
+
+test "ink is found only within the columns asked for" {
+  var image = Bitmap.blank(200, 2)
+  for x in [3, 128, 199] { image.paint(x, 1) }
+  expect image.find_ink(0, 200, 0) is none
+  expect image.find_ink(3, 200, 1) == 3
+  expect image.find_ink(4, 200, 1) == 128
+  expect image.find_ink(4, 128, 1) is none
+  expect image.find_ink(129, 199, 1) is none
+  expect image.find_ink(129, 200, 1) == 199
+}

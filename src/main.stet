@@ -3,6 +3,7 @@ import cli
 import io
 import ./bitmap { Bitmap }
 import ./lettering
+import ./losses
 import ./pbm
 import ./plain
 import ./thinning
@@ -48,9 +49,14 @@ fn write_image(path: Path?, image: Bitmap) {
   io.save_or_print(path, add => add(pbm.encode(image))) catch cause { fail WriteFailed { cause } }
 }
 
+fn warn_of_losses(scan: Bitmap, lines: Bitmap) {
+  for loss in losses.find(scan, lines) { io.print_error("centerline: warning: {loss.message()}") }
+}
+
 fn thin_file(scan_path: Path?, lines_path: Path?, options: ThinOptions) {
   scan = pbm.decode(read_scan(scan_path, lines_path))
   lines = if options.plain { plain.thin(scan) } else { thinning.thin(scan) }
+  warn_of_losses(scan, lines)
   write_image(lines_path, lines)
 }
 
@@ -64,6 +70,7 @@ fn run_trial(sheet_path: Path?, lines_path: Path?) {
   start = Clock.monotonic()
   lines = thinning.thin(sheet)
   elapsed = Clock.monotonic() - start
+  warn_of_losses(sheet, lines)
   if lines_path is some(path) { write_image(path, lines) }
 
   (before, after) = (sheet.ink_count().with_commas(), lines.ink_count().with_commas())

@@ -59,3 +59,12 @@ test "whatever fails, the lines are the old ones or the new ones" with scenarios
     check_all_or_nothing("thin bar.pbm lines.pbm")
   })
 }
+
+test "an erased dot gets a warning, and the lines are still written" with scenarios {
+  with_tool(() => {
+    expect run_command("thin - -", input: "P1 5 2 01100 01101") == CommandResult {
+      stdout: "P4\n5 2\n\0\u{8}",
+      stderr: "centerline: warning: a dot or stroke was erased completely, at x 1 to 2, y 0 to 1\n",
+    }
+  })
+}
