@@ -6,6 +6,7 @@ import ./lettering
 import ./losses
 import ./pbm
 import ./plain
+import ./thinned { Thinned }
 import ./thinning
 
 // Thins thick lettering down to center lines for engraving. Images are PBM files.
@@ -49,15 +50,15 @@ fn write_image(path: Path?, image: Bitmap) {
   io.save_or_print(path, add => add(pbm.encode(image))) catch cause { fail WriteFailed { cause } }
 }
 
-fn warn_of_losses(scan: Bitmap, lines: Bitmap) {
-  for loss in losses.find(scan, lines) { io.print_error("centerline: warning: {loss.message()}") }
+fn warn_of_losses(scan: Bitmap, thinned: Thinned) {
+  for loss in losses.find(scan, thinned) { io.print_error("centerline: warning: {loss.message()}") }
 }
 
 fn thin_file(scan_path: Path?, lines_path: Path?, options: ThinOptions) {
   scan = pbm.decode(read_scan(scan_path, lines_path))
-  lines = if options.plain { plain.thin(scan) } else { thinning.thin(scan) }
-  warn_of_losses(scan, lines)
-  write_image(lines_path, lines)
+  thinned = if options.plain { plain.thin(scan) } else { thinning.thin(scan) }
+  warn_of_losses(scan, thinned)
+  write_image(lines_path, thinned.lines)
 }
 
 fn run_trial(sheet_path: Path?, lines_path: Path?) {
@@ -68,12 +69,12 @@ fn run_trial(sheet_path: Path?, lines_path: Path?) {
   }
 
   start = Clock.monotonic()
-  lines = thinning.thin(sheet)
+  thinned = thinning.thin(sheet)
   elapsed = Clock.monotonic() - start
-  warn_of_losses(sheet, lines)
-  if lines_path is some(path) { write_image(path, lines) }
+  warn_of_losses(sheet, thinned)
+  if lines_path is some(path) { write_image(path, thinned.lines) }
 
-  (before, after) = (sheet.ink_count().with_commas(), lines.ink_count().with_commas())
+  (before, after) = (sheet.ink_count().with_commas(), thinned.lines.ink_count().with_commas())
   io.print_error("Drew a sheet of {sheet.width} by {sheet.height} pixels, with {before} of ink.")
   io.print_error("Thinned it to {after} in {elapsed.ms()} ms.")
 }

@@ -68,3 +68,12 @@ test "an erased dot gets a warning, and the lines are still written" with scenar
     }
   })
 }
+
+test "a diagonal that wears away gets a warning, from either version" with scenarios {
+  with_tool(() => {
+    scan = "P1 6 6 100000 110000 011000 001100 000110 000001"
+    expect run_command("thin - lines.pbm {each("", "--plain")}", input: scan) == CommandResult {
+      stderr: "centerline: warning: the line of a diagonal stroke wore away, at x 0 to 3, y 0 to 3\n",
+    }
+  })
+}

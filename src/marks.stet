@@ -7,55 +7,59 @@ pub data Bounds { left: Size, top: Size, right: Size, bottom: Size }
 pub fn Bounds.width(self) -> Int { @right - @left + 1 }
 pub fn Bounds.height(self) -> Int { @bottom - @top + 1 }
 
-fn Bounds.joined(self, other: Bounds) -> Bounds {
-  Bounds {
-    left: min(@left, other.left),
-    top: min(@top, other.top),
-    right: max(@right, other.right),
-    bottom: max(@bottom, other.bottom),
+// An unbroken stretch of ink in one row, including both ends.
+pub data Run { left: Size, right: Size, y: Size }
+
+pub fn bounds_of(runs: [Run]) -> Bounds {
+  require runs.size > 0
+
+  var left = runs[0].left, right = runs[0].right, top = runs[0].y, bottom = runs[0].y
+  for run in runs {
+    (left, right) = (min(left, run.left), max(right, run.right))
+    (top, bottom) = (min(top, run.y), max(bottom, run.y))
   }
+
+  Bounds { left, top, right, bottom }
 }
 
-// Erases the unbroken run of ink that this pixel is part of, within its row.
-fn erase_run(edit image: Bitmap, x: Size, y: Size) -> Bounds {
+// Erases the run that this pixel is part of.
+fn erase_run(edit image: Bitmap, x: Size, y: Size) -> Run {
   var left = x, right = x
   while image.has_ink(left - 1, y) { left -= 1 }
   while image.has_ink(right + 1, y) { right += 1 }
   for column in left..=right { image.erase(column, y) }
-  Bounds { left, top: y, right, bottom: y }
+  Run { left, right, y }
 }
 
-// Erases the mark that this pixel is part of.
-fn erase_mark(edit image: Bitmap, x: Size, y: Size) -> Bounds {
-  var bounds = erase_run(edit image, x, y)
-  var unexplored: List<Bounds> = [bounds]
-  while unexplored.pop() is some(run) {
-    bounds = bounds.joined(run)
-    for row in [run.top - 1, run.top + 1] {
+// Erases the mark that this pixel is part of, and returns its runs.
+fn erase_mark(edit image: Bitmap, x: Size, y: Size) -> List<Run> {
+  var runs: List<Run> = [erase_run(edit image, x, y)], explored = 0
+  while explored < runs.size {
+    run = runs[explored]
+    for row in [run.y - 1, run.y + 1] {
       if not (0 <= row < image.height) { continue }
       var from: Size = max(run.left - 1, 0)
       while image.find_ink(from, min(run.right + 2, image.width), row) is some(column) {
-        unexplored.push(erase_run(edit image, column, row))
+        runs.push(erase_run(edit image, column, row))
         from = column
       }
     }
+
+    explored += 1
   }
 
-  bounds
+  runs
 }
 
-// Lists an image's marks, in the reading order of their first pixels.
-pub fn list(take image: Bitmap) -> List<Bounds> {
-  var marks = List<Bounds>()
+// Passes each mark's runs to `visit`, in the reading order of the marks' first pixels.
+pub fn for_each(take image: Bitmap, visit: fn([Run])) {
   for y in 0..image.height {
     var from: Size = 0
     while image.find_ink(from, image.width, y) is some(x) {
-      marks.push(erase_mark(edit image, x, y))
+      visit(erase_mark(edit image, x, y))
       from = x
     }
   }
-
-  marks
 }
 
 // Returns the image without the marks that share a pixel with `probe`.

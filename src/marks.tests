@@ -1,5 +1,11 @@
 import ./pictures { noise, picture }
 
+fn list(image: Bitmap) -> List<Bounds> {
+  var marks = List<Bounds>()
+  for_each(image, runs => marks.push(bounds_of(runs)))
+  marks
+}
+
 test "a mark holds together at corners, and around what it encloses" {
   image = picture(["#.#.#..", "#...#.#", ".###..#"])
   expect list(image) == [

@@ -67,3 +67,17 @@ pub inline fn Neighbors.removable(self, is_first_pass: Bool) -> u64 {
 
   @has_two_to_six() & ~(@is_junction() | is_sheltered)
 }
+
+// Among the pixels that a pass removes, those with just two ink neighbors. A longer run would have
+// two sides or two corners.
+pub inline fn Neighbors.is_tip(self) -> u64 {
+  claim every k in 0..64 {
+    if plain.is_removed(@ring(k), true) or plain.is_removed(@ring(k), false) {
+      is_set(result, k) == (plain.ink_neighbors(@ring(k)) == 2)
+    }
+  }
+
+  two_sides = (@north | @south) & (@east | @west)
+  two_corners = (@north_east | @south_west) & (@north_west | @south_east)
+  ~(two_sides | two_corners)
+}

@@ -1,6 +1,7 @@
 // Zhang-Suen thinning as the 1984 paper gives it, one pixel at a time. This is what the fast
 // version is checked against, so the two must not share any of their logic.
 import ./bitmap { Bitmap }
+import ./thinned { Thinned }
 
 // A pixel's eight neighbors, clockwise from north, with true for ink. The paper calls them P2 to
 // P9.
@@ -46,12 +47,15 @@ pub fn is_removed(ring: Ring, is_first_pass: Bool) -> Bool {
 }
 
 // Every pixel is judged by the image as it was before the pass.
-fn after_pass(image: Bitmap, is_first_pass: Bool) -> Bitmap {
+fn after_pass(image: Bitmap, is_first_pass: Bool, edit tips: Bitmap) -> Bitmap {
   var after = copy image
   for y in 0..image.height {
     for x in 0..image.width {
-      if image.has_ink(x, y) and is_removed(ring_at(image, x, y), is_first_pass) {
+      if not image.has_ink(x, y) { continue }
+      ring = ring_at(image, x, y)
+      if is_removed(ring, is_first_pass) {
         after.erase(x, y)
+        if ink_neighbors(ring) == 2 { tips.paint(x, y) }
       }
     }
   }
@@ -59,11 +63,12 @@ fn after_pass(image: Bitmap, is_first_pass: Bool) -> Bitmap {
   after
 }
 
-pub fn thin(scan: Bitmap) -> Bitmap {
-  var lines = copy scan
+pub fn thin(scan: Bitmap) -> Thinned {
+  var lines = copy scan, tips = Bitmap.blank(scan.width, scan.height)
   loop {
-    next = after_pass(after_pass(lines, true), false)
-    if next == lines { return lines }
+    halfway = after_pass(lines, true, edit tips)
+    next = after_pass(halfway, false, edit tips)
+    if next == lines { return Thinned { lines, tips } }
     lines = next
   }
 }

@@ -3,11 +3,11 @@ import ./pictures { picture }
 
 test "a bar that touches every border thins to a line along its middle" {
   bar = picture(["########", "########", "########"])
-  expect thin(bar) == picture(["........", ".#####..", "........"])
+  expect thin(bar).lines == picture(["........", ".#####..", "........"])
 }
 
 test "a square three pixels wide thins to its center" {
-  expect thin(picture(["###", "###", "###"])) == picture(["...", ".#.", "..."])
+  expect thin(picture(["###", "###", "###"])).lines == picture(["...", ".#.", "..."])
 }
 
 test "what's already one pixel thick stays" {
@@ -19,14 +19,14 @@ test "what's already one pixel thick stays" {
     "#..#####....",
   ])
 
-  expect thin(lines) == lines
+  expect thin(lines).lines == lines
 }
 
 test "a square two pixels wide is erased" {
-  expect thin(picture(["##", "##"])) == picture(["..", ".."])
+  expect thin(picture(["##", "##"])).lines == picture(["..", ".."])
 }
 
 test "a diagonal two pixels thick wears away from its ends" {
   diagonal = picture(["##....", ".##...", "..##..", "...##.", "....##"])
-  expect thin(diagonal) == picture(["......", "......", "..##..", "......", "......"])
+  expect thin(diagonal).lines == picture(["......", "......", "..##..", "......", "......"])
 }

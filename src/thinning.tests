@@ -2,9 +2,10 @@ import ./pictures { blots, noise, painted_where }
 import ./plain
 
 fn expect_the_rules(scan: Bitmap) {
-  lines = thin(scan)
-  expect lines == plain.thin(scan)
-  expect thin(lines) == lines
+  thinned = thin(scan)
+  lines = thinned.lines
+  expect thinned == plain.thin(scan)
+  expect thin(lines).lines == lines
   for i, word in lines.words { expect (word & ~scan.words[i]) == 0 }
 }
 
@@ -30,6 +31,6 @@ test "a change wakes the tiles that it moves into" {
     if i < 20 { scan.paint(x + step_x, y) }
   }
 
-  expect thin(scan).ink_count() < 10
+  expect thin(scan).lines.ink_count() < 10
   expect_the_rules(scan)
 }
