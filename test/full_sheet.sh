@@ -18,3 +18,15 @@ cmp lines.pbm plain.pbm
 
 "$PROGRAM" thin lines.pbm again.pbm
 cmp lines.pbm again.pbm
+
+# Solid ink takes the most rounds: about two thousand, to reach the one pixel in the middle.
+{ printf 'P4\n4096 4096\n'; head -c 2097152 /dev/zero | tr '\000' '\377'; } > solid.pbm
+timeout 60 "$PROGRAM" thin solid.pbm point.pbm
+{ printf 'P4\n4096 4096\n'; head -c 1048319 /dev/zero; printf '\001'; head -c 1048832 /dev/zero; } |
+  cmp - point.pbm
+
+# The trial doesn't save its lines over its sheet.
+code=0
+"$PROGRAM" trial --sheet same.pbm --lines same.pbm 2> report || code=$?
+test "$code" = 2
+cmp sheet.pbm same.pbm
