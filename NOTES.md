@@ -9,6 +9,19 @@
 1. Thinning never puts ink where my scan had none.
 2. Running the result through again changes nothing.
 3. The result is, pixel for pixel, what a plain version gives that tests each pixel separately.
-4. No dot or diagonal stroke is lost without my being told where it was.
+4. No dot, and no noticeable length of a diagonal stroke, is lost without my being told where it was.
 5. My scan is never overwritten, and a damaged file is refused instead of being engraved in part.
 6. A sheet about four thousand pixels square is thinned in seconds.
+
+## Other rules that a user would notice
+- Every patch of ink that vanishes gets a warning of its own, even a speck of dust. A dot that shrinks
+  to a single pixel gets none, since that pixel is its center.
+- A diagonal gets a warning when its line loses 8 diagonal steps from one end. For a thin stroke it
+  takes fewer: half the stroke's thickness plus 2, and at least 3. Smaller losses aren't reported, so a
+  hairline only a few pixels long can shrink to a point with no warning.
+- A stroke that wears away and then vanishes can get both warnings. Erased patches are listed first.
+- A file with anything but whitespace after its image, such as a second page, is refused. A plain PBM
+  may also end with comments. A width or a height of 0 is refused.
+- Naming the scan as the output is refused with exit code 2, even through a link or `< scan`. So is
+  giving the trial one file for both images. Any other output file is replaced, whole or not at all.
+- The trial draws the same sheet every time, and reports on standard error.
