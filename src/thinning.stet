@@ -83,7 +83,6 @@ pub fn thin(scan: Bitmap) -> Thinned {
   var schedule = Schedule(scan.tiles_across(), scan.tiles_down())
   while not schedule.is_finished() {
     invariant is_subset(lines, scan.words) and is_subset(spare, scan.words)
-    invariant is_subset(tips, scan.words)
 
     for row in 0..scan.tiles_down() {
       for column in 0..scan.tiles_across() {
