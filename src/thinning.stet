@@ -34,7 +34,8 @@ inline fn neighbors_of(words: [u64], at: Size, stride: Size) -> Neighbors {
 }
 
 // Runs one pass over the tile whose first word is at `corner`, and returns whether it removed any
-// ink.
+// ink. What's left of the tile goes in `after`, and the removed pixels that were tips are added to
+// `tips`.
 simd fn peel_tile(
   before: [u64],
   edit after: [u64],
