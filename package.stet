@@ -5,3 +5,7 @@ limits src/main.stet
   may read args
   may edit $2, $--sheet, $--lines
   only src/main may use files
+
+limits bench/batch.stet
+  may edit args
+  only bench/batch may use files

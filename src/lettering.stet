@@ -4,10 +4,15 @@ import ./bitmap { Bitmap }
 import ./brush { Point }
 
 const sheet_size = 4096
-const unit = 22.0       // pixels to one unit of the alphabet below
-const thickness = 50.0  // the brush's width in pixels, at its heaviest
 const slant = 0.16
 const line_spacing = 640.0
+
+pub data Hand {
+  unit: F64,       // pixels to one unit of the alphabet below
+  thickness: F64,  // the brush's width in pixels, at its heaviest
+}
+
+const trial_hand = Hand { unit: 22.0, thickness: 50.0 }
 
 const wording: List<Text> = [
   "the quick brown",
@@ -59,11 +64,11 @@ const letter_gap = 3.4
 fn line_width(line: Str) -> F64 {
   var width = -letter_gap
   for letter in line.bytes { width += glyph(letter).0 + letter_gap }
-  width * unit
+  width * trial_hand.unit
 }
 
 // Puts a point such as "7,9" on the sheet, with a slant and a little of a hand's unsteadiness.
-fn place(point: Str, origin: Point, edit rng: random.Rng) -> Point {
+fn place(point: Str, origin: Point, unit: F64, edit rng: random.Rng) -> Point {
   (across, some(up)) = point.cut(',') else panic("a point has a comma")
   (some(x), some(y)) = (across.to_float(), up.to_float()) else panic("a point is two numbers")
   Point {
@@ -72,25 +77,29 @@ fn place(point: Str, origin: Point, edit rng: random.Rng) -> Point {
   }
 }
 
-fn draw_strokes(edit sheet: Bitmap, strokes: Str, origin: Point, edit rng: random.Rng) {
+// Draws a letter whose baseline starts at `origin`, and returns its width in units.
+pub fn Hand.draw(self, edit sheet: Bitmap, letter: u8, origin: Point, edit rng: random.Rng) -> F64 {
+  (width, strokes) = glyph(letter)
   for stroke in strokes.split('|') {
-    points = stroke.words().map(point => place(point, origin, edit rng))
+    points = stroke.words().map(point => place(point, origin, @unit, edit rng))
     match points {
       [] => {}
-      [dot] => brush.dab(edit sheet, dot, 0.55 * thickness)
-      else => brush.stroke(edit sheet, points, thickness)
+      [dot] => brush.dab(edit sheet, dot, 0.55 * @thickness)
+      else => brush.stroke(edit sheet, points, @thickness)
     }
   }
+
+  width
 }
 
 pub fn sheet() -> Bitmap {
   var image = Bitmap.blank(sheet_size, sheet_size), rng = random.new(1984)
+  unit = trial_hand.unit
   for index, line in wording {
     var x = (F64(sheet_size) - line_width(line)) / 2.0
     for letter in line.bytes {
-      (width, strokes) = glyph(letter)
       baseline = (F64(index) + 0.9) * line_spacing + 0.8 * unit * (rng.float() - 0.5)
-      draw_strokes(edit image, strokes, Point { x, y: baseline }, edit rng)
+      width = trial_hand.draw(edit image, letter, Point { x, y: baseline }, edit rng)
       x += (width + letter_gap) * unit
     }
   }

@@ -4,7 +4,7 @@ test "every letter of the wording can be drawn, and its line fits on the sheet" 
     expect line_width(line) < 0.95 * F64(sheet_size)
     for letter in line.bytes {
       var scrap = Bitmap.blank(64, 64)
-      draw_strokes(edit scrap, glyph(letter).1, Point { x: 0.0, y: 0.0 }, edit rng)
+      _ = trial_hand.draw(edit scrap, letter, Point { x: 0.0, y: 0.0 }, edit rng)
     }
   }
 }
