@@ -114,6 +114,13 @@ pub fn Bitmap.append_row(self, y: Size, edit bytes: List<u8>) {
   bytes.truncate(end)
 }
 
+// All of the rows, in that form.
+pub fn Bitmap.packed(self) -> List<u8> {
+  var bytes = List<u8>()
+  for y in 0..@height { @append_row(y, edit bytes) }
+  bytes
+}
+
 fn leftmost_bits(count: Int) -> u64 {
   require 1 <= count <= 64
 

@@ -1,0 +1,39 @@
+// A tile is a window of 32 by 32 pixels, which fills two 512-bit vectors. It stands for the 28 by
+// 28 pixels in its middle, its core. The two pixels around that are its margin, a copy of what the
+// neighboring tiles have there. That's enough to work out both passes of a round.
+
+pub const side = 32
+pub const margin = 2
+pub const core_side = side - 2 * margin
+
+// A row's highest bit is its leftmost pixel, and a set bit is ink.
+pub const core_columns: u32 = 0x3fff_fffc
+pub const left_seam: u32 = 0xf000_0000  // the columns that the tile on the left has too
+pub const right_seam: u32 = 0x0000_000f
+
+pub type Line = Int where 0 <= it < side  // a row or a column of a tile
+
+// Lane k has rows 2k and 2k + 1. So of the rows above and below each row, one is in the same lane.
+pub type Lanes = [u32; 16]
+pub data Tile { even: Lanes, odd: Lanes }
+
+pub const blank = Tile { even: [0; 16], odd: [0; 16] }
+
+pub inline fn Tile.row(self, y: Line) -> u32 {
+  if y % 2 == 0 { @even[y / 2] } else { @odd[y / 2] }
+}
+
+// Whether there's ink in the rows that the tile above has too.
+pub fn Tile.has_top_seam(self) -> Bool { (@even[0] | @odd[0] | @even[1] | @odd[1]) != 0 }
+pub fn Tile.has_bottom_seam(self) -> Bool { (@even[14] | @odd[14] | @even[15] | @odd[15]) != 0 }
+
+// Where a tile is on the sheet. A band is a row of tiles.
+pub data Place { band: Size, column: Size }
+
+// The sheet's coordinates of the tile's top left pixel. The columns begin and end outside the
+// sheet, so ink in a side seam always has a tile on both sides.
+pub fn Place.left(self) -> Int { @column * core_side - 2 * margin }
+pub fn Place.top(self) -> Int { @band * core_side - margin }
+
+pub fn columns_for(width: Size) -> Size { (width + 2 * margin).ceil_div(core_side) }
+pub fn bands_for(height: Size) -> Size { height.ceil_div(core_side) }
