@@ -1,20 +1,34 @@
-// Zhang-Suen's tests as bit logic, on 64 pixels at once. Nothing here counts or branches, so the
+// Zhang-Suen's tests as bit logic, on 32 pixels at once. Nothing here counts or branches, so the
 // same code works on a whole vector of words.
 import ./plain
 
 // Bit k of each field is that neighbor of the pixel in bit k.
 pub data Neighbors {
-  north: u64,
-  north_east: u64,
-  east: u64,
-  south_east: u64,
-  south: u64,
-  south_west: u64,
-  west: u64,
-  north_west: u64,
+  north: u32,
+  north_east: u32,
+  east: u32,
+  south_east: u32,
+  south: u32,
+  south_west: u32,
+  west: u32,
+  north_west: u32,
 }
 
-spec fn is_set(word: u64, k: Int) -> Bool { 0 <= k < 64 and ((word >> k) & 1) == 1 }
+// The neighbors of the pixels in `row`, whose highest bit is its leftmost pixel.
+pub inline fn Neighbors.of(above: u32, row: u32, below: u32) -> Neighbors {
+  Neighbors {
+    north: above,
+    north_east: above <<% 1,
+    east: row <<% 1,
+    south_east: below <<% 1,
+    south: below,
+    south_west: below >> 1,
+    west: row >> 1,
+    north_west: above >> 1,
+  }
+}
+
+spec fn is_set(word: u32, k: Int) -> Bool { 0 <= k < 32 and ((word >> k) & 1) == 1 }
 
 spec fn Neighbors.ring(self, k: Int) -> plain.Ring {
   [
@@ -30,12 +44,12 @@ spec fn Neighbors.ring(self, k: Int) -> plain.Ring {
 }
 
 // Where paper is followed by ink, among three neighbors in a row. That can't happen twice.
-inline fn run_starts(first: u64, second: u64, third: u64) -> u64 {
+inline fn run_starts(first: u32, second: u32, third: u32) -> u32 {
   (~first & second) | (~second & third)
 }
 
 // Where the ink around a pixel is in more than one run, so that removing it could cut a line.
-inline fn Neighbors.is_junction(self) -> u64 {
+inline fn Neighbors.is_junction(self) -> u32 {
   a = run_starts(@north, @north_east, @east)
   b = run_starts(@east, @south_east, @south)
   c = run_starts(@south, @south_west, @west)
@@ -45,7 +59,7 @@ inline fn Neighbors.is_junction(self) -> u64 {
 
 // Where a single run of ink has 2 to 6 pixels. Sides and corners alternate around the ring, so a
 // run has at least two if it has one of each, and at most six if it lacks one of each.
-inline fn Neighbors.has_two_to_six(self) -> u64 {
+inline fn Neighbors.has_two_to_six(self) -> u32 {
   any_side = @north | @east | @south | @west
   any_corner = @north_east | @south_east | @south_west | @north_west
   all_sides = @north & @east & @south & @west
@@ -54,8 +68,8 @@ inline fn Neighbors.has_two_to_six(self) -> u64 {
 }
 
 // The pixels that a pass removes, if they're ink.
-pub inline fn Neighbors.removable(self, is_first_pass: Bool) -> u64 {
-  claim every k in 0..64 {
+pub inline fn Neighbors.removable(self, is_first_pass: Bool) -> u32 {
+  claim every k in 0..32 {
     is_set(result, k) == plain.is_removed(@ring(k), is_first_pass)
   }
 
@@ -70,8 +84,8 @@ pub inline fn Neighbors.removable(self, is_first_pass: Bool) -> u64 {
 
 // Among the pixels that a pass removes, those with just two ink neighbors. A longer run would have
 // two sides or two corners.
-pub inline fn Neighbors.is_tip(self) -> u64 {
-  claim every k in 0..64 {
+pub inline fn Neighbors.is_tip(self) -> u32 {
+  claim every k in 0..32 {
     if plain.is_removed(@ring(k), true) or plain.is_removed(@ring(k), false) {
       is_set(result, k) == (plain.ink_neighbors(@ring(k)) == 2)
     }

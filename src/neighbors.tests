@@ -1,7 +1,7 @@
 import ./plain
 
-// Gives the pixel in one bit these neighbors, and gives the other 63 pixels the opposite ones.
-fn neighbors_at(bit: u64, ring: plain.Ring) -> Neighbors {
+// Gives the pixel in one bit these neighbors, and gives the other 31 pixels the opposite ones.
+fn neighbors_at(bit: u32, ring: plain.Ring) -> Neighbors {
   words = ring.map(is_ink => if is_ink { bit } else { ~bit })
   Neighbors {
     north: words[0],
@@ -17,7 +17,7 @@ fn neighbors_at(bit: u64, ring: plain.Ring) -> Neighbors {
 
 test "the bit logic agrees with the plain rule on all 256 neighborhoods" {
   is_first_pass = each(true, false)
-  bit = u64(1) << each(0, 31, 63)
+  bit = u32(1) << each(0, 15, 31)
   for pattern in 0..256 {
     var ring = [false; 8]
     for i in 0..8 { ring[i] = ((pattern >> i) & 1) == 1 }

@@ -10,20 +10,21 @@ fn expect_the_rules(scan: Bitmap) {
 }
 
 test "solid ink, at sizes around the edges of words and tiles" {
-  (width, height) = (each(1, 2, 63, 64, 65, 255, 256, 257), each(1, 2, 15, 16, 17))
+  (width, height) =
+    (each(1, 2, 24, 25, 26, 27, 63, 64, 65, 255, 256, 257), each(1, 2, 15, 16, 17, 28, 29, 31))
   expect_the_rules(painted_where(width, height, (_, _) => true))
 }
 
 test "noise of any density" (width: u8, height: u8, density: u8, seed: u32) {
-  expect_the_rules(noise(1 + Int(width), 1 + height % 20, F64(density) / 255.0, seed))
+  expect_the_rules(noise(1 + Int(width), 1 + height % 64, F64(density) / 255.0, seed))
 }
 
-test "blots where tiles meet" (seed: u32) { expect_the_rules(blots(280, 50, 256, seed)) }
+test "blots where tiles meet" (seed: u32) { expect_the_rules(blots(280, 70, 256, seed)) }
 
 // The diagonal has one free end, and wears away a pixel at a time from there. So the change travels
 // into tiles where nothing has happened for many passes.
 test "a change wakes the tiles that it moves into" {
-  (step_x, step_y, offset) = (each(-1, 1), each(-1, 1), each(0, 1, 7))
+  (step_x, step_y, offset) = (each(-1, 1), each(-1, 1), each(-2, 0, 1, 7))
   var scan = Bitmap.blank(300, 64)
   for i in -24..24 {
     (x, y) = (256 + offset + i * step_x, 32 + i * step_y)

@@ -1,6 +1,7 @@
 // A tile is a window of 32 by 32 pixels, which fills two 512-bit vectors. It stands for the 28 by
 // 28 pixels in its middle, its core. The two pixels around that are its margin, a copy of what the
 // neighboring tiles have there. That's enough to work out both passes of a round.
+import arrays
 
 pub const side = 32
 pub const margin = 2
@@ -16,6 +17,9 @@ pub type Line = Int where 0 <= it < side  // a row or a column of a tile
 // Lane k has rows 2k and 2k + 1. So of the rows above and below each row, one is in the same lane.
 pub type Lanes = [u32; 16]
 pub data Tile { even: Lanes, odd: Lanes }
+
+// The core's pixels, in either the even rows or the odd ones.
+pub const core: Lanes = arrays.filled_by(k => if 1 <= k <= 14 { core_columns } else { 0 })
 
 pub const blank = Tile { even: [0; 16], odd: [0; 16] }
 

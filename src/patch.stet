@@ -1,0 +1,140 @@
+// A cluster's tiles laid out in one list, and the loop that works on them until nothing changes.
+import masks
+import ./clusters { Cluster }
+import ./tile { Lanes, Place, Tile, core_columns, margin, side }
+
+// The positions in the list of the tiles above and below. With no such tile it's 0, a blank one.
+pub data Link { above: u32, below: u32 }
+
+// The tiles are in reading order, between two blank ones. Those beside a tile in the list serve as
+// its neighbors: either they are, or else the seam between them is blank, as the true one is.
+pub type Patch {
+  pub readonly tiles: List<Tile>,
+  pub readonly places: List<Place>,
+  pub readonly links: List<Link>,
+}
+
+const nowhere = Place { band: 0, column: 0 }
+
+pub fn Patch.new(take cluster: Cluster) -> Patch {
+  cluster.spans.sort_by(span => (span.start.band, span.start.column))
+  size = cluster.spans.sum(span => span.tiles.size) + 2
+  var tiles = List<Tile>(), places = List<Place>()
+  tiles.reserve_exact(size)
+  places.reserve_exact(size)
+  tiles.push(tile.blank)
+  places.push(nowhere)
+  for span in take cluster.spans {
+    tiles.extend(span.tiles)
+    for i in 0..span.tiles.size {
+      places.push(Place { ..span.start, column: span.start.column + i })
+    }
+  }
+
+  tiles.push(tile.blank)
+  places.push(nowhere)
+
+  var links = List.filled(size, Link { above: 0, below: 0 }), above: Size = 1
+  for i in 1..size - 1 {
+    wanted = (places[i].band - 1, places[i].column)
+    while (places[above].band, places[above].column) < wanted { above += 1 }
+    if (places[above].band, places[above].column) == wanted {
+      links[i].above = u32(above)
+      links[above].below = u32(i)
+    }
+  }
+
+  Patch { tiles, places, links }
+}
+
+// Brings the margins of these tiles up to date. The sides go first, so that the rows that are then
+// taken from above and below bring the corners with them.
+pub inline fn Patch.refresh_margins(self, edit tiles: [Tile], due: [u32]) {
+  for i in due {
+    var even = [u32(0); 16], odd = [u32(0); 16]
+    (left, own, right) = (tiles[i - 1], tiles[i], tiles[i + 1])
+    for k in 0..16 {
+      even[k] = with_sides(left.even[k], own.even[k], right.even[k])
+    }
+
+    for k in 0..16 { odd[k] = with_sides(left.odd[k], own.odd[k], right.odd[k]) }
+    tiles[i] = Tile { even, odd }
+  }
+
+  for i in due {
+    link = @links[i]
+    (tiles[i].even[0], tiles[i].odd[0]) = (tiles[link.above].even[14], tiles[link.above].odd[14])
+    (tiles[i].even[15], tiles[i].odd[15]) = (tiles[link.below].even[1], tiles[link.below].odd[1])
+  }
+}
+
+inline fn with_sides(left: u32, own: u32, right: u32) -> u32 {
+  beside = (left <<% tile.core_side) | (right >> tile.core_side)
+  (own & core_columns) | (beside & ~core_columns)
+}
+
+// The tiles that are due next. Tile i is bit (i + 1) % 32 of word (i + 1) / 32, and a word's upper
+// half takes what spills over, so that three tiles in a row are marked by one write.
+type Wakeups { words: List<u64> }
+
+inline fn Wakeups.mark(edit self, middle: u32, three: u64) {
+  @words[middle / 32] |= three << (middle % 32)
+}
+
+// Lists the marked tiles, apart from the blank ones at the ends, and returns how many there are.
+inline fn Wakeups.drain(edit self, edit due: [u32]) -> Size {
+  var count: Size = 0, spilled: u64 = 0
+  @words[0] &= ~u64(3)
+  for w, edit word in @words {
+    var marked = (word | spilled) & 0xffff_ffff
+    (spilled, word) = (word >> 32, 0)
+    while marked != 0 {
+      due[count] = u32(32 * w + marked.trailing_zeros() - 1)
+      count += 1
+      marked &= marked - 1
+    }
+  }
+
+  if count > 0 and due[count - 1] == due.size - 1 { count - 1 } else { count }
+}
+
+inline fn lanes_with(changes: Lanes, columns: u32) -> u16 {
+  masks.bitmask_x16(k => (changes[k] & columns) != 0)
+}
+
+// Runs rounds until one changes nothing. In a round, `step` gets each tile that's due, with its
+// position, and returns the tile as it should be. Only the core of that is kept. A tile is due
+// again if anything in it changed, which includes its margin.
+pub inline fn Patch.settle(self, edit tiles: [Tile], step: fn(u32, Tile) -> Tile) {
+  require tiles.size == @tiles.size, tiles.size >= 2
+
+  var due = List.filled_by(tiles.size, i => u32(i + 1)), count: Size = tiles.size - 2
+  var wakeups = Wakeups { words: List.filled(tiles.size / 32 + 1, u64(0)) }
+  while count > 0 {
+    @refresh_margins(edit tiles, due[..count])
+    for i in due[..count] {
+      var before = copy tiles[i]
+      after = step(i, before)
+      var changes = [u32(0); 16]
+      for k in 0..16 {
+        even = (before.even[k] ^ after.even[k]) & tile.core[k]
+        odd = (before.odd[k] ^ after.odd[k]) & tile.core[k]
+        changes[k] = even | odd
+        before.even[k] ^= even
+        before.odd[k] ^= odd
+      }
+
+      tiles[i] = before
+      rows = lanes_with(changes, core_columns)
+      three = u64(Int(lanes_with(changes, tile.left_seam) != 0))
+        | (u64(Int(rows != 0)) << 1)
+        | (u64(Int(lanes_with(changes, tile.right_seam) != 0)) << 2)
+      link = @links[i]
+      wakeups.mark(i, three)
+      wakeups.mark(link.above, three * u64((rows >> 1) & 1))
+      wakeups.mark(link.below, three * u64((rows >> 14) & 1))
+    }
+
+    count = wakeups.drain(edit due)
+  }
+}
