@@ -1,7 +1,14 @@
+import ./bitmap { Bitmap }
 import ./pictures { painted_where, picture }
+import ./plain
+import ./plain_losses
 import ./thinning
 
-fn losses_of(scan: Bitmap) -> List<Loss> { find(scan, thinning.thin(scan)) }
+fn losses_of(scan: Bitmap) -> List<Loss> {
+  losses = thinning.thin(scan).losses
+  expect losses == plain_losses.find(scan, plain.thin(scan))
+  losses
+}
 
 test "a dot that's erased is reported, and those that leave a point aren't" {
   scan = picture(["#..##..###", "...##..###", ".......###"])
@@ -82,7 +89,7 @@ test "a stroke at any angle gets a warning if its line comes out 12 pixels short
     stroke = Stroke { degrees, radius, has_square_ends }
     scan = stroke.image()
     thinned = thinning.thin(scan)
-    has_warning = not find(scan, thinned).is_empty()
+    has_warning = not losses_of(scan).is_empty()
     if stroke.missing_length(thinned.lines) >= 12.0 { expect has_warning }
     warnings += Int(has_warning)
   }

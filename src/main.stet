@@ -3,11 +3,11 @@ import cli
 import io
 import ./bitmap { Bitmap }
 import ./lettering
-import ./losses
+import ./losses { Loss }
 import ./pbm
 import ./plain
-import ./thinned { Thinned }
-import ./thinning
+import ./plain_losses
+import ./thinning { Outcome }
 
 // Thins thick lettering down to center lines for engraving. Images are PBM files.
 type Command =
@@ -50,14 +50,21 @@ fn write_image(path: Path?, image: Bitmap) {
   io.save_or_print(path, add => add(pbm.encode(image))) catch cause { fail WriteFailed { cause } }
 }
 
-fn warn_of_losses(scan: Bitmap, thinned: Thinned) {
-  for loss in losses.find(scan, thinned) { io.print_error("centerline: warning: {loss.message()}") }
+fn warn_of(losses: [Loss]) {
+  for some_losses in losses.chunks(256) {
+    io.print_error(some_losses.map(loss => "centerline: warning: {loss.message()}").join("\n"))
+  }
+}
+
+fn thin_plainly(scan: Bitmap) -> Outcome {
+  thinned = plain.thin(scan)
+  Outcome { losses: plain_losses.find(scan, thinned), lines: thinned.lines }
 }
 
 fn thin_file(scan_path: Path?, lines_path: Path?, options: ThinOptions) {
   scan = pbm.decode(read_scan(scan_path, lines_path))
-  thinned = if options.plain { plain.thin(scan) } else { thinning.thin(scan) }
-  warn_of_losses(scan, thinned)
+  thinned = if options.plain { thin_plainly(scan) } else { thinning.thin(scan) }
+  warn_of(thinned.losses)
   write_image(lines_path, thinned.lines)
 }
 
@@ -71,7 +78,7 @@ fn run_trial(sheet_path: Path?, lines_path: Path?) {
   start = Clock.monotonic()
   thinned = thinning.thin(sheet)
   elapsed = Clock.monotonic() - start
-  warn_of_losses(sheet, thinned)
+  warn_of(thinned.losses)
   if lines_path is some(path) { write_image(path, thinned.lines) }
 
   (before, after) = (sheet.ink_count().with_commas(), thinned.lines.ink_count().with_commas())

@@ -7,9 +7,7 @@ import ./tile { Tile }
 // Runs one pass over a tile, and adds the removed pixels that were tips to `tips`. The outermost
 // pixels lack some of their neighbors, so each pass spoils one more pixel of the margin.
 inline fn peel(edit ink: Tile, edit tips: Tile, is_first_pass: Bool) {
-  var above = [u32(0); 16], below = [u32(0); 16]
-  for k in 0..16 { above[k] = ink.odd[(k + 15) % 16] }
-  for k in 0..16 { below[k] = ink.even[(k + 1) % 16] }
+  (above, below) = (ink.above_even(), ink.below_odd())
   for k in 0..16 {
     even = Neighbors.of(above[k], ink.even[k], ink.odd[k])
     odd = Neighbors.of(ink.even[k], ink.odd[k], below[k])

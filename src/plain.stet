@@ -1,7 +1,11 @@
 // Zhang-Suen thinning as the 1984 paper gives it, one pixel at a time. This is what the fast
 // version is checked against, so the two must not share any of their logic.
 import ./bitmap { Bitmap }
-import ./thinned { Thinned }
+
+pub data Thinned {
+  lines: Bitmap,
+  tips: Bitmap,  // the pixels that had only two ink neighbors when they were removed
+}
 
 // A pixel's eight neighbors, clockwise from north, with true for ink. The paper calls them P2 to
 // P9.

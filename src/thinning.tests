@@ -1,10 +1,13 @@
 import ./pictures { blots, noise, painted_where }
 import ./plain
+import ./plain_losses
 
 fn expect_the_rules(scan: Bitmap) {
   thinned = thin(scan)
   lines = thinned.lines
-  expect thinned == plain.thin(scan)
+  expected = plain.thin(scan)
+  expect lines == expected.lines
+  expect thinned.losses == plain_losses.find(scan, expected)
   expect thin(lines).lines == lines
   for i, word in lines.words { expect (word & ~scan.words[i]) == 0 }
 }

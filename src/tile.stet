@@ -2,6 +2,7 @@
 // 28 pixels in its middle, its core. The two pixels around that are its margin, a copy of what the
 // neighboring tiles have there. That's enough to work out both passes of a round.
 import arrays
+import masks
 
 pub const side = 32
 pub const margin = 2
@@ -26,6 +27,22 @@ pub const blank = Tile { even: [0; 16], odd: [0; 16] }
 pub inline fn Tile.row(self, y: Line) -> u32 {
   if y % 2 == 0 { @even[y / 2] } else { @odd[y / 2] }
 }
+
+pub inline fn Tile.without(self, other: Tile) -> Tile {
+  Tile {
+    even: arrays.filled_by(k => @even[k] & ~other.even[k]),
+    odd: arrays.filled_by(k => @odd[k] & ~other.odd[k]),
+  }
+}
+
+// A bit for each lane whose core has ink, in an even row or an odd one.
+pub inline fn Tile.inked_lanes(self) -> u16 {
+  masks.bitmask_x16(k => ((@even[k] | @odd[k]) & core[k]) != 0)
+}
+
+// The rows above the even ones, and those below the odd ones. The tile's ends wrap around.
+pub inline fn Tile.above_even(self) -> Lanes { arrays.filled_by(k => @odd[(k + 15) % 16]) }
+pub inline fn Tile.below_odd(self) -> Lanes { arrays.filled_by(k => @even[(k + 1) % 16]) }
 
 // Whether there's ink in the rows that the tile above has too.
 pub fn Tile.has_top_seam(self) -> Bool { (@even[0] | @odd[0] | @even[1] | @odd[1]) != 0 }

@@ -1,0 +1,173 @@
+// Finds what thinning one patch erased that the engraver would miss. plain_losses.stet has the same
+// rules in a simpler form, and the reasons for them.
+import cpu/simd512
+import ./losses { Loss }
+import ./marks { Bounds }
+import ./patch { Patch }
+import ./peeling { Peeled }
+import ./runs { Run, Spot }
+import ./tile { Tile, core_side, margin }
+
+// A loss, and the column of the first pixel in its top row.
+pub data Finding { loss: Loss, first_column: Size }
+
+// Lists the erased marks and then the worn diagonals, each in the order of their first pixels.
+pub fn in_order(take findings: List<Finding>) -> List<Loss> {
+  findings.sort_by(finding => match finding.loss {
+    :erased_mark(bounds) => (0, bounds.top, finding.first_column)
+    :worn_diagonal(bounds) => (1, bounds.top, finding.first_column)
+  })
+
+  findings.map(finding => finding.loss)
+}
+
+fn bounds_of(mark: [Run]) -> Bounds {
+  var left = mark[0].left, right = mark[0].right
+  for run in mark { (left, right) = (min(left, run.left), max(right, run.right)) }
+  Bounds { left, top: mark[0].y, right, bottom: mark[mark.size - 1].y }
+}
+
+inline fn widened(row: u32) -> u32 { row | (row <<% 1) | (row >> 1) }
+
+// The ink in a row that touches `near`. A carry takes that on to the left end of each run.
+inline fn touched(ink: u32, near: u32) -> u32 {
+  seeds = ink & widened(near)
+  seeds | (ink & ~(ink +% seeds))
+}
+
+// Spreads through a tile's ink, as far as that's connected.
+inline fn flooded(start: Tile, ink: Tile) -> Tile {
+  var reached = copy start
+  loop {
+    before = reached
+    above = reached.above_even()
+    for k in 0..16 {
+      near = reached.even[k] | reached.odd[k] | (if k == 0 { 0 } else { above[k] })
+      reached.even[k] = touched(ink.even[k], near)
+    }
+
+    below = reached.below_odd()
+    for k in 0..16 {
+      near = reached.even[k] | reached.odd[k] | (if k == 15 { 0 } else { below[k] })
+      reached.odd[k] = touched(ink.odd[k], near)
+    }
+
+    if reached.without(before).inked_lanes() == 0 { return reached }
+  }
+}
+
+// The runs of the scan's ink that isn't connected to any of the lines.
+simd fn erased_runs(scan: Patch, take reached: List<Tile>) -> List<Run> {
+  simd512.enable()
+  scan.settle(edit reached, (i, before) => flooded(before, scan.tiles[i]))
+  var found = List<Run>()
+  for i, ink in scan.tiles {
+    runs.add_core(edit found, ink.without(reached[i]), i, scan.places[i])
+  }
+
+  found
+}
+
+// The pixels of a row that have at least two ink neighbors.
+inline fn crowded(above: u32, row: u32, below: u32) -> u32 {
+  var one = above | below, two = above & below
+  for near in [above <<% 1, above >> 1, row <<% 1, row >> 1, below <<% 1, below >> 1] {
+    two |= one & near
+    one |= near
+  }
+
+  row & two
+}
+
+// Leaves out the marks of one or two pixels, which most tips are.
+inline fn without_specks(ink: Tile) -> Tile {
+  var middles = tile.blank, kept = tile.blank
+  (above, below) = (ink.above_even(), ink.below_odd())
+  for k in 0..16 {
+    middles.even[k] = crowded(above[k], ink.even[k], ink.odd[k])
+    middles.odd[k] = crowded(ink.even[k], ink.odd[k], below[k])
+  }
+
+  (middles_above, middles_below) = (middles.above_even(), middles.below_odd())
+  for k in 0..16 {
+    both = middles.even[k] | middles.odd[k]
+    kept.even[k] = ink.even[k] & widened(both | middles_above[k])
+    kept.odd[k] = ink.odd[k] & widened(both | middles_below[k])
+  }
+
+  kept
+}
+
+simd fn trail_runs(scan: Patch, take tips: List<Tile>) -> List<Run> {
+  simd512.enable()
+  var inked = List<u32>(), found = List<Run>()
+  for i, ink in tips {
+    if ink.inked_lanes() != 0 { inked.push(u32(i)) }
+  }
+
+  scan.refresh_margins(edit tips, List.filled_by(tips.size - 2, i => u32(i + 1)))
+  for i in inked {
+    runs.add_core(edit found, without_specks(tips[i]), i, scan.places[i])
+  }
+
+  found
+}
+
+// The number of steps from an ink pixel to paper in one direction, or `limit` if that's less.
+inline fn steps_to_paper(scan: Patch, from: Spot, step_x: Int, step_y: Int, limit: Int) -> Int {
+  var at = from.tile, x: Int = from.x, y: Int = from.y
+  for steps in 1..limit {
+    (x, y) = (x + step_x, y + step_y)
+    if ((scan.tiles[at].row(y) <<% x) >> 31) == 0 { return steps }
+
+    // Ink in the margin is in a neighbor's core.
+    if x < margin { (at, x) = (at - 1, x + core_side) }
+    if x >= margin + core_side { (at, x) = (at + 1, x - core_side) }
+    if y < margin { (at, y) = (scan.links[at].above, y + core_side) }
+    if y >= margin + core_side { (at, y) = (scan.links[at].below, y - core_side) }
+  }
+
+  limit
+}
+
+// The smallest radius at which one of eight points around a pixel is paper. As the radius grows,
+// each point walks away from the pixel, and the diagonal ones take five steps in seven.
+fn depth(scan: Patch, from: Spot) -> Int {
+  var radius = 1 << 56  // more than any image's side
+  for (x, y) in [(0, -1), (0, 1), (-1, 0), (1, 0)] {
+    radius = steps_to_paper(scan, from, x, y, radius)
+  }
+
+  for (x, y) in [(-1, -1), (1, 1), (-1, 1), (1, -1)] {
+    radius = min(radius, (7 * steps_to_paper(scan, from, x, y, radius)).ceil_div(5))
+  }
+
+  radius
+}
+
+fn is_notable(scan: Patch, trail: [Run], bounds: Bounds) -> Bool {
+  diagonal_steps = min(bounds.width(), bounds.height())
+  if diagonal_steps < 3 { return false }
+
+  // Each depth can only count against a trail, and those at its two ends usually settle it.
+  var shallowest = depth(scan, trail[trail.size - 1].start), deepest = shallowest
+  trail[..trail.size - 1].all(run => {
+    here = depth(scan, run.start)
+    (shallowest, deepest) = (min(shallowest, here), max(deepest, here))
+    level_steps = max(bounds.width(), bounds.height()) - (deepest - shallowest)
+    min(diagonal_steps, level_steps) >= min(deepest + 2, 8)
+  })
+}
+
+pub fn inspect(scan: Patch, take peeled: Peeled, edit findings: List<Finding>) {
+  runs.for_each_mark(erased_runs(scan, take peeled.lines), mark => {
+    findings.push(Finding { loss: :erased_mark(bounds_of(mark)), first_column: mark[0].left })
+  })
+
+  runs.for_each_mark(trail_runs(scan, take peeled.tips), trail => {
+    bounds = bounds_of(trail)
+    if is_notable(scan, trail, bounds) {
+      findings.push(Finding { loss: :worn_diagonal(bounds), first_column: trail[0].left })
+    }
+  })
+}

@@ -1,0 +1,55 @@
+// Finds the losses a pixel at a time, on the whole image. This is what inspection.stet is checked
+// against, so the two must not share any of their logic.
+import ./bitmap { Bitmap }
+import ./losses { Loss }
+import ./marks { Run }
+import ./plain { Thinned }
+
+// Nearly every stroke loses a few pixels at its ends. This is how many it takes to be worth a
+// warning, in a stroke whose middle is this far from paper.
+fn notable_length(middle_depth: Int) -> Int { min(middle_depth + 2, 8) }
+
+// Whether eight points on a circle around this pixel are all ink.
+fn is_ringed(scan: Bitmap, x: Size, y: Size, radius: Int) -> Bool {
+  slant = radius * 5 / 7  // about radius / √2
+  [-1, 1].all(sign => {
+    scan.has_ink(x + sign * radius, y)
+      and scan.has_ink(x, y + sign * radius)
+      and scan.has_ink(x + sign * slant, y - slant)
+      and scan.has_ink(x + sign * slant, y + slant)
+  })
+}
+
+// Roughly how far it is from this pixel to paper.
+fn depth(scan: Bitmap, x: Size, y: Size) -> Int {
+  var radius = 1
+  while is_ringed(scan, x, y, radius) { radius += 1 }
+  radius
+}
+
+// A diagonal that thins to two pixels thick is then eaten from its end, which leaves a trail of
+// removed tips. So does a stroke's square corner, but that trail only leads from the edge to the
+// middle, and is no loss. So a trail is judged by its length, less the depth that it gains.
+fn is_notable(scan: Bitmap, trail: [Run]) -> Bool {
+  bounds = marks.bounds_of(trail)
+  diagonal_steps = min(bounds.width(), bounds.height())
+  if diagonal_steps < notable_length(1) { return false }  // Most trails need no measuring.
+
+  depths = trail.map(run => depth(scan, run.left, run.y)).sorted()
+  (shallowest, deepest) = (depths[0], depths[depths.size - 1])
+  level_steps = max(bounds.width(), bounds.height()) - (deepest - shallowest)
+  min(diagonal_steps, level_steps) >= notable_length(deepest)
+}
+
+pub fn find(scan: Bitmap, thinned: Thinned) -> List<Loss> {
+  var losses = List<Loss>()
+  marks.for_each(marks.untouched_by(scan, thinned.lines), mark => {
+    losses.push(:erased_mark(marks.bounds_of(mark)))
+  })
+
+  marks.for_each(thinned.tips, trail => {
+    if is_notable(scan, trail) { losses.push(:worn_diagonal(marks.bounds_of(trail))) }
+  })
+
+  losses
+}
