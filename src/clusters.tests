@@ -6,11 +6,10 @@ import ./tile { Place }
 
 // Returns each cluster's places, in the order that the clusters are completed.
 fn places_in(image: Bitmap) -> List<List<Place>> {
-  packed = image.packed()
   var cutter = Cutter(image.width, image.height), finder = Finder(), found = List<Cluster>()
   for band in 0..tile.bands_for(image.height) {
     (open_from, known) = (finder.first_open_band() else band, found.size)
-    spans = cutter.cut(band, (at, edit into) => into.copy_from(packed[at..at + into.size]))
+    spans = cutter.cut(band, (at, edit into) => image.read(at, edit into))
     finder.add(spans, cluster => found.push(cluster))
     expect found[known..].all(cluster => cluster.first_band >= open_from)
   }

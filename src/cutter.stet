@@ -1,5 +1,6 @@
 // Cuts an image into tiles, a band at a time, and leaves out those that are blank.
 import cpu/simd512
+import ./bitmap
 import ./tile { Place, Tile, side }
 
 // Tiles side by side, each of which shares ink with the next.
@@ -17,7 +18,7 @@ pub type Cutter {
 }
 
 pub fn Cutter.new(width: Size, height: Size) -> Cutter {
-  (row_bytes, slack) = (width.ceil_div(8), slack_before + slack_after)
+  (row_bytes, slack) = (bitmap.row_bytes(width), slack_before + slack_after)
   Cutter {
     width,
     height,
@@ -53,7 +54,7 @@ inline fn Cutter.window(self, column: Size) -> Window {
 inline fn Window.of(self, row: [u8]) -> u32 { u32.wrap(row.load_be64(@at) >> @shift) & @inside }
 
 fn Cutter.span(self, start: Place, count: Size) -> Span {
-  row_bytes = @width.ceil_div(8)
+  row_bytes = bitmap.row_bytes(@width)
   var tiles = List.filled(count, tile.blank)
   for i in 0..count {
     window = @window(start.column + i)
@@ -72,7 +73,7 @@ fn Cutter.span(self, start: Place, count: Size) -> Span {
 pub fn Cutter.cut<E>(edit self, band: Size, read: fn(Size, edit [u8]) fails E) -> List<Span> {
   require band < tile.bands_for(@height)
 
-  (top, row_bytes) = (Place { band, column: 0 }.top(), @width.ceil_div(8))
+  (top, row_bytes) = (Place { band, column: 0 }.top(), bitmap.row_bytes(@width))
   (first, end) = (max(-top, 0), min(@height - top, side))
   edit rows = @rows[slack_before..]
   rows[..first * row_bytes].fill(0)

@@ -2,11 +2,10 @@ import ./pictures { noise }
 
 test "each tile that has ink is cut exactly, and no other" (width: u8, density: u8, seed: u32) {
   image = noise(1 + Int(width), 1 + seed % 70, (F64(density) / 255.0).powi(6), seed)
-  packed = image.packed()
   var cutter = Cutter(image.width, image.height)
   for band in 0..tile.bands_for(image.height) {
     var tiles = List.filled(tile.columns_for(image.width), tile.blank)
-    spans = cutter.cut(band, (at, edit into) => into.copy_from(packed[at..at + into.size]))
+    spans = cutter.cut(band, (at, edit into) => image.read(at, edit into))
     for span in spans {
       expect not span.tiles.has(tile.blank)
       tiles[span.start.column..][..span.tiles.size].copy_from(span.tiles)

@@ -1,5 +1,6 @@
 // The command line. This is the only module that reads or writes anything.
 import cli
+import file_changes
 import io
 import ./bitmap { Bitmap }
 import ./lettering
@@ -26,6 +27,7 @@ data TrialOptions {
 Command is cli.Cli
 
 type WouldOverwrite {}
+type ReadFailed { cause: io.Error }
 type WriteFailed { cause: io.Error }
 
 fn refuse_to_overwrite(scan: io.Stat?, lines_path: Path?) {
@@ -33,21 +35,73 @@ fn refuse_to_overwrite(scan: io.Stat?, lines_path: Path?) {
   if io.stat(path) is some(target) and target.is_same_file(original) { fail WouldOverwrite {} }
 }
 
-// With no path, this reads standard input, which may also be redirected from the output's file.
-fn read_scan(scan_path: Path?, lines_path: Path?) -> List<u8> {
-  if scan_path is some(path) {
-    refuse_to_overwrite(io.stat(path), lines_path)
-    return io.reader(path).read_all()
+// A raw file is read as it's needed. Any other scan is read whole.
+type Scan = on_disk(io.File, pbm.Header) | in_memory(Bitmap)
+
+// A file with a longer header than this, or more after its pixels, is read whole.
+const peek_bytes = 4096
+
+fn read_exactly(file: io.File, at: Size, edit into: [u8]) {
+  if file.read_at(at, edit into) < into.size { fail file.error(:busy) }  // It has just been cut.
+}
+
+fn read_part(file: io.File, from: Size, to: Size) -> List<u8> {
+  var bytes = List.filled(to - from, u8(0))
+  read_exactly(file, from, edit bytes)
+  bytes
+}
+
+// Returns the header of a raw file that's sure to be sound, without reading its pixels.
+fn sound_raw_header(file: io.File) -> pbm.Header? {
+  size = file.size()
+  header = pbm.header(read_part(file, 0, min(size, peek_bytes))) catch pbm.Problem(_) {
+    return none
   }
 
-  redirected = io.open_stdin() else return io.read_stdin()
+  if not header.is_raw { return none }
+  end = header.raw_end(size)
+  if size - end > peek_bytes { return none }
+  pbm.check_ending(read_part(file, end, size))
+  header
+}
+
+// With no path, this reads standard input, which may also be redirected from the output's file.
+fn open_scan(scan_path: Path?, lines_path: Path?) -> Scan {
+  if scan_path is some(path) {
+    stat = io.stat(path)
+    refuse_to_overwrite(stat, lines_path)
+    if stat?.kind == :file {
+      file = io.open(path)
+      if sound_raw_header(file) is some(header) { return :on_disk(file, header) }
+    }
+
+    return :in_memory(pbm.decode(io.reader(path).read_all()))
+  }
+
+  redirected = io.open_stdin() else return :in_memory(pbm.decode(io.read_stdin()))
   refuse_to_overwrite(redirected.stat(), lines_path)
-  redirected.read_all()
+  :in_memory(pbm.decode(redirected.read_all()))
+}
+
+fn Scan.into_image(take self) -> Bitmap {
+  match take self {
+    :on_disk(file, header) => {
+      rows =
+        read_part(file, header.size, header.size + header.height * bitmap.row_bytes(header.width))
+      Bitmap.of_rows(header.width, header.height, rows)
+    }
+    :in_memory(image) => image
+  }
 }
 
 // With no path, this writes to standard output. A file is replaced whole or not at all.
 fn write_image(path: Path?, image: Bitmap) {
-  io.save_or_print(path, add => add(pbm.encode(image))) catch cause { fail WriteFailed { cause } }
+  io.save_or_print(path, add => {
+    add(pbm.raw_header(image.width, image.height))
+    add(image.rows)
+  }) catch cause {
+    fail WriteFailed { cause }
+  }
 }
 
 fn warn_of(losses: [Loss]) {
@@ -61,9 +115,44 @@ fn thin_plainly(scan: Bitmap) -> Outcome {
   Outcome { losses: plain_losses.find(scan, thinned), lines: thinned.lines }
 }
 
+// Thins from file to file, without holding either image. Returns false, having done nothing, if it
+// can't begin to replace a plain file at this path.
+fn try_streaming(scan: io.File, header: pbm.Header, path: Path) -> Bool {
+  if io.stat(path) is some(target) and target.kind != :file { return false }
+  var has_begun = false
+  file_changes.save_by_writer(path, out => {
+    has_begun = true
+
+    // After a failed write, the save fails as a whole. The warnings are still given first.
+    out.add(pbm.raw_header(header.width, header.height)) catch _ {}
+    warn_of(
+      thinning.stream(
+        header.width,
+        header.height,
+        (at, edit into) => read_exactly(scan, header.size + at, edit into) catch cause {
+          fail ReadFailed { cause }
+        },
+        rows => out.add(rows) catch _ {},
+      )
+    )
+  }) catch failure {
+    match failure {
+      ReadFailed(read) => fail read.cause
+      io.Error(cause) => if has_begun { fail WriteFailed { cause } }
+    }
+  }
+
+  has_begun
+}
+
 fn thin_file(scan_path: Path?, lines_path: Path?, options: ThinOptions) {
-  scan = pbm.decode(read_scan(scan_path, lines_path))
-  thinned = if options.plain { thin_plainly(scan) } else { thinning.thin(scan) }
+  scan = open_scan(scan_path, lines_path)
+  if not options.plain and scan is :on_disk(file, header) and lines_path is some(path) {
+    if try_streaming(file, header, path) { return }
+  }
+
+  image = scan.into_image()
+  thinned = if options.plain { thin_plainly(image) } else { thinning.thin(image) }
   warn_of(thinned.losses)
   write_image(lines_path, thinned.lines)
 }

@@ -2,6 +2,7 @@
 import server/scenarios {
   CommandResult, check_all_or_nothing, read_file, read_file_bytes, run_command, write_file,
 }
+import ./pictures { blots }
 
 const bar = "P1 8 3 11111111 11111111 11111111"
 const bar_lines = "P4\n8 3\n\0\u{7c}\0"
@@ -75,5 +76,62 @@ test "a diagonal that wears away gets a warning, from either version" with scena
     expect run_command("thin - lines.pbm {each("", "--plain")}", input: scan) == CommandResult {
       stderr: "centerline: warning: the line of a diagonal stroke wore away, at x 0 to 3, y 0 to 3\n",
     }
+  })
+}
+
+test "a raw file gives the same lines and warnings by either version" (seed: u32) with scenarios {
+  with_tool(() => {
+    write_file("scan.pbm", pbm.encode(blots(60, 70, 30, seed)))
+    expected = run_command("thin scan.pbm plain.pbm --plain")
+    expect run_command("thin scan.pbm lines.pbm") == expected
+    expect read_file_bytes("lines.pbm") == read_file_bytes("plain.pbm")
+  })
+}
+
+// Two rows of "##......", padded as given.
+fn raw_dot(comment: Str = "", ending: Str = "") -> List<u8> {
+  concat(["P4\n#{comment}\n8 2\n", [u8(0xc0), 0xc0], ending])
+}
+
+const dot_warning =
+  "centerline: warning: a dot or stroke was erased completely, at x 0 to 1, y 0 to 1\n"
+
+test "a raw file may have a header or an ending of any length" with scenarios {
+  with_tool(() => {
+    write_file("dot.pbm", raw_dot("x".repeat(each(0, 4087, 4088)), "\n".repeat(each(0, 1, 4097))))
+    expect run_command("thin dot.pbm lines.pbm") == CommandResult { stderr: dot_warning }
+    expect read_file("lines.pbm") == "P4\n8 2\n\0\0"
+    expect run_command("thin dot.pbm -")
+      == CommandResult { stdout: "P4\n8 2\n\0\0", stderr: dot_warning }
+  })
+}
+
+test "a damaged raw file is refused before anything is written" with scenarios {
+  with_tool(() => {
+    write_file("lines.pbm", "earlier")
+    write_file("dot.pbm", raw_dot()[..10])
+    expect run_command("thin dot.pbm lines.pbm")
+      == refusal(1, "the file ends before the image does")
+    write_file("dot.pbm", raw_dot(ending: " ".repeat(each(0, 4096)) + "x"))
+    expect run_command("thin dot.pbm lines.pbm")
+      == refusal(1, "there's more data after the image, such as a second page")
+    expect read_file("lines.pbm") == "earlier"
+  })
+}
+
+test "a raw file's warnings are given even if its lines can't be written" with scenarios {
+  with_tool(() => {
+    write_file("dot.pbm", raw_dot())
+    problem = refusal(3, "couldn't write the image: \"x/lines.pbm\": no such file or folder")
+    expect run_command("thin dot.pbm x/lines.pbm")
+      == CommandResult { exit_code: 3, stderr: dot_warning + problem.stderr }
+  })
+}
+
+test "whatever fails as a raw file streams by, the lines are the old or the new" with scenarios {
+  with_tool(() => {
+    write_file("scan.pbm", pbm.encode(blots(20, 60, 10, 1)))
+    write_file("lines.pbm", "earlier")
+    check_all_or_nothing("thin scan.pbm lines.pbm")
   })
 }

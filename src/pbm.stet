@@ -44,17 +44,32 @@ fn Reader.dimension(edit self) -> Size {
   size
 }
 
-fn Reader.raw_pixels(edit self, width: Size, height: Size) -> Bitmap {
-  // This comes first, so that a header can't ask for memory that the file doesn't fill.
-  if height > @rest.size / width.ceil_div(8) { fail Problem.cut_short }
+// `size` is the header's own, in bytes.
+pub data Header { is_raw: Bool, width: Size, height: Size, size: Size }
 
-  var image = Bitmap.blank(width, height)
-  for y in 0..height {
-    image.set_row(y, @rest[..image.row_bytes()])
-    @rest = @rest[image.row_bytes()..]
-  }
+// Reads the header at the start of a file.
+pub fn header(start: [u8]) -> Header {
+  is_raw = start.starts_with("P4")
+  if not is_raw and not start.starts_with("P1") { fail Problem.not_pbm }
 
-  image
+  var reader = Reader { rest: start[2..] }
+  width = reader.dimension()
+  height = reader.dimension()
+  Header { is_raw, width, height, size: start.size - reader.rest.size }
+}
+
+// Where a raw image's pixels end. Asking this first keeps a header from claiming memory that the
+// file doesn't fill.
+pub fn Header.raw_end(self, file_size: Size) -> Size {
+  row_bytes = bitmap.row_bytes(@width)
+  if @height > (file_size - @size) / row_bytes { fail Problem.cut_short }
+  @size + @height * row_bytes
+}
+
+// Checks what follows the pixels. After raw ones, a # is more likely to be pixels that the header
+// left out than a comment.
+pub fn check_ending(rest: [u8]) {
+  if rest.skip(0, whitespace) < rest.size { fail Problem.extra_data }
 }
 
 fn Reader.plain_pixels(edit self, width: Size, height: Size) -> Bitmap {
@@ -79,22 +94,23 @@ fn Reader.plain_pixels(edit self, width: Size, height: Size) -> Bitmap {
 }
 
 pub fn decode(file: [u8]) -> Bitmap {
-  is_raw = file.starts_with("P4")
-  if not is_raw and not file.starts_with("P1") { fail Problem.not_pbm }
+  head = header(file)
+  if head.is_raw {
+    end = head.raw_end(file.size)
+    check_ending(file[end..])
+    return Bitmap.of_rows(head.width, head.height, copy file[head.size..end])
+  }
 
-  var reader = Reader { rest: file[2..] }
-  width = reader.dimension()
-  height = reader.dimension()
-  image = if is_raw { reader.raw_pixels(width, height) } else { reader.plain_pixels(width, height) }
-
-  // After raw pixels, a # is more likely to be pixels that the header left out than a comment.
-  if not is_raw { reader.skip_blanks() }
-  if reader.rest.skip(0, whitespace) < reader.rest.size { fail Problem.extra_data }
+  var reader = Reader { rest: file[head.size..] }
+  image = reader.plain_pixels(head.width, head.height)
+  reader.skip_blanks()
+  check_ending(reader.rest)
   image
 }
 
+// What comes before the rows in a raw file.
+pub fn raw_header(width: Size, height: Size) -> Text { "P4\n{width} {height}\n" }
+
 pub fn encode(image: Bitmap) -> List<u8> {
-  var file = "P4\n{image.width} {image.height}\n".into_bytes()
-  for y in 0..image.height { image.append_row(y, edit file) }
-  file
+  concat([raw_header(image.width, image.height), image.rows])
 }

@@ -9,7 +9,7 @@ fn expect_the_rules(scan: Bitmap) {
   expect lines == expected.lines
   expect thinned.losses == plain_losses.find(scan, expected)
   expect thin(lines).lines == lines
-  for i, word in lines.words { expect (word & ~scan.words[i]) == 0 }
+  for i, byte in lines.rows { expect (byte & ~scan.rows[i]) == 0 }
 }
 
 test "solid ink, at sizes around the edges of words and tiles" {
