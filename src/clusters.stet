@@ -7,6 +7,8 @@ import ./tile { Tile }
 // Usually a letter, or a speck of dust. Its spans are in no particular order.
 pub data Cluster { spans: List<Span>, first_band: Size }
 
+pub fn Cluster.tile_count(self) -> Size { @spans.sum(span => span.tiles.size) }
+
 // The columns from the first to the last in which a span shares ink with the next band, up or down.
 data Seam { first: Size, last: Size, cluster: Size }
 

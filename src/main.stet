@@ -125,16 +125,18 @@ fn try_streaming(scan: io.File, header: pbm.Header, path: Path) -> Bool {
 
     // After a failed write, the save fails as a whole. The warnings are still given first.
     out.add(pbm.raw_header(header.width, header.height)) catch _ {}
-    warn_of(
-      thinning.stream(
-        header.width,
-        header.height,
-        (at, edit into) => read_exactly(scan, header.size + at, edit into) catch cause {
-          fail ReadFailed { cause }
-        },
-        rows => out.add(rows) catch _ {},
-      )
+    (written, losses) = thinning.stream(
+      header.width,
+      header.height,
+      (at, edit into) => {
+        read_exactly(scan, header.size + at, edit into) catch cause { fail ReadFailed { cause } }
+      },
+      out.take(),
+      (edit writer, rows) => writer.add(rows) catch _ {},
     )
+
+    out = written
+    warn_of(losses)
   }) catch failure {
     match failure {
       ReadFailed(read) => fail read.cause

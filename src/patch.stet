@@ -18,7 +18,7 @@ const nowhere = Place { band: 0, column: 0 }
 
 pub fn Patch.new(take cluster: Cluster) -> Patch {
   cluster.spans.sort_by(span => (span.start.band, span.start.column))
-  size = cluster.spans.sum(span => span.tiles.size) + 2
+  size = cluster.tile_count() + 2
   var tiles = List<Tile>(), places = List<Place>()
   tiles.reserve_exact(size)
   places.reserve_exact(size)
