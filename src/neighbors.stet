@@ -43,47 +43,57 @@ spec fn Neighbors.ring(self, k: Int) -> plain.Ring {
   ]
 }
 
-// Where paper is followed by ink, among three neighbors in a row. That can't happen twice.
-inline fn run_starts(first: u32, second: u32, third: u32) -> u32 {
-  (~first & second) | (~second & third)
+// Where a corner differs from both of the sides next to it. Either the ink around the pixel is then
+// in more than one run, or the run has one pixel or seven.
+inline fn stands_out(corner: u32, side: u32, next_side: u32) -> u32 {
+  (corner ^ side) & (corner ^ next_side)
 }
 
-// Where the ink around a pixel is in more than one run, so that removing it could cut a line.
-inline fn Neighbors.is_junction(self) -> u32 {
-  a = run_starts(@north, @north_east, @east)
-  b = run_starts(@east, @south_east, @south)
-  c = run_starts(@south, @south_west, @west)
-  d = run_starts(@west, @north_west, @north)
-  (a & b) | (c & d) | ((a | b) & (c | d))
+inline fn Neighbors.turned_half_way(self) -> Neighbors {
+  Neighbors {
+    north: @south,
+    north_east: @south_west,
+    east: @west,
+    south_east: @north_west,
+    south: @north,
+    south_west: @north_east,
+    west: @east,
+    north_west: @south_east,
+  }
 }
 
-// Where a single run of ink has 2 to 6 pixels. Sides and corners alternate around the ring, so a
-// run has at least two if it has one of each, and at most six if it lacks one of each.
-inline fn Neighbors.has_two_to_six(self) -> u32 {
-  any_side = @north | @east | @south | @west
-  any_corner = @north_east | @south_east | @south_west | @north_west
-  all_sides = @north & @east & @south & @west
-  all_corners = @north_east & @south_east & @south_west & @north_west
-  any_side & any_corner & ~(all_sides | all_corners)
+inline fn Neighbors.has_odd_corners(self) -> u32 {
+  (@south_east ^ @north_west) ^ @north_east ^ @south_west
 }
 
-// The pixels that a pass removes, if they're ink.
+// The pixels that a first pass keeps. The terms are grouped in threes, since AVX-512 has one
+// instruction for any function of three vectors.
+inline fn Neighbors.kept_by_first_pass(self) -> u32 {
+  // Ink on two opposite sides, and paper on the west or the north. That's either a line through the
+  // pixel, or an edge that's left for the second pass.
+  across = (@north & @south) | (~@north & @east)
+  is_held = across & (@north ^ @west)
+
+  has_odd_one_out = stands_out(@north_east, @north, @east)
+    | stands_out(@south_east, @east, @south)
+    | stands_out(@south_west, @south, @west)
+
+  is_broken = has_odd_one_out | stands_out(@north_west, @west, @north) | is_held
+
+  // Otherwise there's at most one run. It has 2 to 6 pixels if some two opposite corners differ.
+  is_broken | ~((@south_east ^ @north_west) | @has_odd_corners())
+}
+
+// The pixels that a pass removes, if they're ink. The second pass is the first, upside down.
 pub inline fn Neighbors.removable(self, is_first_pass: Bool) -> u32 {
   claim every k in 0..32 {
     is_set(result, k) == plain.is_removed(@ring(k), is_first_pass)
   }
 
-  is_sheltered = if is_first_pass {
-    @east & @south & (@north | @west)
-  } else {
-    @north & @west & (@east | @south)
-  }
-
-  @has_two_to_six() & ~(@is_junction() | is_sheltered)
+  ~(if is_first_pass { self } else { @turned_half_way() }).kept_by_first_pass()
 }
 
-// Among the pixels that a pass removes, those with just two ink neighbors. A longer run would have
-// two sides or two corners.
+// Among the pixels that a pass removes, those with just two ink neighbors: one side and one corner.
 pub inline fn Neighbors.is_tip(self) -> u32 {
   claim every k in 0..32 {
     if plain.is_removed(@ring(k), true) or plain.is_removed(@ring(k), false) {
@@ -92,6 +102,5 @@ pub inline fn Neighbors.is_tip(self) -> u32 {
   }
 
   two_sides = (@north | @south) & (@east | @west)
-  two_corners = (@north_east | @south_west) & (@north_west | @south_east)
-  ~(two_sides | two_corners)
+  @has_odd_corners() & ~two_sides
 }

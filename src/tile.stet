@@ -41,8 +41,17 @@ pub inline fn Tile.inked_lanes(self) -> u16 {
 }
 
 // The rows above the even ones, and those below the odd ones. The tile's ends wrap around.
-pub inline fn Tile.above_even(self) -> Lanes { arrays.filled_by(k => @odd[(k + 15) % 16]) }
-pub inline fn Tile.below_odd(self) -> Lanes { arrays.filled_by(k => @even[(k + 1) % 16]) }
+pub inline fn Tile.above_even(self) -> Lanes {
+  var rows = [u32(0); 16]
+  for k in 0..16 { rows[k] = @odd[(k + 15) % 16] }
+  rows
+}
+
+pub inline fn Tile.below_odd(self) -> Lanes {
+  var rows = [u32(0); 16]
+  for k in 0..16 { rows[k] = @even[(k + 1) % 16] }
+  rows
+}
 
 // Whether there's ink in the rows that the tile above has too.
 pub fn Tile.has_top_seam(self) -> Bool { (@even[0] | @odd[0] | @even[1] | @odd[1]) != 0 }
