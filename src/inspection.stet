@@ -7,6 +7,7 @@ import ./patch { Patch }
 import ./peeling { Peeled }
 import ./runs { Run, Spot }
 import ./tile { Tile, core_side, margin }
+import ./topology
 
 // A loss, and the column of the first pixel in its top row.
 pub data Finding { loss: Loss, first_column: Size }
@@ -160,9 +161,11 @@ fn is_notable(scan: Patch, trail: [Run], bounds: Bounds) -> Bool {
 }
 
 pub fn inspect(scan: Patch, take peeled: Peeled, edit findings: List<Finding>) {
-  runs.for_each_mark(erased_runs(scan, take peeled.lines), mark => {
-    findings.push(Finding { loss: :erased_mark(bounds_of(mark)), first_column: mark[0].left })
-  })
+  if topology.euler_number(peeled.lines) != topology.euler_number(scan.tiles) {
+    runs.for_each_mark(erased_runs(scan, take peeled.lines), mark => {
+      findings.push(Finding { loss: :erased_mark(bounds_of(mark)), first_column: mark[0].left })
+    })
+  }
 
   runs.for_each_mark(trail_runs(scan, take peeled.tips), trail => {
     bounds = bounds_of(trail)

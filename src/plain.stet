@@ -11,7 +11,7 @@ pub data Thinned {
 // P9.
 pub type Ring = [Bool; 8]
 
-fn ring_at(image: Bitmap, x: Size, y: Size) -> Ring {
+pub fn ring_at(image: Bitmap, x: Size, y: Size) -> Ring {
   [
     image.has_ink(x, y - 1),
     image.has_ink(x + 1, y - 1),
