@@ -16,7 +16,8 @@ pub type Patch {
 
 const nowhere = Place { band: 0, column: 0 }
 
-pub fn Patch.new(take cluster: Cluster) -> Patch {
+// It leaves the cluster's spans in the same order as the tiles.
+pub fn Patch.new(edit cluster: Cluster) -> Patch {
   cluster.spans.sort_by(span => (span.start.band, span.start.column))
   size = cluster.tile_count() + 2
   var tiles = List<Tile>(), places = List<Place>()
@@ -24,7 +25,7 @@ pub fn Patch.new(take cluster: Cluster) -> Patch {
   places.reserve_exact(size)
   tiles.push(tile.blank)
   places.push(nowhere)
-  for span in take cluster.spans {
+  for span in cluster.spans {
     tiles.extend(span.tiles)
     for i in 0..span.tiles.size {
       places.push(Place { ..span.start, column: span.start.column + i })

@@ -7,14 +7,14 @@ import ./clusters { Cluster, Finder }
 import ./cutter { Cutter }
 import ./inspection { Finding }
 import ./losses { Loss }
-import ./paster { Paster, Piece }
+import ./paster { Paster }
 import ./patch { Patch }
 import ./peeling
 import ./tile
 
 // Clusters for one core to thin. Once this job and those before it are done, so is every band
 // before `bands_done`.
-data Job { clusters: List<Cluster>, bands_done: Size }
+data Job { clusters: List<Cluster>, number: Size, bands_done: Size }
 
 // Specks are handed out many to a job, so that each job is worth passing to another core.
 const min_job_tiles = 256
@@ -25,56 +25,83 @@ type Feed {
   ready: Deque<Cluster> = Deque(),
   next_band: Size = 0,
   bands: Size,
+  jobs: Size = 0,
   bands_done: Size = 0,  // as of the last job
 }
 
-fn Feed.next_cluster<E>(edit self, read: fn(Size, edit [u8]) fails E) -> Cluster? {
-  while @ready.is_empty() and @next_band < @bands {
-    @finder.add(@cutter.cut(@next_band, read), cluster => @ready.push_back(cluster))
-    @next_band += 1
-    if @next_band == @bands { @finder.add([], cluster => @ready.push_back(cluster)) }
-  }
-
-  @ready.pop_front()
+// Returns the number of tiles that it cut.
+fn Feed.cut_band<E>(edit self, read: fn(Size, edit [u8]) fails E) -> Size {
+  spans = @cutter.cut(@next_band, read)
+  tiles = spans.sum(span => span.tiles.size)
+  @finder.add(spans, cluster => @ready.push_back(cluster))
+  @next_band += 1
+  if @next_band == @bands { @finder.add([], cluster => @ready.push_back(cluster)) }
+  tiles
 }
 
 fn Feed.next_job<E>(edit self, read: fn(Size, edit [u8]) fails E) -> Job? {
   if @bands_done == @bands { return none }
-  var clusters = List<Cluster>(), tiles = 0
-  while tiles < min_job_tiles and @next_cluster(read) is some(cluster) {
-    tiles += cluster.tile_count()
-    clusters.push(cluster)
+  var clusters = List<Cluster>(), tiles = 0, cut = 0
+  while tiles < min_job_tiles {
+    if @ready.pop_front() is some(cluster) {
+      tiles += cluster.tile_count()
+      clusters.push(cluster)
+    } else if @next_band < @bands {
+      cut += @cut_band(read)
+    } else {
+      break
+    }
   }
+
+  // Reading keeps pace with the jobs, or the other cores would wait here for each line of
+  // lettering. The first few jobs go out at once, since those cores have nothing to do yet.
+  while @jobs >= 4 and cut < tiles and @next_band < @bands { cut += @cut_band(read) }
 
   @bands_done = @finder.first_open_band() else @next_band
   for cluster in @ready { @bands_done = min(@bands_done, cluster.first_band) }
-  Job { clusters, bands_done: @bands_done }
+  @jobs += 1
+  Job { clusters, number: @jobs - 1, bands_done: @bands_done }
 }
 
-data Done { pieces: List<Piece>, findings: List<Finding>, bands_done: Size }
+// A job whose clusters now hold their lines.
+data Done { clusters: List<Cluster>, findings: List<Finding>, number: Size, bands_done: Size }
 
 fn Job.run(take self) -> Done {
-  var done = Done { pieces: [], findings: [], bands_done: @bands_done }
-  done.pieces.reserve_exact(@clusters.sum(cluster => cluster.tile_count()))
-  for cluster in take @clusters {
-    scan = Patch(cluster)
+  var findings = List<Finding>()
+  for edit cluster in @clusters {
+    scan = Patch(edit cluster)
     peeled = peeling.thin(scan)
-    for i, ink in peeled.lines {
-      if ink.inked_lanes() != 0 { done.pieces.push(Piece { place: scan.places[i], ink }) }
+    var at: Size = 1
+    for edit span in cluster.spans {
+      span.tiles.copy_from(peeled.lines[at..][..span.tiles.size])
+      at += span.tiles.size
     }
 
-    inspection.inspect(scan, peeled, edit done.findings)
+    inspection.inspect(scan, peeled, edit findings)
   }
 
-  done
+  Done { clusters: take @clusters, findings, number: @number, bands_done: @bands_done }
 }
 
-type Collector<S> { paster: Paster, findings: List<Finding>, sink: S }
+type Collector<S> {
+  paster: Paster,
+  findings: List<Finding>,
+  sink: S,
+  in_turn: Size = 0,              // the first job that isn't done
+  early: Map<Int, Size> = Map(),  // for each later job that is, its `bands_done`
+}
 
 fn Collector.add<S>(edit self, take done: Done, write: fn(edit S, [u8])) {
-  for piece in done.pieces { @paster.add(piece) }
+  for cluster in take done.clusters {
+    for span in take cluster.spans { @paster.add(span) }
+  }
+
   @findings.append(take done.findings)
-  @paster.finish_bands(done.bands_done, rows => write(edit @sink, rows))
+  @early[done.number] = done.bands_done
+  while @early.swap_remove(@in_turn) is some(bands_done) {
+    @paster.finish_bands(bands_done, rows => write(edit @sink, rows))
+    @in_turn += 1
+  }
 }
 
 // Thins an image until nothing more can go, and returns the sink and what was lost. `read` fills a
@@ -89,7 +116,7 @@ pub fn stream<S: Owned, E: Copy>(
   (collector, _) = cores.fold_stream(
     Feed { cutter: Cutter(width, height), bands: tile.bands_for(height) },
     (edit feed) => feed.next_job(read),
-    :in_order,
+    :any_order,
     Collector { paster: Paster(width, height), findings: [], sink },
     (take job) => job.run(),
     (edit collector, take done) => collector.add(done, write),

@@ -39,7 +39,7 @@ test "the Euler number is the marks less the holes" (width: u8, density: u8, see
       cutter.cut(band, (at, edit into) => image.read(at, edit into))
     }
 
-    finder.add(spans, cluster => { counted += euler_number(Patch(cluster).tiles) })
+    finder.add(spans, cluster => { counted += euler_number(Patch(edit cluster).tiles) })
   }
 
   var expected = 0
