@@ -1,8 +1,9 @@
-// The command line. This is the only module that reads or writes anything.
+// The command line. Only this module and draft.stet read or write anything.
 import cli
-import file_changes
 import io
+import system { Disk }
 import ./bitmap { Bitmap }
+import ./draft
 import ./lettering
 import ./losses { Loss }
 import ./pbm
@@ -27,7 +28,6 @@ data TrialOptions {
 Command is cli.Cli
 
 type WouldOverwrite {}
-type ReadFailed { cause: io.Error }
 type WriteFailed { cause: io.Error }
 
 fn refuse_to_overwrite(scan: io.Stat?, lines_path: Path?) {
@@ -42,7 +42,15 @@ type Scan = on_disk(io.File, pbm.Header) | in_memory(Bitmap)
 const peek_bytes = 4096
 
 fn read_exactly(file: io.File, at: Size, edit into: [u8]) {
-  if file.read_at(at, edit into) < into.size { fail file.error(:busy) }  // It has just been cut.
+  // Unlike `file.read_at`, this doesn't pass a read that misses the cache to another thread.
+  var filled: Size = 0
+  while filled < into.size {
+    match Disk.read_at(file.handle, at + filled, edit into[filled..]) {
+      :ok(0) => fail file.error(:busy)  // The file has just been cut short.
+      :ok(count) => filled += count
+      :failed(reason) => fail file.error(reason)
+    }
+  }
 }
 
 fn read_part(file: io.File, from: Size, to: Size) -> List<u8> {
@@ -115,36 +123,25 @@ fn thin_plainly(scan: Bitmap) -> Outcome {
   Outcome { losses: plain_losses.find(scan, thinned), lines: thinned.lines }
 }
 
-// Thins from file to file, without holding either image. Returns false, having done nothing, if it
-// can't begin to replace a plain file at this path.
+// Thins from file to file, without holding either image. Returns false if that can't be done,
+// having changed and said nothing. The general way then copes with whatever it was, or reports it.
 fn try_streaming(scan: io.File, header: pbm.Header, path: Path) -> Bool {
-  if io.stat(path) is some(target) and target.kind != :file { return false }
-  var has_begun = false
-  file_changes.save_by_writer(path, out => {
-    has_begun = true
-
-    // After a failed write, the save fails as a whole. The warnings are still given first.
-    out.add(pbm.raw_header(header.width, header.height)) catch _ {}
-    (written, losses) = thinning.stream(
-      header.width,
-      header.height,
-      (at, edit into) => {
-        read_exactly(scan, header.size + at, edit into) catch cause { fail ReadFailed { cause } }
-      },
-      out.take(),
-      (edit writer, rows) => writer.add(rows) catch _ {},
-    )
-
-    out = written
-    warn_of(losses)
-  }) catch failure {
-    match failure {
-      ReadFailed(read) => fail read.cause
-      io.Error(cause) => if has_begun { fail WriteFailed { cause } }
-    }
+  lines = draft.begin(path) else return false
+  losses = thinning.stream(
+    header.width,
+    header.height,
+    thinning.pace_for(header.width, header.height),
+    pbm.raw_header(header.width, header.height),
+    read: (at, edit into) => read_exactly(scan, header.size + at, edit into),
+    write: (at, bytes) => lines.file.write_at(at, bytes),
+  ) catch _ {
+    lines.abandon()
+    return false
   }
 
-  has_begun
+  warn_of(losses)
+  lines.commit() catch cause { fail WriteFailed { cause } }
+  true
 }
 
 fn thin_file(scan_path: Path?, lines_path: Path?, options: ThinOptions) {

@@ -1,33 +1,30 @@
-// Puts thinned tiles together into rows of pixels, from the top. A tile waits here until all of the
-// clusters that reach its band are done.
+// Puts thinned tiles together into a file's bytes, a band at a time from the top.
 import cpu/simd512
 import ./bitmap
 import ./cutter { Span }
-import ./tile { Place, Tile, core_columns, core_side, margin }
+import ./tile { Place, core_columns, core_side, margin }
+
+// The system takes whole blocks of this size about twice as fast as odd pieces.
+const block_bytes = 64 * 1024
 
 // A tile's row is added to eight bytes, which may begin before the image's row or end after it.
 const slack_before = 1
 const slack_after = 8
 
 pub type Paster {
-  width: Size,
-  height: Size,
-  next_band: Size = 0,
-  waiting: Deque<List<Span>> = Deque(),  // for each band from that one on
-  rows: List<u8>,                        // a band's rows, with slack around them
+  row_bytes: Size,
+  rows_left: Size,
+  written: Size = 0,
+  bytes: List<u8>,  // the slack, and then what isn't written yet
 }
 
-pub fn Paster.new(width: Size, height: Size) -> Paster {
-  size = min(height.round_up(2), core_side) * bitmap.row_bytes(width)
-  Paster { width, height, rows: List.filled(slack_before + size + slack_after, u8(0)) }
-}
-
-pub fn Paster.add(edit self, take span: Span) {
-  require span.start.band >= @next_band
-
-  ahead = span.start.band - @next_band
-  while @waiting.size <= ahead { @waiting.push_back([]) }
-  @waiting[ahead].push(span)
+// The file begins with `header`, and then has rows as raw PBM does.
+pub fn Paster.new(width: Size, height: Size, header: [u8]) -> Paster {
+  row_bytes = bitmap.row_bytes(width)
+  var bytes = List.filled(slack_before, u8(0))
+  bytes.reserve_exact(block_bytes + (min(height, core_side) + 1) * row_bytes + slack_after)
+  bytes.extend(header)
+  Paster { row_bytes, rows_left: height, bytes }
 }
 
 simd fn paste(edit rows: [u8], row_bytes: Size, spans: [Span]) {
@@ -51,14 +48,19 @@ inline fn paste_row(edit rows: [u8], at: Size, offset: Int, ink: u32) {
   rows.store_le64(at, rows.load_le64(at) | (u64(ink & core_columns) << (32 - offset)).swap_bytes())
 }
 
-// Passes the rows of the bands before `end` to `write`, packed as in a raw PBM file.
-pub fn Paster.finish_bands<E>(edit self, end: Size, write: fn([u8]) fails E) {
-  row_bytes = bitmap.row_bytes(@width)
-  while @next_band < end {
-    row_count: Size = min(@height - @next_band * core_side, core_side)
-    @rows.fill(0)
-    if @waiting.pop_front() is some(spans) { paste(edit @rows, row_bytes, spans) }
-    @next_band += 1
-    write(@rows[slack_before..][..row_count * row_bytes])
-  }
+// Adds the next band. Each time that there are whole blocks, and at the end, it passes the bytes so
+// far to `write`, with their offset in the file.
+pub fn Paster.add_band<E>(edit self, spans: [Span], write: fn(Size, [u8]) fails E) {
+  (start, row_count) = (@bytes.size, min(@rows_left, core_side))
+  @bytes.grow_by(row_count.round_up(2) * @row_bytes + slack_after, 0)
+  paste(edit @bytes[start - slack_before..], @row_bytes, spans)
+  @bytes.truncate(start + row_count * @row_bytes)
+  @rows_left -= row_count
+
+  held = @bytes.size - slack_before
+  size = if @rows_left == 0 { held } else { held - held % block_bytes }
+  if size == 0 { return }
+  write(@written, @bytes[slack_before..][..size])
+  @written += size
+  @bytes.remove_range(slack_before, slack_before + size)
 }

@@ -38,3 +38,42 @@ test "a change wakes the tiles that it moves into" {
   expect thin(scan).lines.ink_count() < 10
   expect_the_rules(scan)
 }
+
+// Columns of blots, so that clusters of many heights begin and end in different bands.
+fn scattered(seed: Int) -> Bitmap {
+  (left, right, dust) =
+    (blots(100, 200, 25, seed), blots(100, 200, 75, seed + 1), noise(100, 200, 0.001, seed))
+  painted_where(100, 200, (x, y) => left.has_ink(x, y) or right.has_ink(x, y) or dust.has_ink(x, y))
+}
+
+test "several cores give the same answer, however they take turns" (seed: u32) {
+  scan = scattered(seed)
+  alone = thin(scan)
+  pace = Pace { cores: 2 + seed % 3, bands_per_job: 1 + seed / 3 % 3, tiles_per_job: 1 }
+  simulate(() => { expect thin(scan, pace) == alone })
+}
+
+type Unreadable {}
+
+test "every core stops if one can't read" {
+  (scan, bad_band) = (scattered(1), each(0, 3, 7))
+  pace = Pace { cores: 3, bands_per_job: 1, tiles_per_job: 1 }
+  simulate(() => {
+    expect stream(
+      scan.width,
+      scan.height,
+      pace,
+      header: [],
+      read: (at, edit into) => {
+        if (at / 13 + 2) / 28 == bad_band { fail Unreadable {} }
+        scan.read(at, edit into)
+      },
+      write: (_, _) => {},
+    ) fails Unreadable {}
+  })
+}
+
+test "an image that fills several blocks of output is written in order" {
+  scan = painted_where(each(2048, 2100), 600, (x, y) => x == y or x + y == 2000)
+  expect thin(scan).lines == scan
+}

@@ -1,0 +1,125 @@
+// Decides what each core does next, as an image streams by. Bands are cut into tiles, each cluster
+// of those is thinned by itself, and a band is pasted and written once all that reaches it is
+// thinned. Later stages go first, so only about a line of lettering is in memory at a time.
+import ./clusters { Cluster, Finder }
+import ./cutter { Span }
+import ./inspection { Finding }
+import ./paster { Paster }
+import ./tile
+
+pub type Job =
+  | cut(first: Size, end: Size)  // these bands
+  | thin(List<Cluster>)
+  | paste(Paster, List<List<Span>>)  // the next bands
+  | wait                             // for bands that other cores are cutting
+  | stop
+
+pub type Report =
+  | idle
+  | cut(first: Size, List<List<Span>>)
+  | thinned(List<Cluster>, List<Finding>)  // with their lines in place of the scan
+  | pasted(Paster)
+
+type Count = Int where 1 <= it <= 1 << 16
+
+// How the work is shared out, which doesn't affect the result.
+pub data Pace { cores: Int where 1 <= it <= 64, bands_per_job: Count, tiles_per_job: Count }
+
+// A band that has been cut and isn't yet pasted.
+type Band {
+  lines: List<Span> = [],
+  unthinned: Size = 0,  // the number of complete clusters that begin here and aren't thinned yet
+}
+
+pub type Agenda {
+  band_count: Size,
+  pace: Pace,
+  next_to_cut: Size = 0,
+  cut_early: Map<Int, List<List<Span>>> = Map(),  // by their first band, until it's their turn
+  finder: Finder = Finder(),
+  to_thin: Deque<Cluster> = Deque(),
+  next_to_paste: Size = 0,
+  bands: Deque<Band> = Deque(),  // from that one to the last that the finder has seen
+  paster: Paster?,               // none while a core is using it
+  findings: List<Finding> = [],
+}
+
+pub fn Agenda.new(height: Size, pace: Pace, take paster: Paster) -> Agenda {
+  Agenda { band_count: tile.bands_for(height), pace, paster }
+}
+
+fn Agenda.next_to_find(self) -> Size { @next_to_paste + @bands.size }
+
+fn Agenda.find_clusters(edit self, take spans: List<Span>) {
+  @finder.add(spans, cluster => {
+    @bands[cluster.first_band - @next_to_paste].unthinned += 1
+    @to_thin.push_back(cluster)
+  })
+}
+
+fn Agenda.accept(edit self, take report: Report) {
+  match take report {
+    :idle => {}
+    :cut(first, cut) => {
+      @cut_early[first] = cut
+      while @cut_early.swap_remove(@next_to_find()) is some(in_turn) {
+        for spans in take in_turn {
+          @bands.push_back(Band {})
+          @find_clusters(spans)
+        }
+      }
+
+      if @next_to_find() == @band_count { @find_clusters([]) }
+    }
+    :thinned(clusters, findings) => {
+      @findings.append(findings)
+      for cluster in take clusters {
+        @bands[cluster.first_band - @next_to_paste].unthinned -= 1
+        for span in take cluster.spans { @bands[span.start.band - @next_to_paste].lines.push(span) }
+      }
+    }
+    :pasted(paster) => @paster = paster
+  }
+}
+
+// The number of bands, from the next to paste, that have all of their lines.
+fn Agenda.finished_bands(self) -> Size {
+  closed = (@finder.first_open_band() else @next_to_find()) - @next_to_paste
+  var count: Size = 0
+  while count < closed and @bands[count].unthinned == 0 { count += 1 }
+  count
+}
+
+fn Agenda.paste_job(edit self) -> Job? {
+  if @paster is none { return none }
+  count = @finished_bands()
+  if count == 0 or count < min(@pace.bands_per_job, @band_count - @next_to_paste) { return none }
+  var lines = List<List<Span>>()
+  while lines.size < count and @bands.pop_front() is some(band) { lines.push(take band.lines) }
+  @next_to_paste += count
+  :paste(try @paster.take(), lines)
+}
+
+// Takes what a core has just done, and returns its next job.
+pub fn Agenda.next(edit self, take report: Report) -> Job {
+  @accept(report)
+  if @paste_job() is some(job) { return job }
+
+  var clusters = List<Cluster>(), tiles = 0
+  while tiles < @pace.tiles_per_job and @to_thin.pop_front() is some(cluster) {
+    tiles += cluster.tile_count()
+    clusters.push(cluster)
+  }
+
+  if not clusters.is_empty() { return :thin(clusters) }
+  if @next_to_cut < @band_count {
+    first = @next_to_cut
+    @next_to_cut = min(first + @pace.bands_per_job, @band_count)
+    return :cut(first, @next_to_cut)
+  }
+
+  // The cores that are still thinning or pasting will paste whatever is left.
+  if @next_to_find() < @band_count { :wait } else { :stop }
+}
+
+pub fn Agenda.take_findings(edit self) -> List<Finding> { @findings.take() }
