@@ -3,11 +3,9 @@
 import cpu/simd512
 import ./losses { Loss }
 import ./marks { Bounds }
-import ./patch { Patch }
-import ./peeling { Peeled }
+import ./patch { Link, Patch }
 import ./runs { Run, Spot }
 import ./tile { Tile, core_side, margin }
-import ./topology
 
 // A loss, and the column of the first pixel in its top row.
 pub data Finding { loss: Loss, first_column: Size }
@@ -58,15 +56,27 @@ inline fn flooded(start: Tile, ink: Tile) -> Tile {
 }
 
 // The runs of the scan's ink that isn't connected to any of the lines.
-simd fn erased_runs(scan: Patch, take reached: List<Tile>) -> List<Run> {
+simd fn erased_runs(edit patch: Patch, scan: [Tile], edit reached: [Tile]) -> List<Run> {
   simd512.enable()
-  scan.settle(edit reached, (i, before) => flooded(before, scan.tiles[i]))
+  patch.settle(edit reached, (i, before) => flooded(before, scan[i]))
   var found = List<Run>()
-  for i, ink in scan.tiles {
-    runs.add_core(edit found, ink.without(reached[i]), i, scan.places[i])
+  for i, ink in scan {
+    runs.add_core(edit found, ink.without(reached[i]), i, patch.places[i])
   }
 
   found
+}
+
+// Finds the marks that have no line. It uses up `lines`.
+pub fn find_erased(
+  edit patch: Patch,
+  scan: [Tile],
+  edit lines: [Tile],
+  edit findings: List<Finding>,
+) {
+  runs.for_each_mark(erased_runs(edit patch, scan, edit lines), mark => {
+    findings.push(Finding { loss: :erased_mark(bounds_of(mark)), first_column: mark[0].left })
+  })
 }
 
 // The pixels of a row that have at least two ink neighbors.
@@ -99,23 +109,22 @@ inline fn without_specks(ink: Tile) -> Tile {
   kept
 }
 
-simd fn trail_runs(scan: Patch, take tips: List<Tile>) -> List<Run> {
+// The runs of the tips that may be part of a notable trail.
+pub simd fn trail_runs(edit patch: Patch, edit tips: [Tile]) -> List<Run> {
   simd512.enable()
-  var inked = List<u32>(), found = List<Run>()
+  patch.refresh_all_margins(edit tips)
+  var found = List<Run>()
   for i, ink in tips {
-    if ink.inked_lanes() != 0 { inked.push(u32(i)) }
-  }
-
-  scan.refresh_margins(edit tips, List.filled_by(tips.size - 2, i => u32(i + 1)))
-  for i in inked {
-    runs.add_core(edit found, without_specks(tips[i]), i, scan.places[i])
+    runs.add_core(edit found, without_specks(ink), i, patch.places[i])
   }
 
   found
 }
 
+data Scan { tiles: [Tile], links: [Link] }
+
 // The number of steps from an ink pixel to paper in one direction, or `limit` if that's less.
-inline fn steps_to_paper(scan: Patch, from: Spot, step_x: Int, step_y: Int, limit: Int) -> Int {
+inline fn steps_to_paper(scan: Scan, from: Spot, step_x: Int, step_y: Int, limit: Int) -> Int {
   var at = from.tile, x: Int = from.x, y: Int = from.y
   for steps in 1..limit {
     (x, y) = (x + step_x, y + step_y)
@@ -133,7 +142,7 @@ inline fn steps_to_paper(scan: Patch, from: Spot, step_x: Int, step_y: Int, limi
 
 // The smallest radius at which one of eight points around a pixel is paper. As the radius grows,
 // each point walks away from the pixel, and the diagonal ones take five steps in seven.
-fn depth(scan: Patch, from: Spot) -> Int {
+fn depth(scan: Scan, from: Spot) -> Int {
   var radius = 1 << 56  // more than any image's side
   for (x, y) in [(0, -1), (0, 1), (-1, 0), (1, 0)] {
     radius = steps_to_paper(scan, from, x, y, radius)
@@ -146,7 +155,7 @@ fn depth(scan: Patch, from: Spot) -> Int {
   radius
 }
 
-fn is_notable(scan: Patch, trail: [Run], bounds: Bounds) -> Bool {
+fn is_notable(scan: Scan, trail: [Run], bounds: Bounds) -> Bool {
   diagonal_steps = min(bounds.width(), bounds.height())
   if diagonal_steps < 3 { return false }
 
@@ -160,16 +169,10 @@ fn is_notable(scan: Patch, trail: [Run], bounds: Bounds) -> Bool {
   })
 }
 
-pub fn inspect(scan: Patch, take peeled: Peeled, edit findings: List<Finding>) {
-  if topology.euler_number(peeled.lines) != topology.euler_number(scan.tiles) {
-    runs.for_each_mark(erased_runs(scan, take peeled.lines), mark => {
-      findings.push(Finding { loss: :erased_mark(bounds_of(mark)), first_column: mark[0].left })
-    })
-  }
-
-  runs.for_each_mark(trail_runs(scan, take peeled.tips), trail => {
+pub fn find_worn(patch: Patch, scan: [Tile], take trails: List<Run>, edit findings: List<Finding>) {
+  runs.for_each_mark(trails, trail => {
     bounds = bounds_of(trail)
-    if is_notable(scan, trail, bounds) {
+    if is_notable(Scan { tiles: scan, links: patch.links }, trail, bounds) {
       findings.push(Finding { loss: :worn_diagonal(bounds), first_column: trail[0].left })
     }
   })

@@ -6,51 +6,66 @@ import ./tile { Lanes, Place, Tile, core_columns, margin, side }
 // The positions in the list of the tiles above and below. With no such tile it's 0, a blank one.
 pub data Link { above: u32, below: u32 }
 
-// The tiles are in reading order, between two blank ones. Those beside a tile in the list serve as
-// its neighbors: either they are, or else the seam between them is blank, as the true one is.
+// How a cluster's tiles are laid out: in reading order, between two blank ones. Those beside a tile
+// in the list serve as its neighbors: either they are, or else the seam between them is blank, as
+// the true one is. A core keeps one patch, and uses it for cluster after cluster.
 pub type Patch {
-  pub readonly tiles: List<Tile>,
-  pub readonly places: List<Place>,
-  pub readonly links: List<Link>,
+  pub readonly places: List<Place> = [],
+  pub readonly links: List<Link> = [],
+  due: List<u32> = [],
+  wakeups: Wakeups = Wakeups { words: [] },
 }
+
+pub fn Patch.new() -> Patch { Patch {} }
 
 const nowhere = Place { band: 0, column: 0 }
 
-// It leaves the cluster's spans in the same order as the tiles.
-pub fn Patch.new(edit cluster: Cluster) -> Patch {
-  cluster.spans.sort_by(span => (span.start.band, span.start.column))
-  size = cluster.tile_count() + 2
-  var tiles = List<Tile>(), places = List<Place>()
-  tiles.reserve_exact(size)
-  places.reserve_exact(size)
-  tiles.push(tile.blank)
-  places.push(nowhere)
+// Takes on a cluster's shape, and puts its spans in the same order.
+pub fn Patch.lay_out(edit self, edit cluster: Cluster) {
+  cluster.spans.sort_with((a, b) => (a.start.band, a.start.column) < (b.start.band, b.start.column))
+  @places.clear()
+  @places.push(nowhere)
   for span in cluster.spans {
-    tiles.extend(span.tiles)
     for i in 0..span.tiles.size {
-      places.push(Place { ..span.start, column: span.start.column + i })
+      @places.push(Place { ..span.start, column: span.start.column + i })
     }
   }
 
+  @places.push(nowhere)
+
+  @links.clear()
+  @links.grow_to(@places.size, Link { above: 0, below: 0 })
+  var above: Size = 1
+  for i in 1..@places.size - 1 {
+    wanted = (@places[i].band - 1, @places[i].column)
+    while (@places[above].band, @places[above].column) < wanted { above += 1 }
+    if (@places[above].band, @places[above].column) == wanted {
+      @links[i].above = u32(above)
+      @links[above].below = u32(i)
+    }
+  }
+}
+
+// Copies the tiles of a cluster that has been laid out into a list, or back from it.
+pub fn gather(cluster: Cluster, edit tiles: List<Tile>) {
+  tiles.clear()
+  tiles.reserve(cluster.tile_count() + 2)
   tiles.push(tile.blank)
-  places.push(nowhere)
+  for span in cluster.spans { tiles.extend(span.tiles) }
+  tiles.push(tile.blank)
+}
 
-  var links = List.filled(size, Link { above: 0, below: 0 }), above: Size = 1
-  for i in 1..size - 1 {
-    wanted = (places[i].band - 1, places[i].column)
-    while (places[above].band, places[above].column) < wanted { above += 1 }
-    if (places[above].band, places[above].column) == wanted {
-      links[i].above = u32(above)
-      links[above].below = u32(i)
-    }
+pub fn scatter(tiles: [Tile], edit cluster: Cluster) {
+  var at: Size = 1
+  for edit span in cluster.spans {
+    span.tiles.copy_from(tiles[at..][..span.tiles.size])
+    at += span.tiles.size
   }
-
-  Patch { tiles, places, links }
 }
 
 // Brings the margins of these tiles up to date. The sides go first, so that the rows that are then
 // taken from above and below bring the corners with them.
-pub inline fn Patch.refresh_margins(self, edit tiles: [Tile], due: [u32]) {
+inline fn refresh_margins(links: [Link], edit tiles: [Tile], due: [u32]) {
   for i in due {
     var even = [u32(0); 16], odd = [u32(0); 16]
     (left, own, right) = (tiles[i - 1], tiles[i], tiles[i + 1])
@@ -63,7 +78,7 @@ pub inline fn Patch.refresh_margins(self, edit tiles: [Tile], due: [u32]) {
   }
 
   for i in due {
-    link = @links[i]
+    link = links[i]
     (tiles[i].even[0], tiles[i].odd[0]) = (tiles[link.above].even[14], tiles[link.above].odd[14])
     (tiles[i].even[15], tiles[i].odd[15]) = (tiles[link.below].even[1], tiles[link.below].odd[1])
   }
@@ -72,6 +87,18 @@ pub inline fn Patch.refresh_margins(self, edit tiles: [Tile], due: [u32]) {
 inline fn with_sides(left: u32, own: u32, right: u32) -> u32 {
   beside = (left <<% tile.core_side) | (right >> tile.core_side)
   (own & core_columns) | (beside & ~core_columns)
+}
+
+inline fn Patch.make_all_due(edit self) -> Size {
+  @due.clear()
+  @due.grow_to(@links.size, 0)
+  for i, edit position in @due { position = u32(i + 1) }
+  @links.size - 2
+}
+
+pub inline fn Patch.refresh_all_margins(edit self, edit tiles: [Tile]) {
+  count = @make_all_due()
+  refresh_margins(@links, edit tiles, @due[..count])
 }
 
 // The tiles that are due next. Tile i is bit (i + 1) % 32 of word (i + 1) / 32, and a word's upper
@@ -106,14 +133,15 @@ inline fn lanes_with(changes: Lanes, columns: u32) -> u16 {
 // Runs rounds until one changes nothing. In a round, `step` gets each tile that's due, with its
 // position, and returns the tile as it should be. Only the core of that is kept. A tile is due
 // again if anything in it changed, which includes its margin.
-pub inline fn Patch.settle(self, edit tiles: [Tile], step: fn(u32, Tile) -> Tile) {
-  require tiles.size == @tiles.size, tiles.size >= 2
+pub inline fn Patch.settle(edit self, edit tiles: [Tile], step: fn(u32, Tile) -> Tile) {
+  require tiles.size == @links.size, tiles.size >= 2
 
-  var due = List.filled_by(tiles.size, i => u32(i + 1)), count: Size = tiles.size - 2
-  var wakeups = Wakeups { words: List.filled(tiles.size / 32 + 1, u64(0)) }
+  var count = @make_all_due()
+  @wakeups.words.clear()
+  @wakeups.words.grow_to(tiles.size / 32 + 1, 0)
   while count > 0 {
-    @refresh_margins(edit tiles, due[..count])
-    for i in due[..count] {
+    refresh_margins(@links, edit tiles, @due[..count])
+    for i in @due[..count] {
       var before = copy tiles[i]
       after = step(i, before)
       var changes = [u32(0); 16]
@@ -131,11 +159,11 @@ pub inline fn Patch.settle(self, edit tiles: [Tile], step: fn(u32, Tile) -> Tile
         | (u64(Int(rows != 0)) << 1)
         | (u64(Int(lanes_with(changes, tile.right_seam) != 0)) << 2)
       link = @links[i]
-      wakeups.mark(i, three)
-      wakeups.mark(link.above, three * u64((rows >> 1) & 1))
-      wakeups.mark(link.below, three * u64((rows >> 14) & 1))
+      @wakeups.mark(i, three)
+      @wakeups.mark(link.above, three * u64((rows >> 1) & 1))
+      @wakeups.mark(link.below, three * u64((rows >> 14) & 1))
     }
 
-    count = wakeups.drain(edit due)
+    count = @wakeups.drain(edit @due)
   }
 }

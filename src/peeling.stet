@@ -20,23 +20,17 @@ inline fn peel(edit ink: Tile, edit tips: Tile, is_first_pass: Bool) {
   }
 }
 
-// Each list has a tile for each of the patch's.
-pub data Peeled {
-  lines: List<Tile>,
-  tips: List<Tile>,  // the pixels that had only two ink neighbors when they were removed
-}
+// Thins a patch's tiles until nothing more can go. The pixels that had only two ink neighbors when
+// they were removed are added to `tips`, whose margins then mean nothing.
+pub simd fn thin(edit patch: Patch, edit tiles: [Tile], edit tips: [Tile]) {
+  require tips.size == tiles.size
 
-// Thins a patch until nothing more can go. The margins of the tips mean nothing.
-pub simd fn thin(scan: Patch) -> Peeled {
   simd512.enable()
-  var lines = copy scan.tiles, tips = List.filled(scan.tiles.size, tile.blank)
-  scan.settle(edit lines, (i, before) => {
+  patch.settle(edit tiles, (i, before) => {
     var ink = copy before, found = copy tips[i]
     peel(edit ink, edit found, true)
     peel(edit ink, edit found, false)
     tips[i] = found
     ink
   })
-
-  Peeled { lines, tips }
 }

@@ -3,41 +3,25 @@ import cores
 import tasks
 import ./agenda { Agenda, Pace, Report }
 import ./bitmap { Bitmap }
-import ./clusters { Cluster }
 import ./cutter { Cutter }
 import ./inspection { Finding }
 import ./losses { Loss }
 import ./paster { Paster }
-import ./patch { Patch }
-import ./peeling
 import ./tile
+import ./workbench { Workbench }
 
 locked port Jobs = Agenda { next, take_findings }
 
-// Replaces each cluster's ink with its lines.
-fn thin_clusters(take clusters: List<Cluster>) -> Report {
-  var findings = List<Finding>()
-  for edit cluster in clusters {
-    scan = Patch(edit cluster)
-    peeled = peeling.thin(scan)
-    var at: Size = 1
-    for edit span in cluster.spans {
-      span.tiles.copy_from(peeled.lines[at..][..span.tiles.size])
-      at += span.tiles.size
-    }
-
-    inspection.inspect(scan, peeled, edit findings)
-  }
-
-  :thinned(clusters, findings)
-}
-
 fn work<E>(take cutter: Cutter, read: fn(Size, edit [u8]) fails E, write: fn(Size, [u8]) fails E) {
-  var report = Report.idle
+  var report = Report.idle, bench = Workbench()
   loop {
     report = match take Jobs.next(report) {
       :cut(first, end) => :cut(first, List.filled_by(end - first, i => cutter.cut(first + i, read)))
-      :thin(clusters) => thin_clusters(clusters)
+      :thin(clusters) => {
+        var thinned = clusters, findings = List<Finding>()
+        for edit cluster in thinned { bench.thin(edit cluster, edit findings) }
+        :thinned(thinned, findings)
+      }
       :paste(paster, bands) => {
         var using = paster
         for spans in take bands { using.add_band(spans, write) }

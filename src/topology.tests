@@ -1,7 +1,5 @@
-import ./clusters { Finder }
 import ./cutter { Cutter }
 import ./marks
-import ./patch { Patch }
 import ./pictures { noise, painted_where }
 import ./plain
 
@@ -30,16 +28,10 @@ test "a pass meets Ronse's conditions in every neighborhood" {
 
 test "the Euler number is the marks less the holes" (width: u8, density: u8, seed: u32) {
   image = noise(1 + width % 64, 1 + seed % 60, F64(density) / 255.0, seed)
-  var cutter = Cutter(image.width, image.height), finder = Finder(), counted = 0
-  for band in 0..=tile.bands_for(image.height) {
-    is_past_end = band == tile.bands_for(image.height)
-    spans = if is_past_end {
-      []
-    } else {
-      cutter.cut(band, (at, edit into) => image.read(at, edit into))
-    }
-
-    finder.add(spans, cluster => { counted += euler_number(Patch(edit cluster).tiles) })
+  var cutter = Cutter(image.width, image.height), counted = 0
+  for band in 0..tile.bands_for(image.height) {
+    spans = cutter.cut(band, (at, edit into) => image.read(at, edit into))
+    counted += spans.sum(span => euler_number(span.tiles))
   }
 
   var expected = 0

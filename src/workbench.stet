@@ -1,0 +1,43 @@
+// Takes one cluster from ink to lines and losses. Each core has a workbench, and uses its memory
+// again for every cluster, since fresh memory costs about as much as the thinning does.
+import ./clusters { Cluster }
+import ./inspection { Finding }
+import ./patch { Patch, gather, scatter }
+import ./peeling
+import ./tile { Tile }
+import ./topology { euler_number }
+
+pub type Workbench {
+  patch: Patch = Patch(),
+  lines: List<Tile> = [],
+  spare: List<Tile> = [],  // first the tips, and then the scan
+}
+
+// Room that isn't used costs nothing, whereas a list that grows leaves its old memory behind.
+const usual_tiles = 4096
+
+pub fn Workbench.new() -> Workbench {
+  var bench = Workbench {}
+  bench.lines.reserve_exact(usual_tiles)
+  bench.spare.reserve_exact(usual_tiles)
+  bench
+}
+
+// Replaces the cluster's ink with its lines, and adds what it lost to `findings`.
+pub fn Workbench.thin(edit self, edit cluster: Cluster, edit findings: List<Finding>) {
+  @patch.lay_out(edit cluster)
+  gather(cluster, edit @lines)
+  euler_before = euler_number(@lines)
+  @spare.clear()
+  @spare.grow_to(@lines.size, tile.blank)
+  peeling.thin(edit @patch, edit @lines, edit @spare)
+
+  trails = inspection.trail_runs(edit @patch, edit @spare)
+  has_erased = euler_number(@lines) != euler_before
+  if has_erased or not trails.is_empty() { gather(cluster, edit @spare) }
+  scatter(@lines, edit cluster)
+  inspection.find_worn(@patch, @spare, trails, edit findings)
+  if has_erased {
+    inspection.find_erased(edit @patch, @spare, edit @lines, edit findings)
+  }
+}
