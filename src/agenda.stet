@@ -11,6 +11,7 @@ pub type Job =
   | cut(first: Size, end: Size)  // these bands
   | thin(List<Cluster>)
   | paste(Paster, List<List<Span>>)  // the next bands
+  | sync                             // what has been written so far
   | wait                             // for bands that other cores are cutting
   | stop
 
@@ -19,11 +20,17 @@ pub type Report =
   | cut(first: Size, List<List<Span>>)
   | thinned(List<Cluster>, List<Finding>)  // with their lines in place of the scan
   | pasted(Paster)
+  | synced
 
 type Count = Int where 1 <= it <= 1 << 16
 
 // How the work is shared out, which doesn't affect the result.
-pub data Pace { cores: Int where 1 <= it <= 64, bands_per_job: Count, tiles_per_job: Count }
+pub data Pace {
+  cores: Int where 1 <= it <= 64,
+  bands_per_job: Count,
+  tiles_per_job: Count,
+  bands_per_sync: Size,
+}
 
 // A band that has been cut and isn't yet pasted.
 type Band {
@@ -41,6 +48,8 @@ pub type Agenda {
   next_to_paste: Size = 0,
   bands: Deque<Band> = Deque(),  // from that one to the last that the finder has seen
   paster: Paster?,               // none while a core is using it
+  next_to_sync: Size = 0,
+  is_syncing: Bool = false,
   findings: List<Finding> = [],
 }
 
@@ -60,6 +69,7 @@ fn Agenda.find_clusters(edit self, take spans: List<Span>) {
 fn Agenda.accept(edit self, take report: Report) {
   match take report {
     :idle => {}
+    :synced => @is_syncing = false
     :cut(first, cut) => {
       @cut_early[first] = cut
       while @cut_early.swap_remove(@next_to_find()) is some(in_turn) {
@@ -100,10 +110,18 @@ fn Agenda.paste_job(edit self) -> Job? {
   :paste(try @paster.take(), lines)
 }
 
+// One core at a time waits for the disk while the others work, which leaves less for the last sync.
+fn Agenda.sync_job(edit self) -> Job? {
+  is_due = @next_to_paste - @next_to_sync >= @pace.bands_per_sync and @next_to_paste < @band_count
+  if not is_due or @is_syncing or @paster is none { return none }
+  (@next_to_sync, @is_syncing) = (@next_to_paste, true)
+  :sync
+}
+
 // Takes what a core has just done, and returns its next job.
 pub fn Agenda.next(edit self, take report: Report) -> Job {
   @accept(report)
-  if @paste_job() is some(job) { return job }
+  if (@paste_job() else @sync_job()) is some(job) { return job }
 
   var clusters = List<Cluster>(), tiles = 0
   while tiles < @pace.tiles_per_job and @to_thin.pop_front() is some(cluster) {

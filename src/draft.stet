@@ -18,6 +18,11 @@ pub fn begin(path: Path) -> Draft? {
   Draft { file: io.File.of(handle, path.display()), folder, path }
 }
 
+// Unlike `file.sync()`, this never starts a thread to wait for the disk.
+pub fn Draft.sync_so_far(self) {
+  if Disk.sync(@file.handle, false) is :failed(reason) { fail @file.error(reason) }
+}
+
 pub fn Draft.abandon(self) { _ = Disk.unlink(@file.handle) }
 
 pub fn Draft.commit(self) {

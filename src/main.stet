@@ -134,6 +134,7 @@ fn try_streaming(scan: io.File, header: pbm.Header, path: Path) -> Bool {
     pbm.raw_header(header.width, header.height),
     read: (at, edit into) => read_exactly(scan, header.size + at, edit into),
     write: (at, bytes) => lines.file.write_at(at, bytes),
+    sync: () => lines.sync_so_far(),
   ) catch _ {
     lines.abandon()
     return false

@@ -12,7 +12,12 @@ import ./workbench { Workbench }
 
 locked port Jobs = Agenda { next, take_findings }
 
-fn work<E>(take cutter: Cutter, read: fn(Size, edit [u8]) fails E, write: fn(Size, [u8]) fails E) {
+fn work<E>(
+  take cutter: Cutter,
+  read: fn(Size, edit [u8]) fails E,
+  write: fn(Size, [u8]) fails E,
+  sync: fn() fails E,
+) {
   var report = Report.idle, bench = Workbench()
   loop {
     report = match take Jobs.next(report) {
@@ -26,6 +31,10 @@ fn work<E>(take cutter: Cutter, read: fn(Size, edit [u8]) fails E, write: fn(Siz
         var using = paster
         for spans in take bands { using.add_band(spans, write) }
         :pasted(using)
+      }
+      :sync => {
+        sync()
+        :synced
       }
       :wait => if tasks.sleep(10us) is :woke { :idle } else { return }  // Another core has failed.
       :stop => return
@@ -42,16 +51,19 @@ pub fn pace_for(width: Size, height: Size) -> Pace {
   require width > 0
 
   useful_cores = min((width * height / pixels_per_start).isqrt(), 64)
+  core_count = if useful_cores < 2 { 1 } else { min(useful_cores, cores.count()) }
   Pace {
-    cores: if useful_cores < 2 { 1 } else { min(useful_cores, cores.count()) },
+    cores: core_count,
     bands_per_job: (48 * 1024).ceil_div(tile.core_side * bitmap.row_bytes(width)),
     tiles_per_job: 128,
+    bands_per_sync: tile.bands_for(height).ceil_div(if core_count == 1 { 1 } else { 5 }),
   }
 }
 
 // Thins an image until nothing more can go, and returns what was lost. `read` fills a buffer from
 // an offset in the scan's rows. `write` gets `header` and then the result's rows, in order, in
-// pieces that come with their offsets.
+// pieces that come with their offsets. `sync` is called now and then, to start those on their way
+// to the disk.
 pub fn stream<E: Copy>(
   width: Size,
   height: Size,
@@ -59,12 +71,13 @@ pub fn stream<E: Copy>(
   header: [u8],
   read: concurrent fn(Size, edit [u8]) fails E,
   write: concurrent fn(Size, [u8]) fails E,
+  sync: concurrent fn() fails E,
 ) -> List<Loss> {
   with Jobs = Agenda(height, pace, Paster(width, height, header)) {
     if pace.cores == 1 {
-      work(Cutter(width, height), read, write)
+      work(Cutter(width, height), read, write, sync)
     } else {
-      cores.each(pace.cores, _ => work(Cutter(width, height), read, write))
+      cores.each(pace.cores, _ => work(Cutter(width, height), read, write, sync))
     }
 
     inspection.in_order(Jobs.take_findings())
@@ -99,6 +112,7 @@ pub fn thin(scan: Bitmap, pace: Pace? = none) -> Outcome {
       header: [],
       read: (at, edit into) => scan.read(at, edit into),
       write: (_, more) => Lines.add(more),
+      sync: () => {},
     )
 
     Outcome { lines: Bitmap.of_rows(scan.width, scan.height, Lines.take_all()), losses }

@@ -49,7 +49,13 @@ fn scattered(seed: Int) -> Bitmap {
 test "several cores give the same answer, however they take turns" (seed: u32) {
   scan = scattered(seed)
   alone = thin(scan)
-  pace = Pace { cores: 2 + seed % 3, bands_per_job: 1 + seed / 3 % 3, tiles_per_job: 1 }
+  pace = Pace {
+    cores: 2 + seed % 3,
+    bands_per_job: 1 + seed / 3 % 3,
+    tiles_per_job: 1,
+    bands_per_sync: 2,
+  }
+
   simulate(() => { expect thin(scan, pace) == alone })
 }
 
@@ -57,7 +63,7 @@ type Unreadable {}
 
 test "every core stops if one can't read" {
   (scan, bad_band) = (scattered(1), each(0, 3, 7))
-  pace = Pace { cores: 3, bands_per_job: 1, tiles_per_job: 1 }
+  pace = Pace { cores: 3, bands_per_job: 1, tiles_per_job: 1, bands_per_sync: 2 }
   simulate(() => {
     expect stream(
       scan.width,
@@ -69,6 +75,7 @@ test "every core stops if one can't read" {
         scan.read(at, edit into)
       },
       write: (_, _) => {},
+      sync: () => {},
     ) fails Unreadable {}
   })
 }
