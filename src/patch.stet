@@ -126,8 +126,25 @@ inline fn Wakeups.drain(edit self, edit due: [u32]) -> Size {
   if count > 0 and due[count - 1] == due.size - 1 { count - 1 } else { count }
 }
 
-inline fn lanes_with(changes: Lanes, columns: u32) -> u16 {
-  masks.bitmask_x16(k => (changes[k] & columns) != 0)
+// Where a tile's core changed. Each 16 bits have one for each lane: first for the columns that the
+// tile on the left has too, then for all columns, and then for those of the tile on the right.
+type Changes { bits: u64 }
+
+inline fn Changes.of(pixels: Lanes) -> Changes {
+  left = u64(masks.bitmask_x16(k => (pixels[k] & tile.left_seam) != 0))
+  middle = u64(masks.bitmask_x16(k => pixels[k] != 0))
+  right = u64(masks.bitmask_x16(k => (pixels[k] & tile.right_seam) != 0))
+  Changes { bits: left | (middle << 16) | (right << 32) }
+}
+
+// Three bits, for the left, the middle and the right. The product moves them next to each other.
+inline fn Changes.in_lane(self, lane: masks.Lane16) -> u64 {
+  (((@bits >> lane) & 0x1_0001_0001) *% ((1 << 61) | (1 << 46) | (1 << 31))) >> 61
+}
+
+// The last lane is all margin, so its bit is free to take a carry from the others.
+inline fn Changes.in_any_lane(self) -> u64 {
+  Changes { bits: @bits +% 0x7fff_7fff_7fff }.in_lane(15)
 }
 
 // Runs rounds until one changes nothing. In a round, `step` gets each tile that's due, with its
@@ -154,14 +171,11 @@ pub inline fn Patch.settle(edit self, edit tiles: [Tile], step: fn(u32, Tile) ->
       }
 
       tiles[i] = before
-      rows = lanes_with(changes, core_columns)
-      three = u64(Int(lanes_with(changes, tile.left_seam) != 0))
-        | (u64(Int(rows != 0)) << 1)
-        | (u64(Int(lanes_with(changes, tile.right_seam) != 0)) << 2)
+      changed = Changes.of(changes)
       link = @links[i]
-      @wakeups.mark(i, three)
-      @wakeups.mark(link.above, three * u64((rows >> 1) & 1))
-      @wakeups.mark(link.below, three * u64((rows >> 14) & 1))
+      @wakeups.mark(i, changed.in_any_lane())
+      @wakeups.mark(link.above, changed.in_lane(1))
+      @wakeups.mark(link.below, changed.in_lane(14))
     }
 
     count = @wakeups.drain(edit @due)
