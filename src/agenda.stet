@@ -12,7 +12,7 @@ pub type Job =
   | thin(List<Cluster>)
   | paste(Paster, List<List<Span>>)  // the next bands
   | sync                             // what has been written so far
-  | wait                             // for bands that other cores are cutting
+  | wait                             // for what other cores are doing
   | stop
 
 pub type Report =
@@ -48,6 +48,7 @@ pub type Agenda {
   next_to_paste: Size = 0,
   bands: Deque<Band> = Deque(),  // from that one to the last that the finder has seen
   paster: Paster?,               // none while a core is using it
+  written: Size = 0,             // the number of bands whose pasting is over
   next_to_sync: Size = 0,
   is_syncing: Bool = false,
   findings: List<Finding> = [],
@@ -88,21 +89,26 @@ fn Agenda.accept(edit self, take report: Report) {
         for span in take cluster.spans { @bands[span.start.band - @next_to_paste].lines.push(span) }
       }
     }
-    :pasted(paster) => @paster = paster
+    :pasted(paster) => {
+      @paster = paster
+      @written = @next_to_paste
+    }
   }
 }
 
 // The number of bands, from the next to paste, that have all of their lines.
-fn Agenda.finished_bands(self) -> Size {
+fn Agenda.finished_bands(self, at_most: Size) -> Size {
   closed = (@finder.first_open_band() else @next_to_find()) - @next_to_paste
   var count: Size = 0
-  while count < closed and @bands[count].unthinned == 0 { count += 1 }
+  while count < min(closed, at_most) and @bands[count].unthinned == 0 { count += 1 }
   count
 }
 
 fn Agenda.paste_job(edit self) -> Job? {
   if @paster is none { return none }
-  count = @finished_bands()
+
+  // Taking only a few lets another core sync those while this one pastes the next.
+  count = @finished_bands(at_most: 4 * @pace.bands_per_job)
   if count == 0 or count < min(@pace.bands_per_job, @band_count - @next_to_paste) { return none }
   var lines = List<List<Span>>()
   while lines.size < count and @bands.pop_front() is some(band) { lines.push(take band.lines) }
@@ -112,9 +118,9 @@ fn Agenda.paste_job(edit self) -> Job? {
 
 // One core at a time waits for the disk while the others work, which leaves less for the last sync.
 fn Agenda.sync_job(edit self) -> Job? {
-  is_due = @next_to_paste - @next_to_sync >= @pace.bands_per_sync and @next_to_paste < @band_count
-  if not is_due or @is_syncing or @paster is none { return none }
-  (@next_to_sync, @is_syncing) = (@next_to_paste, true)
+  is_due = @written - @next_to_sync >= @pace.bands_per_sync and @written < @band_count
+  if not is_due or @is_syncing { return none }
+  (@next_to_sync, @is_syncing) = (@written, true)
   :sync
 }
 
@@ -136,8 +142,10 @@ pub fn Agenda.next(edit self, take report: Report) -> Job {
     return :cut(first, @next_to_cut)
   }
 
-  // The cores that are still thinning or pasting will paste whatever is left.
-  if @next_to_find() < @band_count { :wait } else { :stop }
+  // The cores that are still thinning or pasting will paste whatever is left. So this one is only
+  // needed for the clusters in bands that are still being cut, or for a sync.
+  may_sync = not @is_syncing and @band_count - @next_to_paste > @pace.bands_per_sync
+  if @next_to_find() < @band_count or may_sync { :wait } else { :stop }
 }
 
 pub fn Agenda.take_findings(edit self) -> List<Finding> { @findings.take() }

@@ -14,7 +14,7 @@ fn jobs_for(height: Size, is_ink: fn(Int, Int) -> Bool) -> Text {
       :thin(clusters) => ("t", Report.thinned(clusters, []))
       :paste(paster, bands) => ("p".repeat(bands.size), Report.pasted(paster))
       :sync => ("s", Report.synced)
-      :wait => panic("no other core is cutting")
+      :wait => panic("there's no other core to wait for")
       :stop => return letters
     }
 

@@ -54,9 +54,9 @@ pub fn pace_for(width: Size, height: Size) -> Pace {
   core_count = if useful_cores < 2 { 1 } else { min(useful_cores, cores.count()) }
   Pace {
     cores: core_count,
-    bands_per_job: (48 * 1024).ceil_div(tile.core_side * bitmap.row_bytes(width)),
-    tiles_per_job: 128,
-    bands_per_sync: tile.bands_for(height).ceil_div(if core_count == 1 { 1 } else { 5 }),
+    bands_per_job: (24 * 1024).ceil_div(tile.core_side * bitmap.row_bytes(width)),
+    tiles_per_job: 48,
+    bands_per_sync: tile.bands_for(height).ceil_div(if core_count == 1 { 1 } else { 10 }),
   }
 }
 
