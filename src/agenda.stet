@@ -143,8 +143,9 @@ pub fn Agenda.next(edit self, take report: Report) -> Job {
   }
 
   // The cores that are still thinning or pasting will paste whatever is left. So this one is only
-  // needed for the clusters in bands that are still being cut, or for a sync.
-  may_sync = not @is_syncing and @band_count - @next_to_paste > @pace.bands_per_sync
+  // needed for the clusters in bands that are still being cut, or to sync what's being pasted.
+  is_much_left = @band_count - @next_to_paste > @pace.bands_per_sync
+  may_sync = @paster is none and is_much_left and not @is_syncing
   if @next_to_find() < @band_count or may_sync { :wait } else { :stop }
 }
 
