@@ -4,7 +4,11 @@ import io
 import system { Disk, OpenFile }
 import unix { FileInfo }
 
-pub type Draft { pub readonly file: io.File, folder: OpenFile, path: Path }
+pub type Draft {
+  pub readonly file: io.File,
+  folder: OpenFile,  // has to stay open for as long as the draft does
+  path: Path,
+}
 
 // Returns none unless the path is free or names a plain file that may be replaced.
 // `io.save_or_print` knows what to do with anything else, or what to say about it.
@@ -25,12 +29,15 @@ pub fn Draft.sync_so_far(self) {
 
 pub fn Draft.abandon(self) { _ = Disk.unlink(@file.handle) }
 
+// Puts the draft in the file's place, durably, or else removes it.
 pub fn Draft.commit(self) {
   {
     @file.sync()
     match Disk.publish(@file.handle, false, false) {
       :done => {}
       :failed(reason) => fail @file.error(reason)
+      :timed_out => fail @file.error(:busy)
+      :canceled => fail @file.error(:canceled)
       else => fail @file.error(:other)
     }
   } catch e {

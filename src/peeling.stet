@@ -7,6 +7,16 @@ import ./tile { Tile }
 // Runs one pass over a tile, and adds the removed pixels that were tips to `tips`. The outermost
 // pixels lack some of their neighbors, so each pass spoils one more pixel of the margin.
 inline fn peel(edit ink: Tile, edit tips: Tile, is_first_pass: Bool) {
+  // It only removes ink, and each new tip was ink.
+  claim every k in 0..16 {
+    (ink.even[k] & ~(old ink).even[k]) == 0 and (ink.odd[k] & ~(old ink).odd[k]) == 0
+  }
+
+  claim every k in 0..16 {
+    (tips.even[k] & ~((old tips).even[k] | (old ink).even[k])) == 0
+      and (tips.odd[k] & ~((old tips).odd[k] | (old ink).odd[k])) == 0
+  }
+
   (above, below) = (ink.above_even(), ink.below_odd())
   for k in 0..16 {
     even = Neighbors.of(above[k], ink.even[k], ink.odd[k])

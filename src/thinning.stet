@@ -97,7 +97,7 @@ pub fn thin(scan: Bitmap, pace: Pace? = none) -> Outcome {
   require scan.width > 0
 
   // Thinning never puts ink where the scan had none.
-  tested claim result.lines.width == scan.width and result.lines.height == scan.height
+  claim result.lines.width == scan.width and result.lines.height == scan.height
   tested claim every x in 0..scan.width, y in 0..scan.height {
     if result.lines.is_inked(x, y) { scan.is_inked(x, y) }
   }

@@ -1,7 +1,6 @@
 // A tile is a window of 32 by 32 pixels, which fills two 512-bit vectors. It stands for the 28 by
 // 28 pixels in its middle, its core. The two pixels around that are its margin, a copy of what the
 // neighboring tiles have there. That's enough to work out both passes of a round.
-import arrays
 import masks
 
 pub const side = 32
@@ -20,7 +19,13 @@ pub type Lanes = [u32; 16]
 pub data Tile { even: Lanes, odd: Lanes }
 
 // The core's pixels, in either the even rows or the odd ones.
-pub const core: Lanes = arrays.filled_by(k => if 1 <= k <= 14 { core_columns } else { 0 })
+pub const core = core_lanes()
+
+fn core_lanes() -> Lanes {
+  var lanes = [core_columns; 16]
+  (lanes[0], lanes[15]) = (0, 0)
+  lanes
+}
 
 pub const blank = Tile { even: [0; 16], odd: [0; 16] }
 
@@ -29,10 +34,10 @@ pub inline fn Tile.row(self, y: Line) -> u32 {
 }
 
 pub inline fn Tile.without(self, other: Tile) -> Tile {
-  Tile {
-    even: arrays.filled_by(k => @even[k] & ~other.even[k]),
-    odd: arrays.filled_by(k => @odd[k] & ~other.odd[k]),
-  }
+  var rest = copy self
+  for k in 0..16 { rest.even[k] &= ~other.even[k] }
+  for k in 0..16 { rest.odd[k] &= ~other.odd[k] }
+  rest
 }
 
 // A bit for each lane whose core has ink, in an even row or an odd one.

@@ -34,6 +34,20 @@ expect_text err 'would overwrite the original'
 expect_exit 2 "$PROGRAM" thin - bar.pbm < bar.pbm
 expect_text err 'would overwrite the original'
 
+# A raw scan's lines replace a file and keep its mode, and a link to the file stays a link.
+printf 'P4\n8 3\n\377\377\377' > raw.pbm
+ln -s kept.pbm to_kept.pbm
+for name in kept.pbm to_kept.pbm; do
+  echo earlier > kept.pbm
+  chmod 640 kept.pbm
+  expect_exit 0 "$PROGRAM" thin raw.pbm "$name"
+  cmp expected.pbm kept.pbm
+  ls -l kept.pbm | grep -q '^-rw-r-----'
+  test -L to_kept.pbm
+done
+expect_exit 3 "$PROGRAM" thin raw.pbm folder/
+test ! -e folder
+
 expect_exit 2 "$PROGRAM" thin missing.pbm lines.pbm
 expect_text err 'no such file or folder'
 
