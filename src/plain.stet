@@ -1,6 +1,7 @@
 // Zhang-Suen thinning as the 1984 paper gives it, one pixel at a time. This is what the fast
 // version is checked against, so the two must not share any of their logic.
 import ./bitmap { Bitmap }
+import ./model
 
 pub data Thinned {
   lines: Bitmap,
@@ -12,6 +13,8 @@ pub data Thinned {
 pub type Ring = [Bool; 8]
 
 pub fn ring_at(image: Bitmap, x: Size, y: Size) -> Ring {
+  claim result == model.ring_after(image, 0, x, y)
+
   [
     image.has_ink(x, y - 1),
     image.has_ink(x + 1, y - 1),
@@ -52,9 +55,24 @@ pub fn is_removed(ring: Ring, is_first_pass: Bool) -> Bool {
 
 // Every pixel is judged by the image as it was before the pass.
 fn after_pass(image: Bitmap, is_first_pass: Bool, edit tips: Bitmap) -> Bitmap {
+  claim model.is_pass(image, result, is_first_pass)
+
   var after = copy image
   for y in 0..image.height {
+    invariant after.width == image.width and after.height == image.height
+    invariant every u in 0..image.width, v in 0..image.height {
+      after.is_inked(u, v)
+        == if v < y { model.stays(image, u, v, is_first_pass) } else { image.is_inked(u, v) }
+    }
+
     for x in 0..image.width {
+      invariant after.width == image.width and after.height == image.height
+      invariant every u in 0..image.width, v in 0..image.height {
+        is_done = v < y or (v == y and u < x)
+        after.is_inked(u, v)
+          == if is_done { model.stays(image, u, v, is_first_pass) } else { image.is_inked(u, v) }
+      }
+
       if not image.has_ink(x, y) { continue }
       ring = ring_at(image, x, y)
       if is_removed(ring, is_first_pass) {
@@ -68,11 +86,23 @@ fn after_pass(image: Bitmap, is_first_pass: Bool, edit tips: Bitmap) -> Bitmap {
 }
 
 pub fn thin(scan: Bitmap) -> Thinned {
+  claim model.is_thinning(scan, result.lines)
+
   var lines = copy scan, tips = Bitmap.blank(scan.width, scan.height)
+  spec var passes = 0
   loop {
+    invariant passes >= 0 and passes % 2 == 0 and model.is_after(scan, passes, lines)
+
     halfway = after_pass(lines, true, edit tips)
+    proof model.one_more_pass(scan, passes, lines, halfway)
     next = after_pass(halfway, false, edit tips)
-    if next == lines { return Thinned { lines, tips } }
+    proof model.one_more_pass(scan, passes + 1, halfway, next)
+    if next == lines {
+      proof model.stops_for_good(scan, passes, lines)
+      return Thinned { lines, tips }
+    }
+
+    spec passes += 2
     lines = next
   }
 }

@@ -1,0 +1,74 @@
+// What thinning means, for the proofs. The plain version and the fast one are each proved to leave
+// just the pixels that survive here. None of this is built into the program.
+import ./bitmap { Bitmap }
+import ./plain { Ring }
+
+part proofs/model
+
+// Whether a pixel is still ink after this many passes. The sheet goes on forever, as blank paper.
+pub spec fn ink_after(scan: Bitmap, passes: Int, x: Int, y: Int) -> Bool {
+  opaque
+
+  decreases (max(passes, 0), 0)
+
+  if passes <= 0 { return scan.is_inked(x, y) }
+  ink_after(scan, passes - 1, x, y)
+    and not is_removed(ring_after(scan, passes - 1, x, y), passes % 2 == 1)
+}
+
+pub spec fn ring_after(scan: Bitmap, passes: Int, x: Int, y: Int) -> Ring {
+  decreases (max(passes, 0), 1)
+
+  [
+    ink_after(scan, passes, x, y - 1),
+    ink_after(scan, passes, x + 1, y - 1),
+    ink_after(scan, passes, x + 1, y),
+    ink_after(scan, passes, x + 1, y + 1),
+    ink_after(scan, passes, x, y + 1),
+    ink_after(scan, passes, x - 1, y + 1),
+    ink_after(scan, passes, x - 1, y),
+    ink_after(scan, passes, x - 1, y - 1),
+  ]
+}
+
+// The paper's rule, which few proofs need to look inside.
+pub spec fn is_removed(ring: Ring, is_first_pass: Bool) -> Bool {
+  opaque
+
+  plain.is_removed(ring, is_first_pass)
+}
+
+pub spec data Passes { count: Int }
+
+// A pixel is on the center lines if no pass ever removes it.
+pub spec fn survives(scan: Bitmap, x: Int, y: Int) -> Bool {
+  opaque
+
+  every passes: Passes { ink_after(scan, passes.count, x, y) }
+}
+
+pub spec fn is_thinning(scan: Bitmap, lines: Bitmap) -> Bool {
+  lines.width == scan.width
+    and lines.height == scan.height
+    and every x in 0..scan.width, y in 0..scan.height {
+      lines.is_inked(x, y) == survives(scan, x, y)
+    }
+}
+
+// Thinning never puts ink where the scan had none.
+pub proof fn adds_no_ink(scan: Bitmap, x: Int, y: Int) {
+  claim if survives(scan, x, y) { scan.is_inked(x, y) }
+
+  outlasts(scan, 0, x, y)
+  unfold ink_after(scan, 0, x, y)
+}
+
+// Running the result through again changes nothing.
+pub proof fn second_run_changes_nothing(scan: Bitmap, lines: Bitmap, again: Bitmap) {
+  require is_thinning(scan, lines), is_thinning(lines, again)
+  claim every x in 0..scan.width, y in 0..scan.height {
+    again.is_inked(x, y) == lines.is_inked(x, y)
+  }
+
+  lines_are_settled(scan, lines)
+}
