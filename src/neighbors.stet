@@ -1,6 +1,8 @@
 // Zhang-Suen's tests as bit logic, on 32 pixels at once. Nothing here counts or branches, so the
 // same code works on a whole vector of words.
+import ./model
 import ./plain
+import ./tile { row_has }
 
 // Bit k of each field is that neighbor of the pixel in bit k.
 pub data Neighbors {
@@ -103,4 +105,38 @@ pub inline fn Neighbors.is_tip(self) -> u32 {
 
   two_sides = (@north | @south) & (@east | @west)
   @has_odd_corners() & ~two_sides
+}
+
+pub spec fn ring_in(above: u32, row: u32, below: u32, x: Int) -> plain.Ring {
+  [
+    row_has(above, x),
+    row_has(above, x + 1),
+    row_has(row, x + 1),
+    row_has(below, x + 1),
+    row_has(below, x),
+    row_has(below, x - 1),
+    row_has(row, x - 1),
+    row_has(above, x - 1),
+  ]
+}
+
+// What a pass leaves of a row.
+pub spec fn peeled(above: u32, row: u32, below: u32, is_first_pass: Bool) -> u32 {
+  opaque
+
+  row & ~(row & Neighbors.of(above, row, below).removable(is_first_pass))
+}
+
+// Each pixel is judged by its own eight neighbors.
+pub proof fn peels_each_pixel(above: u32, row: u32, below: u32, is_first_pass: Bool, x: Int) {
+  require 0 <= x < 32
+  claim row_has(peeled(above, row, below, is_first_pass), x)
+    == (row_has(row, x) and not model.is_removed(ring_in(above, row, below, x), is_first_pass))
+
+  near = Neighbors.of(above, row, below)
+  unfold peeled(above, row, below, is_first_pass)
+  unfold model.is_removed(ring_in(above, row, below, x), is_first_pass)
+  prove near.ring(31 - x) == ring_in(above, row, below, x)
+  prove is_set(near.removable(is_first_pass), 31 - x)
+    == plain.is_removed(near.ring(31 - x), is_first_pass)
 }

@@ -1,12 +1,18 @@
 // Zhang-Suen thinning of one patch, in vector instructions that settle 512 pixels at once.
 import cpu/simd512
-import ./neighbors { Neighbors }
+import ./bitmap { Bitmap }
+import ./model
+import ./neighbors { Neighbors, peeled }
 import ./patch { Patch }
-import ./tile { Tile }
+import ./tile { Place, Tile }
+
+part proofs/peeling
 
 // Runs one pass over a tile, and adds the removed pixels that were tips to `tips`. The outermost
 // pixels lack some of their neighbors, so each pass spoils one more pixel of the margin.
 inline fn peel(edit ink: Tile, edit tips: Tile, is_first_pass: Bool) {
+  claim is_peeled(old ink, ink, is_first_pass)
+
   // It only removes ink, and each new tip was ink.
   claim every k in 0..16 {
     (ink.even[k] & ~(old ink).even[k]) == 0 and (ink.odd[k] & ~(old ink).odd[k]) == 0

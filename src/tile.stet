@@ -2,6 +2,9 @@
 // 28 pixels in its middle, its core. The two pixels around that are its margin, a copy of what the
 // neighboring tiles have there. That's enough to work out both passes of a round.
 import masks
+import ./bitmap { Bitmap }
+import ./model { ink_after }
+import ./plain { Ring }
 
 pub const side = 32
 pub const margin = 2
@@ -31,6 +34,36 @@ pub const blank = Tile { even: [0; 16], odd: [0; 16] }
 
 pub inline fn Tile.row(self, y: Line) -> u32 {
   if y % 2 == 0 { @even[y / 2] } else { @odd[y / 2] }
+}
+
+pub spec fn row_has(row: u32, x: Int) -> Bool { 0 <= x < side and ((row >> (31 - x)) & 1) == 1 }
+
+// What claims mean by a tile's ink.
+pub spec fn Tile.has(self, x: Int, y: Int) -> Bool {
+  0 <= y < side and row_has(if y % 2 == 0 { @even[y / 2] } else { @odd[y / 2] }, x)
+}
+
+pub spec fn Tile.ring(self, x: Int, y: Int) -> Ring {
+  [
+    @has(x, y - 1),
+    @has(x + 1, y - 1),
+    @has(x + 1, y),
+    @has(x + 1, y + 1),
+    @has(x, y + 1),
+    @has(x - 1, y + 1),
+    @has(x - 1, y),
+    @has(x - 1, y - 1),
+  ]
+}
+
+// Whether a tile has what its place on the sheet does after some passes, apart from a border of
+// `inset` pixels.
+pub spec fn Tile.shows(self, scan: Bitmap, passes: Int, place: Place, inset: Int) -> Bool {
+  opaque
+
+  every x in inset..side - inset, y in inset..side - inset {
+    @has(x, y) == ink_after(scan, passes, place.x(x), place.y(y))
+  }
 }
 
 pub inline fn Tile.without(self, other: Tile) -> Tile {
@@ -69,6 +102,10 @@ pub data Place { band: Size, column: Size }
 // sheet, so ink in a side seam always has a tile on both sides.
 pub fn Place.left(self) -> Int { @column * core_side - 2 * margin }
 pub fn Place.top(self) -> Int { @band * core_side - margin }
+
+// The same for any of its pixels, in claims.
+pub spec fn Place.x(self, x: Int) -> Int { @column * core_side - 2 * margin + x }
+pub spec fn Place.y(self, y: Int) -> Int { @band * core_side - margin + y }
 
 pub fn columns_for(width: Size) -> Size { (width + 2 * margin).ceil_div(core_side) }
 pub fn bands_for(height: Size) -> Size { height.ceil_div(core_side) }
