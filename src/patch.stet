@@ -1,7 +1,9 @@
 // A cluster's tiles laid out in one list, and the loop that works on them until nothing changes.
 import masks
 import ./clusters { Cluster }
-import ./tile { Lanes, Place, Tile, core_columns, margin, side }
+import ./tile { Lanes, Place, Tile, core_columns, margin, row_has, side }
+
+part proofs/margins
 
 // The positions in the list of the tiles above and below. With no such tile it's 0, a blank one.
 pub data Link { above: u32, below: u32 }
@@ -66,22 +68,38 @@ pub fn scatter(tiles: [Tile], edit cluster: Cluster) {
 // Brings the margins of these tiles up to date. The sides go first, so that the rows that are then
 // taken from above and below bring the corners with them.
 inline fn refresh_margins(links: [Link], edit tiles: [Tile], due: [u32]) {
-  for i in due {
-    var even = [u32(0); 16], odd = [u32(0); 16]
-    (left, own, right) = (tiles[i - 1], tiles[i], tiles[i + 1])
-    for k in 0..16 {
-      even[k] = with_sides(left.even[k], own.even[k], right.even[k])
-    }
+  claim is_refreshed(links, old tiles, tiles, due)
 
-    for k in 0..16 { odd[k] = with_sides(left.odd[k], own.odd[k], right.odd[k]) }
-    tiles[i] = Tile { even, odd }
+  spec stale = tiles
+  for at, i in due {
+    invariant have_sides(stale, tiles, due[..at])
+
+    tiles[i] = between(tiles[i - 1], tiles[i], tiles[i + 1])
   }
 
-  for i in due {
+  spec sided = tiles
+  for at, i in due {
+    invariant have_ends(links, sided, tiles, due[..at])
+
+    spec before = tiles
     link = links[i]
     (tiles[i].even[0], tiles[i].odd[0]) = (tiles[link.above].even[14], tiles[link.above].odd[14])
     (tiles[i].even[15], tiles[i].odd[15]) = (tiles[link.below].even[1], tiles[link.below].odd[1])
+    proof takes_ends(before[link.above], before[i], before[link.below], tiles[i])
   }
+}
+
+inline fn between(left: Tile, own: Tile, right: Tile) -> Tile {
+  claim every x in 0..side, y in 0..side { result.has(x, y) == has_between(left, own, right, x, y) }
+
+  var even = [u32(0); 16], odd = [u32(0); 16]
+  for k in 0..16 {
+    even[k] = with_sides(left.even[k], own.even[k], right.even[k])
+  }
+
+  for k in 0..16 { odd[k] = with_sides(left.odd[k], own.odd[k], right.odd[k]) }
+  proof takes_sides(left, own, right, Tile { even, odd })
+  Tile { even, odd }
 }
 
 inline fn with_sides(left: u32, own: u32, right: u32) -> u32 {

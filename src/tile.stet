@@ -40,7 +40,13 @@ pub spec fn row_has(row: u32, x: Int) -> Bool { 0 <= x < side and ((row >> (31 -
 
 // What claims mean by a tile's ink.
 pub spec fn Tile.has(self, x: Int, y: Int) -> Bool {
+  opaque
+
   0 <= y < side and row_has(if y % 2 == 0 { @even[y / 2] } else { @odd[y / 2] }, x)
+}
+
+pub spec fn is_core(x: Int, y: Int) -> Bool {
+  margin <= x < side - margin and margin <= y < side - margin
 }
 
 pub spec fn Tile.ring(self, x: Int, y: Int) -> Ring {
