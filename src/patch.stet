@@ -3,7 +3,7 @@ import masks
 import ./clusters { Cluster }
 import ./tile { Lanes, Place, Tile, core_columns, margin, row_has, side }
 
-part proofs/margins
+part proofs/margins, proofs/wakeups
 
 // The positions in the list of the tiles above and below. With no such tile it's 0, a blank one.
 pub data Link { above: u32, below: u32 }
@@ -124,23 +124,54 @@ pub inline fn Patch.refresh_all_margins(edit self, edit tiles: [Tile]) {
 type Wakeups { words: List<u64> }
 
 inline fn Wakeups.mark(edit self, middle: u32, three: u64) {
+  claim @includes(old self) and @has_three(middle, three)
+
+  spec before = self
   @words[middle / 32] |= three << (middle % 32)
+  proof marks_three(before, self, middle, three)
 }
 
 // Lists the marked tiles, apart from the blank ones at the ends, and returns how many there are.
 inline fn Wakeups.drain(edit self, edit due: [u32]) -> Size {
-  var count: Size = 0, spilled: u64 = 0
-  @words[0] &= ~u64(3)
-  for w, edit word in @words {
-    var marked = (word | spilled) & 0xffff_ffff
-    (spilled, word) = (word >> 32, 0)
-    while marked != 0 {
-      due[count] = u32(32 * w + marked.trailing_zeros() - 1)
-      count += 1
-      marked &= marked - 1
-    }
+  claim result <= due.size and is_rising(due[..result])
+  claim every i in 1..due.size - 1 {
+    if (old self).has(i) { is_listed(due[..result], i) }
   }
 
+  spec marks = self
+  var count: Size = 0, spilled: u64 = 0
+  @words[0] &= ~u64(3)
+  spec words = @words
+  proof clears_the_start(marks, words)
+  for w, edit word in @words {
+    invariant @words.size == words.size
+      and every later in w..words.size { @words[later] == words[later] }
+    invariant spilled == if w == 0 { 0 } else { words[w - 1] >> 32 }
+    invariant count <= due.size and has_listed(marks, due[..count], 32 * w - 1)
+
+    var marked = (word | spilled) & 0xffff_ffff
+    spec all = marked
+    spec var passed = 0
+    proof joins_halves(marks, words, w, spilled)
+    (spilled, word) = (word >> 32, 0)
+    while marked != 0 {
+      invariant 0 <= passed <= 32 and is_rest(all, marked, passed)
+      invariant count <= due.size and has_listed(marks, due[..count], 32 * w + passed - 1)
+
+      spec listed = due[..count]
+      proof takes_lowest(all, marked, passed)
+      due[count] = u32(32 * w + marked.trailing_zeros() - 1)
+      count += 1
+      prove due[..count] == listed + [due[count - 1]]
+      proof lists_one_more(marks, listed, w, all, passed, marked.trailing_zeros(), due[count - 1])
+      spec passed = marked.trailing_zeros() + 1
+      marked &= marked - 1
+    }
+
+    proof lists_no_more(marks, due[..count], w, all, passed)
+  }
+
+  proof has_listed_all(marks, due[..count])
   if count > 0 and due[count - 1] == due.size - 1 { count - 1 } else { count }
 }
 
@@ -149,6 +180,9 @@ inline fn Wakeups.drain(edit self, edit due: [u32]) -> Size {
 type Changes { bits: u64 }
 
 inline fn Changes.of(pixels: Lanes) -> Changes {
+  claim every k in 0..16 { result.records(k, pixels[k]) }
+  claim result.bits < 1 << 48
+
   left = u64(masks.bitmask_x16(k => (pixels[k] & tile.left_seam) != 0))
   middle = u64(masks.bitmask_x16(k => pixels[k] != 0))
   right = u64(masks.bitmask_x16(k => (pixels[k] & tile.right_seam) != 0))
@@ -157,12 +191,46 @@ inline fn Changes.of(pixels: Lanes) -> Changes {
 
 // Three bits, for the left, the middle and the right. The product moves them next to each other.
 inline fn Changes.in_lane(self, lane: masks.Lane16) -> u64 {
+  claim every third in 0..3 { has_bit(result, third) == has_bit(@bits, 16 * third + lane) }
+
   (((@bits >> lane) & 0x1_0001_0001) *% ((1 << 61) | (1 << 46) | (1 << 31))) >> 61
 }
 
 // The last lane is all margin, so its bit is free to take a carry from the others.
 inline fn Changes.in_any_lane(self) -> u64 {
+  claim every third in 0..3, k in 0..16 {
+    if (@bits & 0x8000_8000_8000) == 0 and has_bit(@bits, 16 * third + k) { has_bit(result, third) }
+  }
+
   Changes { bits: @bits +% 0x7fff_7fff_7fff }.in_lane(15)
+}
+
+// Keeps the core of `after` as tile i, and wakes each tile that has a pixel which that changes.
+pub inline fn Patch.update(edit self, edit tiles: [Tile], i: u32, after: Tile) {
+  claim is_updated(old tiles, tiles, i, after)
+  claim @wakeups.includes(old @wakeups)
+  claim i < @links.size and every x in 2..30, y in 2..30 {
+    if after.has(x, y) != (old tiles)[i].has(x, y) { @wakeups.knows_of(i, @links[i], x, y) }
+  }
+
+  var kept = copy tiles[i], changes = [u32(0); 16]
+  spec before = kept
+  for k in 0..16 {
+    even = (kept.even[k] ^ after.even[k]) & tile.core[k]
+    odd = (kept.odd[k] ^ after.odd[k]) & tile.core[k]
+    changes[k] = even | odd
+    kept.even[k] ^= even
+    kept.odd[k] ^= odd
+  }
+
+  proof takes_core(before, after, kept, changes)
+  tiles[i] = kept
+  changed = Changes.of(changes)
+  link = @links[i]
+  @wakeups.mark(i, changed.in_any_lane())
+  @wakeups.mark(link.above, changed.in_lane(1))
+  @wakeups.mark(link.below, changed.in_lane(14))
+  proof wakes_all_who_see(@wakeups, i, link, before, after, changes, changed)
 }
 
 // Runs rounds until one changes nothing. In a round, `step` gets each tile that's due, with its
@@ -176,24 +244,10 @@ pub inline fn Patch.settle(edit self, edit tiles: [Tile], step: fn(u32, Tile) ->
   @wakeups.words.grow_to(tiles.size / 32 + 1, 0)
   while count > 0 {
     refresh_margins(@links, edit tiles, @due[..count])
-    for i in @due[..count] {
-      var before = copy tiles[i]
-      after = step(i, before)
-      var changes = [u32(0); 16]
-      for k in 0..16 {
-        even = (before.even[k] ^ after.even[k]) & tile.core[k]
-        odd = (before.odd[k] ^ after.odd[k]) & tile.core[k]
-        changes[k] = even | odd
-        before.even[k] ^= even
-        before.odd[k] ^= odd
-      }
-
-      tiles[i] = before
-      changed = Changes.of(changes)
-      link = @links[i]
-      @wakeups.mark(i, changed.in_any_lane())
-      @wakeups.mark(link.above, changed.in_lane(1))
-      @wakeups.mark(link.below, changed.in_lane(14))
+    for at in 0..count {
+      i = @due[at]
+      after = step(i, tiles[i])
+      @update(edit tiles, i, after)
     }
 
     count = @wakeups.drain(edit @due)
