@@ -3,7 +3,7 @@ import masks
 import ./clusters { Cluster }
 import ./tile { Lanes, Place, Tile, core_columns, margin, row_has, side }
 
-part proofs/margins, proofs/wakeups
+part proofs/margins, proofs/shapes, proofs/wakeups
 
 // The positions in the list of the tiles above and below. With no such tile it's 0, a blank one.
 pub data Link { above: u32, below: u32 }
@@ -46,6 +46,58 @@ pub fn Patch.lay_out(edit self, edit cluster: Cluster) {
       @links[above].below = u32(i)
     }
   }
+}
+
+// Whether all of these tiles' ink is in tiles that are linked to their true neighbors. Finding the
+// clusters and their links isn't proved, so the proof of thinning rests on this check instead.
+pub fn Patch.is_whole(self, tiles: [Tile]) -> Bool {
+  claim if result { @shape().is_whole(tiles) }
+
+  end = tiles.size - 1
+  if end < 1 or @places.size != tiles.size or @links.size != tiles.size { return false }
+  if tiles[0].columns() != 0 or tiles[end].columns() != 0 { return false }
+  for i in 0..end {
+    invariant every j in 0..i { @shape().meets_next(tiles, j) }
+
+    (place, next) = (@places[i], @places[i + 1])
+    if 1 <= i < end - 1 and next.band == place.band and next.column == place.column + 1 { continue }
+    if (tiles[i].columns() & tile.right_seam) != 0 { return false }
+    if (tiles[i + 1].columns() & tile.left_seam) != 0 { return false }
+    proof has_blank_seams(tiles[i])
+    proof has_blank_seams(tiles[i + 1])
+  }
+
+  for i in 1..end {
+    invariant every j in 1..i { @shape().meets_above_and_below(tiles, j) }
+
+    (link, ink) = (@links[i], tiles[i])
+    proof has_blank_ends(ink)
+    is_top_whole = if link.above == 0 {
+      (ink.even[0] | ink.odd[0]) == 0
+    } else {
+      @are_stacked(link.above, i)
+    }
+
+    is_bottom_whole = if link.below == 0 {
+      (ink.even[15] | ink.odd[15]) == 0
+    } else {
+      @are_stacked(i, link.below)
+    }
+
+    if not (is_top_whole and is_bottom_whole) { return false }
+  }
+
+  proof has_blank_seams(tiles[0])
+  proof has_blank_seams(tiles[end])
+  true
+}
+
+inline fn Patch.are_stacked(self, upper: Size, lower: Size) -> Bool {
+  max(upper, lower) < @links.size - 1
+    and @links[upper].below == lower
+    and @links[lower].above == upper
+    and @places[upper].band + 1 == @places[lower].band
+    and @places[upper].column == @places[lower].column
 }
 
 // Copies the tiles of a cluster that has been laid out into a list, or back from it.

@@ -84,6 +84,15 @@ pub inline fn Tile.inked_lanes(self) -> u16 {
   masks.bitmask_x16(k => ((@even[k] | @odd[k]) & core[k]) != 0)
 }
 
+// A bit for each column that has ink.
+pub inline fn Tile.columns(self) -> u32 {
+  claim every k in 0..16 { (@even[k] & ~result) == 0 and (@odd[k] & ~result) == 0 }
+
+  var any_row: u32 = 0
+  for k in 0..16 { any_row |= @even[k] | @odd[k] }
+  any_row
+}
+
 // The rows above the even ones, and those below the odd ones. The tile's ends wrap around.
 pub inline fn Tile.above_even(self) -> Lanes {
   var rows = [u32(0); 16]

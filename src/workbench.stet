@@ -27,6 +27,7 @@ pub fn Workbench.new() -> Workbench {
 pub fn Workbench.thin(edit self, edit cluster: Cluster, edit findings: List<Finding>) {
   @patch.lay_out(edit cluster)
   gather(cluster, edit @lines)
+  if not @patch.is_whole(@lines) { panic("a cluster has all the ink that touches it") }
   euler_before = euler_number(@lines)
   @spare.clear()
   @spare.grow_to(@lines.size, tile.blank)
