@@ -58,7 +58,17 @@ inline fn flooded(start: Tile, ink: Tile) -> Tile {
 // The runs of the scan's ink that isn't connected to any of the lines.
 simd fn erased_runs(edit patch: Patch, scan: [Tile], edit reached: [Tile]) -> List<Run> {
   simd512.enable()
-  patch.settle(edit reached, (i, before) => flooded(before, scan[i]))
+  var count = patch.first_round()
+  while count > 0 {
+    patch.refresh_due_margins(edit reached, count)
+    for at in 0..count {
+      i = patch.due[at]
+      patch.update(edit reached, i, flooded(reached[i], scan[i]))
+    }
+
+    count = patch.next_round()
+  }
+
   var found = List<Run>()
   for i, ink in scan {
     runs.add_core(edit found, ink.without(reached[i]), i, patch.places[i])

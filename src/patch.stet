@@ -1,9 +1,11 @@
-// A cluster's tiles laid out in one list, and the loop that works on them until nothing changes.
+// A cluster's tiles laid out in one list, and which of them are due to be worked on.
 import masks
+import ./bitmap { Bitmap }
 import ./clusters { Cluster }
+import ./model { ink_after }
 import ./tile { Lanes, Place, Tile, core_columns, margin, row_has, side }
 
-part proofs/margins, proofs/shapes, proofs/wakeups
+part proofs/margins, proofs/rounds, proofs/shapes, proofs/wakeups
 
 // The positions in the list of the tiles above and below. With no such tile it's 0, a blank one.
 pub data Link { above: u32, below: u32 }
@@ -14,7 +16,7 @@ pub data Link { above: u32, below: u32 }
 pub type Patch {
   pub readonly places: List<Place> = [],
   pub readonly links: List<Link> = [],
-  due: List<u32> = [],
+  pub readonly due: List<u32> = [],
   wakeups: Wakeups = Wakeups { words: [] },
 }
 
@@ -159,16 +161,37 @@ inline fn with_sides(left: u32, own: u32, right: u32) -> u32 {
   (own & core_columns) | (beside & ~core_columns)
 }
 
-inline fn Patch.make_all_due(edit self) -> Size {
+// Work goes in rounds. In each, refresh the margins of the tiles that are due, `update` each of
+// those, and call `next_round`. This begins the first, and returns how many tiles are due: all.
+pub inline fn Patch.first_round(edit self) -> Size {
+  claim result <= @due.size and @has_due(result) and @shape() == (old self).shape()
+  claim every i in 1..@links.size - 1 { is_listed(@due[..result], i) }
+
+  @wakeups.words.clear()
+  @wakeups.words.grow_to(@links.size / 32 + 1, 0)
   @due.clear()
   @due.grow_to(@links.size, 0)
   for i, edit position in @due { position = u32(i + 1) }
+  prove every i in 1..@links.size - 1 { @due[..@links.size - 2][i - 1] == i }
   @links.size - 2
 }
 
-pub inline fn Patch.refresh_all_margins(edit self, edit tiles: [Tile]) {
-  count = @make_all_due()
+// A tile is due again if anything in it changed, which includes its margin.
+pub inline fn Patch.next_round(edit self) -> Size {
+  proved require @has_due(0)
+  claim result <= @due.size and @has_due(result) and @shape() == (old self).shape()
+  claim @has_woken(old self, result)
+
+  @wakeups.drain(edit @due)
+}
+
+pub inline fn Patch.refresh_due_margins(self, edit tiles: [Tile], count: Size) {
   refresh_margins(@links, edit tiles, @due[..count])
+}
+
+pub inline fn Patch.refresh_all_margins(edit self, edit tiles: [Tile]) {
+  count = @first_round()
+  @refresh_due_margins(edit tiles, count)
 }
 
 // The tiles that are due next. Tile i is bit (i + 1) % 32 of word (i + 1) / 32, and a word's upper
@@ -259,11 +282,7 @@ inline fn Changes.in_any_lane(self) -> u64 {
 
 // Keeps the core of `after` as tile i, and wakes each tile that has a pixel which that changes.
 pub inline fn Patch.update(edit self, edit tiles: [Tile], i: u32, after: Tile) {
-  claim is_updated(old tiles, tiles, i, after)
-  claim @wakeups.includes(old @wakeups)
-  claim i < @links.size and every x in 2..30, y in 2..30 {
-    if after.has(x, y) != (old tiles)[i].has(x, y) { @wakeups.knows_of(i, @links[i], x, y) }
-  }
+  claim @has_noted(old self, old tiles, tiles, i, after)
 
   var kept = copy tiles[i], changes = [u32(0); 16]
   spec before = kept
@@ -283,25 +302,4 @@ pub inline fn Patch.update(edit self, edit tiles: [Tile], i: u32, after: Tile) {
   @wakeups.mark(link.above, changed.in_lane(1))
   @wakeups.mark(link.below, changed.in_lane(14))
   proof wakes_all_who_see(@wakeups, i, link, before, after, changes, changed)
-}
-
-// Runs rounds until one changes nothing. In a round, `step` gets each tile that's due, with its
-// position, and returns the tile as it should be. Only the core of that is kept. A tile is due
-// again if anything in it changed, which includes its margin.
-pub inline fn Patch.settle(edit self, edit tiles: [Tile], step: fn(u32, Tile) -> Tile) {
-  require tiles.size == @links.size, tiles.size >= 2
-
-  var count = @make_all_due()
-  @wakeups.words.clear()
-  @wakeups.words.grow_to(tiles.size / 32 + 1, 0)
-  while count > 0 {
-    refresh_margins(@links, edit tiles, @due[..count])
-    for at in 0..count {
-      i = @due[at]
-      after = step(i, tiles[i])
-      @update(edit tiles, i, after)
-    }
-
-    count = @wakeups.drain(edit @due)
-  }
 }

@@ -3,7 +3,7 @@ import cpu/simd512
 import ./bitmap { Bitmap }
 import ./model
 import ./neighbors { Neighbors, peeled }
-import ./patch { Patch }
+import ./patch as patches { Patch, Start }
 import ./tile { Place, Tile }
 
 part proofs/peeling
@@ -41,12 +41,42 @@ inline fn peel(edit ink: Tile, edit tips: Tile, is_first_pass: Bool) {
 pub simd fn thin(edit patch: Patch, edit tiles: [Tile], edit tips: [Tile]) {
   require tips.size == tiles.size
 
+  // Each tile of a whole cluster ends up with the pixels that survive there, margin and all.
+  spec start = Start { shape: (old patch).shape(), tiles: old tiles }
+  claim every scan: Bitmap {
+    if start.is_of(scan) { start.shape.has_lines(scan, tiles) }
+  }
+
   simd512.enable()
-  patch.settle(edit tiles, (i, before) => {
-    var ink = copy before, found = copy tips[i]
-    peel(edit ink, edit found, true)
-    peel(edit ink, edit found, false)
-    tips[i] = found
-    ink
-  })
+  var count = patch.first_round()
+  spec var passes = 0
+  proof patches.begins_ready(start, patch, count)
+  while count > 0 {
+    invariant patch.is_ready(start, passes, tiles, count)
+
+    spec stale = tiles
+    patch.refresh_due_margins(edit tiles, count)
+    proof patches.refresh_begins_the_round(start, passes, patch, count, stale, tiles)
+    for at in 0..count {
+      invariant patch.is_midway(start, passes, tiles, at, count)
+
+      spec (earlier, before) = (patch, tiles)
+      i = patch.due[at]
+      var ink = copy tiles[i], found = copy tips[i]
+      peel(edit ink, edit found, true)
+      spec halfway = ink
+      peel(edit ink, edit found, false)
+      tips[i] = found
+      patch.update(edit tiles, i, ink)
+      proof round_follows_the_sheet(passes, before[i], halfway, ink)
+      proof patches.update_goes_on(start, passes, earlier, patch, before, tiles, at, count, ink)
+    }
+
+    spec (earlier, were_due) = (patch, count)
+    count = patch.next_round()
+    proof patches.only_woken_tiles_matter(start, passes, earlier, patch, tiles, were_due, count)
+    spec passes += 2
+  }
+
+  proof patches.ends_with_the_lines(start, passes, patch, tiles)
 }

@@ -72,6 +72,13 @@ pub spec fn Tile.shows(self, scan: Bitmap, passes: Int, place: Place, inset: Int
   }
 }
 
+// Whether a tile has just the pixels that survive at its place.
+pub spec fn Tile.shows_lines(self, scan: Bitmap, place: Place) -> Bool {
+  opaque
+
+  every x in 0..side, y in 0..side { @has(x, y) == model.survives(scan, place.x(x), place.y(y)) }
+}
+
 pub inline fn Tile.without(self, other: Tile) -> Tile {
   var rest = copy self
   for k in 0..16 { rest.even[k] &= ~other.even[k] }

@@ -59,7 +59,7 @@ spec fn has_at(tiles: [Tile], i: Int, x: Int, y: Int) -> Bool {
   0 <= i < tiles.size and tiles[i].has(x, y)
 }
 
-spec fn is_listed(due: [u32], i: Int) -> Bool {
+pub spec fn is_listed(due: [u32], i: Int) -> Bool {
   any listed in due { listed == i }
 }
 

@@ -28,7 +28,7 @@ proof fn peels_pixel(before: Tile, after: Tile, is_first_pass: Bool, x: Int, y: 
 }
 
 // A pass over a tile is a pass over the sheet, in all but one more pixel of its border.
-pub proof fn follows_the_sheet(
+proof fn follows_the_sheet(
   scan: Bitmap,
   passes: Int,
   place: Place,
@@ -50,5 +50,16 @@ pub proof fn follows_the_sheet(
     peels_pixel(before, after, passes % 2 == 0, x, y)
     model.next_pass(scan, passes, place.x(x), place.y(y))
     prove before.ring(x, y) == model.ring_after(scan, passes, place.x(x), place.y(y))
+  }
+}
+
+proof fn round_follows_the_sheet(passes: Int, before: Tile, halfway: Tile, after: Tile) {
+  require passes >= 0, passes % 2 == 0
+  require is_peeled(before, halfway, true), is_peeled(halfway, after, false)
+  claim every scan: Bitmap, place: Place {
+    if before.shows(scan, passes, place, 0) { after.shows(scan, passes + 2, place, 2) }
+  } by {
+    follows_the_sheet(scan, passes, place, 0, before, halfway)
+    follows_the_sheet(scan, passes + 1, place, 1, halfway, after)
   }
 }

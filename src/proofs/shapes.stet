@@ -91,3 +91,76 @@ proof fn has_blank_ends(ink: Tile) {
   claim if (ink.even[0] | ink.odd[0]) == 0 { is_blank_in(ink, 0, 32, 0, 2) }
   claim if (ink.even[15] | ink.odd[15]) == 0 { is_blank_in(ink, 0, 32, 30, 32) }
 }
+
+// A pixel of the sheet after some passes, by where it is in tile i.
+spec fn Shape.pixel(self, scan: Bitmap, passes: Int, i: Int, x: Int, y: Int) -> Bool {
+  @has(i) and ink_after(scan, passes, @places[i].x(x), @places[i].y(y))
+}
+
+// Whether these tiles are a whole cluster of the scan.
+pub spec fn Shape.is_cut_from(self, scan: Bitmap, tiles: [Tile]) -> Bool {
+  opaque
+
+  @is_whole(tiles) and every i in 1..tiles.size - 1 { tiles[i].shows(scan, 0, @places[i], 0) }
+}
+
+// A shape, with the tiles that it had at first.
+pub spec data Start { shape: Shape, tiles: List<Tile> }
+
+pub spec fn Start.is_of(self, scan: Bitmap) -> Bool { @shape.is_cut_from(scan, @tiles) }
+
+proof fn was_ink(start: Start, scan: Bitmap, passes: Int, i: Int, x: Int, y: Int) {
+  require start.is_of(scan), passes >= 0, 0 <= x < 32, 0 <= y < 32
+  claim if start.shape.pixel(scan, passes, i, x, y) { has_at(start.tiles, i, x, y) }
+
+  unfold start.shape.is_cut_from(scan, start.tiles)
+  if start.shape.has(i) {
+    place = start.shape.places[i]
+    unfold start.tiles[i].shows(scan, 0, place, 0)
+    model.only_shrinks(scan, 0, passes, place.x(x), place.y(y))
+  }
+}
+
+// The tile whose core columns have column x of tile i, and which column it is there.
+spec fn sideways(i: Int, x: Int) -> (Int, Int) {
+  if x < 2 { (i - 1, x + 28) } else if x >= 30 { (i + 1, x - 28) } else { (i, x) }
+}
+
+// The same for row y.
+spec fn Shape.upright(self, i: Int, y: Int) -> (Int, Int) {
+  if not @has(i) { return (i, y) }
+  if y < 2 {
+    (@links[i].above, y + 28)
+  } else if y >= 30 {
+    (@links[i].below, y - 28)
+  } else {
+    (i, y)
+  }
+}
+
+proof fn is_same_sideways(start: Start, scan: Bitmap, passes: Int, i: Int, x: Int, y: Int) {
+  require start.is_of(scan), passes >= 0, start.shape.has(i), 0 <= x < 32, 0 <= y < 32
+  claim start.shape.pixel(scan, passes, i, x, y)
+    == start.shape.pixel(scan, passes, sideways(i, x).0, sideways(i, x).1, y)
+
+  (j, u) = sideways(i, x)
+  was_ink(start, scan, passes, i, x, y)
+  was_ink(start, scan, passes, j, u, y)
+  unfold start.shape.is_cut_from(scan, start.tiles)
+  prove start.shape.meets_next(start.tiles, i - 1) and start.shape.meets_next(start.tiles, i)
+}
+
+proof fn is_same_upright(start: Start, scan: Bitmap, passes: Int, i: Int, x: Int, y: Int) {
+  require start.is_of(scan), passes >= 0, start.shape.has(i), 0 <= x < 32, 0 <= y < 32
+
+  spec shape = start.shape
+  spec j = shape.upright(i, y).0
+  claim shape.pixel(scan, passes, i, x, y) == shape.pixel(scan, passes, j, x, shape.upright(i, y).1)
+  claim j == 0 or shape.has(j)
+  claim if shape.has(j) and y < 2 { shape.links[j].below == i }
+  claim if shape.has(j) and y >= 30 { shape.links[j].above == i }
+
+  was_ink(start, scan, passes, i, x, y)
+  unfold shape.is_cut_from(scan, start.tiles)
+  prove shape.meets_above_and_below(start.tiles, i)
+}

@@ -202,6 +202,35 @@ spec fn Wakeups.knows_of(self, i: Int, link: Link, x: Int, y: Int) -> Bool {
     and (y < 28 or @knows_of_column(link.below, x))
 }
 
+spec fn Wakeups.knows_of_changes(self, i: Int, link: Link, before: Tile, after: Tile) -> Bool {
+  every x in 2..30, y in 2..30 {
+    if after.has(x, y) != before.has(x, y) { @knows_of(i, link, x, y) }
+  }
+}
+
+// Whether this patch and these tiles are what `update` makes of the earlier ones.
+pub spec fn Patch.has_noted(
+  self,
+  earlier: Patch,
+  before: [Tile],
+  tiles: [Tile],
+  i: Int,
+  after: Tile,
+) -> Bool {
+  @shape() == earlier.shape()
+    and @due == earlier.due
+    and i < @links.size
+    and is_updated(before, tiles, i, after)
+    and @wakeups.includes(earlier.wakeups)
+    and @wakeups.knows_of_changes(i, @links[i], before[i], after)
+}
+
+pub spec fn Patch.has_woken(self, earlier: Patch, count: Int) -> Bool {
+  0 <= count <= @due.size and every i in 1..@links.size - 1 {
+    if earlier.wakeups.wakes(i) { is_listed(@due[..count], i) }
+  }
+}
+
 spec fn has_core_of(before: Tile, after: Tile, kept: Tile) -> Bool {
   opaque
 
