@@ -1,13 +1,25 @@
 // Gathers spans into clusters, as the bands go by from the top. Tiles that share ink are in the
 // same cluster, so no cluster's ink touches another's, and each can be thinned by itself.
 import graph { UnionFind }
-import ./cutter { Span }
-import ./tile { Tile }
+import ./bitmap { Bitmap }
+import ./cutter { Span, are_cut_from, cover, have_lines }
+import ./tile { Place, Tile }
 
 // Usually a letter, or a speck of dust. Its spans are in no particular order.
 pub data Cluster { spans: List<Span>, first_band: Size }
 
 pub fn Cluster.tile_count(self) -> Size { @spans.sum(span => span.tiles.size) }
+
+// Whether this cluster has the lines of whichever scan the other was cut from, in all of its
+// places.
+pub spec fn Cluster.is_thinning_of(self, cut: Cluster) -> Bool {
+  (every scan: Bitmap {
+    if are_cut_from(cut.spans, scan) { have_lines(@spans, scan) }
+  })
+    and every place: Place {
+      if cover(cut.spans, place) { cover(@spans, place) }
+    }
+}
 
 // The columns from the first to the last in which a span shares ink with the next band, up or down.
 data Seam { first: Size, last: Size, cluster: Size }

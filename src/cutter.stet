@@ -1,10 +1,44 @@
 // Cuts an image into tiles, a band at a time, and leaves out those that are blank.
 import cpu/simd512
-import ./bitmap
+import ./bitmap { Bitmap }
 import ./tile { Place, Tile, side }
 
 // Tiles side by side, each of which shares ink with the next.
-pub data Span { start: Place, tiles: List<Tile> }
+pub data Span { start: Place, tiles: List<Tile> } where start.column + tiles.size <= 1 << 56
+
+pub spec fn Span.place(self, i: Int) -> Place {
+  require 0 <= i < @tiles.size
+
+  Place { band: @start.band, column: @start.column + i }
+}
+
+pub spec fn Span.is_cut_from(self, scan: Bitmap) -> Bool {
+  opaque
+
+  every i, ink in @tiles { ink.shows(scan, 0, @place(i), 0) }
+}
+
+pub spec fn Span.has_lines(self, scan: Bitmap) -> Bool {
+  opaque
+
+  every i, ink in @tiles { ink.shows_lines(scan, @place(i)) }
+}
+
+pub spec fn Span.covers(self, place: Place) -> Bool {
+  place.band == @start.band and 0 <= place.column - @start.column < @tiles.size
+}
+
+pub spec fn are_cut_from(spans: [Span], scan: Bitmap) -> Bool {
+  every span in spans { span.is_cut_from(scan) }
+}
+
+pub spec fn have_lines(spans: [Span], scan: Bitmap) -> Bool {
+  every span in spans { span.has_lines(scan) }
+}
+
+pub spec fn cover(spans: [Span], place: Place) -> Bool {
+  any span in spans { span.covers(place) }
+}
 
 // A tile's row is loaded as eight bytes, which may begin before the image's row or end after it.
 const slack_before = 1

@@ -2,10 +2,11 @@
 import masks
 import ./bitmap { Bitmap }
 import ./clusters { Cluster }
+import ./cutter { Span }
 import ./model { ink_after }
 import ./tile { Lanes, Place, Tile, core_columns, margin, row_has, side }
 
-part proofs/margins, proofs/rounds, proofs/shapes, proofs/wakeups
+part proofs/layout, proofs/margins, proofs/rounds, proofs/shapes, proofs/wakeups
 
 // The positions in the list of the tiles above and below. With no such tile it's 0, a blank one.
 pub data Link { above: u32, below: u32 }
@@ -26,11 +27,18 @@ const nowhere = Place { band: 0, column: 0 }
 
 // Takes on a cluster's shape, and puts its spans in the same order.
 pub fn Patch.lay_out(edit self, edit cluster: Cluster) {
+  claim is_permutation(cluster.spans, old cluster.spans)
+  claim @shape().is_for(cluster.spans)
+
   cluster.spans.sort_with((a, b) => (a.start.band, a.start.column) < (b.start.band, b.start.column))
   @places.clear()
   @places.push(nowhere)
-  for span in cluster.spans {
+  for done, span in cluster.spans {
+    invariant @places == [nowhere] + places_of(cluster.spans[..done])
+
     for i in 0..span.tiles.size {
+      invariant @places == [nowhere] + places_of(cluster.spans[..done]) + places_in(span)[..i]
+
       @places.push(Place { ..span.start, column: span.start.column + i })
     }
   }
@@ -104,6 +112,8 @@ inline fn Patch.are_stacked(self, upper: Size, lower: Size) -> Bool {
 
 // Copies the tiles of a cluster that has been laid out into a list, or back from it.
 pub fn gather(cluster: Cluster, edit tiles: List<Tile>) {
+  claim is_gathered(cluster.spans, tiles)
+
   tiles.clear()
   tiles.reserve(cluster.tile_count() + 2)
   tiles.push(tile.blank)
@@ -112,8 +122,16 @@ pub fn gather(cluster: Cluster, edit tiles: List<Tile>) {
 }
 
 pub fn scatter(tiles: [Tile], edit cluster: Cluster) {
+  claim is_scattered(tiles, old cluster.spans, cluster.spans)
+
   var at: Size = 1
-  for edit span in cluster.spans {
+  spec before = cluster.spans
+  for done, edit span in cluster.spans {
+    invariant have_same_places(before, cluster.spans)
+    invariant 1 <= at and (done == 0 or at <= tiles.size)
+    invariant tiles_of(cluster.spans[..done]) == if done == 0 { [] } else { tiles[1..at] }
+    invariant at == 1 + tiles_of(cluster.spans[..done]).size
+
     span.tiles.copy_from(tiles[at..][..span.tiles.size])
     at += span.tiles.size
   }

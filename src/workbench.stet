@@ -2,7 +2,7 @@
 // again for every cluster, since fresh memory costs about as much as the thinning does.
 import ./clusters { Cluster }
 import ./inspection { Finding }
-import ./patch { Patch, gather, scatter }
+import ./patch { Patch, Start, gather, is_whole_cluster, returns_the_lines, scatter }
 import ./peeling
 import ./tile { Tile }
 import ./topology { euler_number }
@@ -25,9 +25,13 @@ pub fn Workbench.new() -> Workbench {
 
 // Replaces the cluster's ink with its lines, and adds what it lost to `findings`.
 pub fn Workbench.thin(edit self, edit cluster: Cluster, edit findings: List<Finding>) {
+  claim cluster.is_thinning_of(old cluster)
+
   @patch.lay_out(edit cluster)
   gather(cluster, edit @lines)
   if not @patch.is_whole(@lines) { panic("a cluster has all the ink that touches it") }
+  spec (spans, start) = (cluster.spans, Start { shape: @patch.shape(), tiles: @lines })
+  proof is_whole_cluster(spans, start)
   euler_before = euler_number(@lines)
   @spare.clear()
   @spare.grow_to(@lines.size, tile.blank)
@@ -37,6 +41,7 @@ pub fn Workbench.thin(edit self, edit cluster: Cluster, edit findings: List<Find
   has_erased = euler_number(@lines) != euler_before
   if has_erased or not trails.is_empty() { gather(cluster, edit @spare) }
   scatter(@lines, edit cluster)
+  proof returns_the_lines(start.shape, @lines, spans, cluster.spans)
   inspection.find_worn(@patch, @spare, trails, edit findings)
   if has_erased {
     inspection.find_erased(edit @patch, @spare, edit @lines, edit findings)
