@@ -26,6 +26,18 @@ fn Bitmap.byte_index(self, x: Size, y: Size) -> Size { y * row_bytes(@width) + x
 
 fn pixel_bit(x: Size) -> u8 { u8(1) << (7 - x % 8) }
 
+// Whether a bit is set, counting from the highest bit of the first byte.
+pub spec fn bit_at(bytes: [u8], bit: Int) -> Bool {
+  opaque
+
+  bit >= 0 and bytes.get(bit / 8) is some(byte) and ((byte >> (7 - bit % 8)) & 1) == 1
+}
+
+pub proof fn skips_bytes(bytes: [u8], count: Int, bit: Int) {
+  require 0 <= count <= bytes.size, bit >= 0
+  claim bit_at(bytes[count..], bit) == bit_at(bytes, 8 * count + bit)
+}
+
 // What claims mean by ink. Unlike `has_ink`, it has an answer for any list of bytes.
 pub spec fn Bitmap.is_inked(self, x: Int, y: Int) -> Bool {
   if not (0 <= x < @width and 0 <= y < @height) { return false }

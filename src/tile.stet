@@ -129,5 +129,12 @@ pub fn Place.top(self) -> Int { @band * core_side - margin }
 pub spec fn Place.x(self, x: Int) -> Int { @column * core_side - 2 * margin + x }
 pub spec fn Place.y(self, y: Int) -> Int { @band * core_side - margin + y }
 
+// Whether the scan has ink in the core of the tile that's here.
+pub spec fn Place.has_ink(self, scan: Bitmap) -> Bool {
+  opaque
+
+  any x in margin..side - margin, y in margin..side - margin { scan.is_inked(@x(x), @y(y)) }
+}
+
 pub fn columns_for(width: Size) -> Size { (width + 2 * margin).ceil_div(core_side) }
 pub fn bands_for(height: Size) -> Size { height.ceil_div(core_side) }
