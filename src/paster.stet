@@ -1,8 +1,11 @@
 // Puts thinned tiles together into a file's bytes, a band at a time from the top.
 import cpu/simd512
-import ./bitmap
+import ./bitmap { Bitmap, bit_at }
 import ./cutter { Span }
-import ./tile { Place, core_columns, core_side, margin }
+import ./model { survives }
+import ./tile { Place, Tile, core_columns, core_side, margin, row_has }
+
+part proofs/pasting
 
 // The system takes whole blocks of this size about twice as fast as odd pieces.
 const block_bytes = 64 * 1024
@@ -28,24 +31,59 @@ pub fn Paster.new(width: Size, height: Size, header: [u8]) -> Paster {
 }
 
 simd fn paste(edit rows: [u8], row_bytes: Size, spans: [Span]) {
+  claim adds_only(old rows, rows, row_bytes, spans)
+  claim every span in spans { has_tiles(rows, row_bytes, span, span.tiles.size) }
+
   simd512.enable()
-  for span in spans {
+  for done, span in spans {
+    invariant adds_only(old rows, rows, row_bytes, spans)
+    invariant every earlier in spans[..done] {
+      has_tiles(rows, row_bytes, earlier, earlier.tiles.size)
+    }
+
     for i, ink in span.tiles {
-      bit: Size = Place { ..span.start, column: span.start.column + i }.left() + 8 * slack_before
-      var lanes = ink.inked_lanes()
-      while lanes != 0 {
-        k = lanes.trailing_zeros()
-        at = (2 * k - margin) * row_bytes + bit / 8
-        paste_row(edit rows, at, bit % 8, ink.even[k])
-        paste_row(edit rows, at + row_bytes, bit % 8, ink.odd[k])
-        lanes &= lanes - 1
+      invariant adds_only(old rows, rows, row_bytes, spans)
+      invariant every earlier in spans[..done] {
+        has_tiles(rows, row_bytes, earlier, earlier.tiles.size)
       }
+
+      invariant has_tiles(rows, row_bytes, span, i)
+
+      spec before = rows
+      bit: Size = Place { ..span.start, column: span.start.column + i }.left() + 8 * slack_before
+      paste_tile(edit rows, row_bytes, bit, ink)
+      proof pastes_one_more(old rows, before, rows, row_bytes, spans, done, i)
     }
   }
 }
 
+inline fn paste_tile(edit rows: [u8], row_bytes: Size, bit: Size, ink: Tile) {
+  claim adds_only_tile(old rows, rows, row_bytes, bit, ink) and has_tile(rows, row_bytes, bit, ink)
+
+  var lanes = ink.inked_lanes()
+  proof skips_only_paper(rows, row_bytes, bit, ink, lanes)
+  while lanes != 0 {
+    invariant adds_only_tile(old rows, rows, row_bytes, bit, ink)
+    invariant has_other_lanes(rows, row_bytes, bit, ink, lanes)
+
+    k = lanes.trailing_zeros()
+    at = (2 * k - margin) * row_bytes + bit / 8
+    spec before = rows
+    paste_row(edit rows, at, bit % 8, ink.even[k])
+    spec halfway = rows
+    paste_row(edit rows, at + row_bytes, bit % 8, ink.odd[k])
+    proof pastes_lane(old rows, before, halfway, rows, row_bytes, bit, ink, lanes, k, at)
+    lanes &= lanes - 1
+  }
+}
+
 inline fn paste_row(edit rows: [u8], at: Size, offset: Int, ink: u32) {
-  rows.store_le64(at, rows.load_le64(at) | (u64(ink & core_columns) << (32 - offset)).swap_bytes())
+  proved require 0 <= offset < 8
+  claim adds_row(old rows, rows, 8 * at + offset, ink)
+
+  pixels = u64(ink & core_columns) << (32 - offset)
+  rows.store_le64(at, rows.load_le64(at) | pixels.swap_bytes())
+  proof stores_row(old rows, rows, at, offset, ink, pixels)
 }
 
 // Adds the next band. Each time that there are whole blocks, and at the end, it passes the bytes so
