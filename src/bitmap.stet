@@ -38,6 +38,13 @@ pub proof fn skips_bytes(bytes: [u8], count: Int, bit: Int) {
   claim bit_at(bytes[count..], bit) == bit_at(bytes, 8 * count + bit)
 }
 
+// Rows that are laid end to end don't overlap.
+pub proof fn rows_are_in_order(row_bytes: Int, y: Int, other: Int) {
+  require row_bytes >= 0
+  claim if y < other { y * row_bytes + row_bytes <= other * row_bytes }
+  claim if y >= other { y * row_bytes >= other * row_bytes }
+}
+
 // What claims mean by ink. Unlike `has_ink`, it has an answer for any list of bytes.
 pub spec fn Bitmap.is_inked(self, x: Int, y: Int) -> Bool {
   if not (0 <= x < @width and 0 <= y < @height) { return false }

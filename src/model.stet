@@ -1,6 +1,6 @@
 // What thinning means, for the proofs. The plain version and the fast one are each proved to leave
 // just the pixels that survive here. None of this is built into the program.
-import ./bitmap { Bitmap }
+import ./bitmap { Bitmap, bit_at }
 import ./plain { Ring }
 
 part proofs/model
@@ -52,6 +52,25 @@ pub spec fn is_thinning(scan: Bitmap, lines: Bitmap) -> Bool {
     and lines.height == scan.height
     and every x in 0..scan.width, y in 0..scan.height {
       lines.is_inked(x, y) == survives(scan, x, y)
+    }
+}
+
+// A scan to thin, and what its lines' file has to begin with.
+pub spec data Goal { scan: Bitmap, header: List<u8> }
+
+pub spec fn Goal.is_for(self, width: Int, height: Int, header: [u8]) -> Bool {
+  @scan.width == width and @scan.height == height and @header == header
+}
+
+pub spec fn Goal.row_bytes(self) -> Int { @scan.width.ceil_div(8) }
+
+// Whether a file has the header, and then the center lines in rows as raw PBM has them, and no
+// more. The bits that pad a row are blank, since nothing survives outside the scan.
+pub spec fn Goal.is_met_by(self, file: [u8]) -> Bool {
+  file.size == @header.size + @scan.height * @row_bytes()
+    and @header.is_prefix_of(file)
+    and every x in 0..8 * @row_bytes(), y in 0..@scan.height {
+      bit_at(file, 8 * (@header.size + y * @row_bytes()) + x) == survives(@scan, x, y)
     }
 }
 

@@ -1,11 +1,12 @@
 // Puts thinned tiles together into a file's bytes, a band at a time from the top.
 import cpu/simd512
 import ./bitmap { Bitmap, bit_at }
-import ./cutter { Span }
-import ./model { survives }
+import ./cutter { Span, cover, have_lines }
+import ./model { Goal, survives }
 import ./tile { Place, Tile, core_columns, core_side, margin, row_has }
+import ./transfers { send, writes_make }
 
-part proofs/pasting
+part proofs/pasting, proofs/bands
 
 // The system takes whole blocks of this size about twice as fast as odd pieces.
 const block_bytes = 64 * 1024
@@ -16,19 +17,33 @@ const slack_after = 8
 
 pub type Paster {
   row_bytes: Size,
-  rows_left: Size,
+  height: Size,
+  pub readonly next_band: Size = 0,
   written: Size = 0,
+  pub readonly sent: ProofOnly<List<u8>> = proof_only([]),
   bytes: List<u8>,  // the slack, and then what isn't written yet
 }
+  claim @sent.size == @written and @bytes.size >= slack_before
 
 // The file begins with `header`, and then has rows as raw PBM does.
 pub fn Paster.new(width: Size, height: Size, header: [u8]) -> Paster {
+  claim result.next_band == 0 and result.sent == []
+  claim every goal: Goal {
+    if goal.is_for(width, height, header) { result.is_right(goal) }
+  }
+
   row_bytes = bitmap.row_bytes(width)
   var bytes = List.filled(slack_before, u8(0))
   bytes.reserve_exact(block_bytes + (min(height, core_side) + 1) * row_bytes + slack_after)
   bytes.extend(header)
-  Paster { row_bytes, rows_left: height, bytes }
+  paster = Paster { row_bytes, height, bytes }
+  proof begins_with_header(paster, width, header)
+  paster
 }
+
+fn Paster.rows_left(self) -> Size { max(@height - @next_band * core_side, 0) }
+
+pub fn Paster.has_written_all(self) -> Bool { @rows_left() == 0 and @bytes.size == slack_before }
 
 simd fn paste(edit rows: [u8], row_bytes: Size, spans: [Span]) {
   claim adds_only(old rows, rows, row_bytes, spans)
@@ -86,19 +101,40 @@ inline fn paste_row(edit rows: [u8], at: Size, offset: Int, ink: u32) {
   proof stores_row(old rows, rows, at, offset, ink, pixels)
 }
 
+inline fn Paster.paste_band(edit self, spans: [Span]) {
+  claim @next_band == old @next_band + 1 and @sent == old @sent
+  claim every goal: Goal { @has_added(old self, goal, spans) }
+
+  (start, row_count) = (@bytes.size, min(@rows_left(), core_side))
+  @bytes.grow_by(row_count.round_up(2) * @row_bytes + slack_after, 0)
+  spec grown = @bytes
+  paste(edit @bytes[start - slack_before..], @row_bytes, spans)
+  spec pasted = @bytes
+  @bytes.truncate(start + row_count * @row_bytes)
+  @next_band += 1
+  proof adds_band(old self, grown, pasted, self, spans)
+}
+
+inline fn Paster.write_blocks<E>(edit self, write: fn(Size, [u8]) fails E) {
+  claim @is_same_file_as(old self) and (old @sent).is_prefix_of(@sent)
+  claim if succeeds { writes_make(@sent, old @sent.size) }
+
+  held = @bytes.size - slack_before
+  size = if @rows_left() == 0 { held } else { held - held % block_bytes }
+  if size == 0 { return }
+  send(write, @written, @bytes[slack_before..][..size])
+  @written += size
+  @sent = proof_only(@sent + @bytes[slack_before..][..size])
+  @bytes.remove_range(slack_before, slack_before + size)
+}
+
 // Adds the next band. Each time that there are whole blocks, and at the end, it passes the bytes so
 // far to `write`, with their offset in the file.
 pub fn Paster.add_band<E>(edit self, spans: [Span], write: fn(Size, [u8]) fails E) {
-  (start, row_count) = (@bytes.size, min(@rows_left, core_side))
-  @bytes.grow_by(row_count.round_up(2) * @row_bytes + slack_after, 0)
-  paste(edit @bytes[start - slack_before..], @row_bytes, spans)
-  @bytes.truncate(start + row_count * @row_bytes)
-  @rows_left -= row_count
+  claim @next_band == old @next_band + 1 and (old @sent).is_prefix_of(@sent)
+  claim every goal: Goal { @has_added(old self, goal, spans) }
+  claim if succeeds { writes_make(@sent, old @sent.size) }
 
-  held = @bytes.size - slack_before
-  size = if @rows_left == 0 { held } else { held - held % block_bytes }
-  if size == 0 { return }
-  write(@written, @bytes[slack_before..][..size])
-  @written += size
-  @bytes.remove_range(slack_before, slack_before + size)
+  @paste_band(spans)
+  @write_blocks(write)
 }

@@ -24,12 +24,6 @@ spec fn Cutter.holds(self, scan: Bitmap, band: Int) -> Bool {
   are_rows_of(@rows, @width, scan, band)
 }
 
-proof fn rows_are_in_order(row_bytes: Int, y: Int, other: Int) {
-  require row_bytes >= 0
-  claim if y < other { y * row_bytes + row_bytes <= other * row_bytes }
-  claim if y >= other { y * row_bytes >= other * row_bytes }
-}
-
 proof fn loads_band(
   cutter: Cutter,
   band: Size,
@@ -60,8 +54,8 @@ proof fn loads_band(
       bit = 8 * (slack_before + y * row_bytes) + x
       unfold row_pixel(cutter.rows, cutter.width, x, y)
       unfold bit_at(cutter.rows, bit)
-      rows_are_in_order(row_bytes, y, first)
-      rows_are_in_order(row_bytes, y, end)
+      bitmap.rows_are_in_order(row_bytes, y, first)
+      bitmap.rows_are_in_order(row_bytes, y, end)
       prove bit / 8 == at and bit % 8 == x % 8
       if first <= y < end {
         prove cutter.rows[at] == fetched[at - 1 - first * row_bytes]
