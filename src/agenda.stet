@@ -61,10 +61,10 @@ pub fn Agenda.new(height: Size, pace: Pace, take paster: Paster) -> Agenda {
 fn Agenda.next_to_find(self) -> Size { @next_to_paste + @bands.size }
 
 fn Agenda.find_clusters(edit self, take spans: List<Span>) {
-  @finder.add(spans, cluster => {
+  for cluster in take @finder.add(spans) {
     @bands[cluster.first_band - @next_to_paste].unthinned += 1
     @to_thin.push_back(cluster)
-  })
+  }
 }
 
 fn Agenda.accept(edit self, take report: Report) {

@@ -5,6 +5,8 @@ import ./bitmap { Bitmap }
 import ./cutter { Span, are_cut_from, cover, have_lines }
 import ./tile { Place, Tile }
 
+part proofs/clusters
+
 // Usually a letter, or a speck of dust. Its spans are in no particular order.
 pub data Cluster { spans: List<Span>, first_band: Size }
 
@@ -21,6 +23,27 @@ pub spec fn Cluster.is_thinning_of(self, cut: Cluster) -> Bool {
     }
 }
 
+pub spec fn are_all_cut_from(clusters: [Cluster], scan: Bitmap) -> Bool {
+  every cluster in clusters { are_cut_from(cluster.spans, scan) }
+}
+
+pub spec fn some_cover(clusters: [Cluster], place: Place) -> Bool {
+  any cluster in clusters { cover(cluster.spans, place) }
+}
+
+// Whether some clusters have only the spans of earlier clusters and of a list, and all their
+// places.
+pub spec fn regroup(clusters: [Cluster], earlier: [Cluster], spans: [Span]) -> Bool {
+  (every scan: Bitmap {
+    if are_all_cut_from(earlier, scan) and are_cut_from(spans, scan) {
+      are_all_cut_from(clusters, scan)
+    }
+  })
+    and every place: Place {
+      if some_cover(earlier, place) or cover(spans, place) { some_cover(clusters, place) }
+    }
+}
+
 // The columns from the first to the last in which a span shares ink with the next band, up or down.
 data Seam { first: Size, last: Size, cluster: Size }
 
@@ -30,8 +53,8 @@ fn seam_of(span: Span, cluster: Size, is_shared: fn(Tile) -> Bool) -> Seam? {
 }
 
 pub type Finder {
-  growing: List<Cluster> = [],  // those that go on into the next band, oldest first
-  seams: List<Seam> = [],       // where they do so, from left to right
+  pub readonly growing: List<Cluster> = [],  // those that go on into the next band, oldest first
+  seams: List<Seam> = [],                    // where they do so, from left to right
 }
 
 pub fn Finder.new() -> Finder { Finder {} }
@@ -54,24 +77,34 @@ fn Finder.join(self, spans: [Span]) -> UnionFind {
   sets
 }
 
-// Takes the next band's spans, from left to right, and passes on each cluster that's now complete.
+// Takes the next band's spans, from left to right, and returns the clusters that are now complete.
 // After the last band, call it with no spans.
-pub fn Finder.add(edit self, take spans: List<Span>, complete: fn(take Cluster)) {
+pub fn Finder.add(edit self, take spans: List<Span>) -> List<Cluster> {
+  // No span is lost or changed. That those which touch are in one cluster is for `Patch.is_whole`.
+  claim regroup(@growing + result, old @growing, spans)
+
   var sets = @join(spans), clusters = @growing.take()
   older = clusters.size
   for i in 0..older {
+    invariant regroup(clusters, old @growing, [])
+
     root = sets.find(i)
     if root == i { continue }
+    spec before = clusters
     var moved = clusters[i].spans.take()
 
     // Moving the shorter list keeps a large cluster from being moved again and again.
     if moved.size > clusters[root].spans.size { swap(edit moved, edit clusters[root].spans) }
     clusters[root].spans.append(moved)
+    proof merging_regroups(before, clusters, i, root)
   }
 
   @seams.clear()
   var goes_on = List.filled(older + spans.size, false)
-  for span in take spans {
+  for done, span in take spans {
+    invariant regroup(clusters, old @growing, (old spans)[..done])
+
+    spec before = clusters
     root = sets.find(clusters.size)
     clusters.push(Cluster { spans: [], first_band: span.start.band })
     if seam_of(span, root, tile => tile.has_bottom_seam()) is some(seam) {
@@ -80,17 +113,29 @@ pub fn Finder.add(edit self, take spans: List<Span>, complete: fn(take Cluster))
     }
 
     clusters[root].spans.push(span)
+    proof adding_regroups(before, clusters, root, (old spans)[done])
+    prove (old spans)[..done + 1] == (old spans)[..done] + [(old spans)[done]]
   }
 
-  var renumbered = List.filled(clusters.size, Size(0))
+  var renumbered = List.filled(clusters.size, Size(0)), complete = List<Cluster>()
+  spec all = clusters
   for i, cluster in take clusters {
+    invariant every kept in @growing + complete {
+      any other in all { other.spans == kept.spans }
+    }
+
+    invariant every place: Place {
+      if some_cover(all[..i], place) { some_cover(@growing, place) or some_cover(complete, place) }
+    }
+
     if goes_on[i] {
       renumbered[i] = @growing.size
       @growing.push(cluster)
     } else if not cluster.spans.is_empty() {
-      complete(cluster)
+      complete.push(cluster)
     }
   }
 
   for edit seam in @seams { seam.cluster = renumbered[seam.cluster] }
+  complete
 }

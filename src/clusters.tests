@@ -10,11 +10,11 @@ fn places_in(image: Bitmap) -> List<List<Place>> {
   for band in 0..tile.bands_for(image.height) {
     (open_from, known) = (finder.first_open_band() else band, found.size)
     spans = cutter.cut(band, (at, edit into) => image.read(at, edit into))
-    finder.add(spans, cluster => found.push(cluster))
+    found.append(finder.add(spans))
     expect found[known..].all(cluster => cluster.first_band >= open_from)
   }
 
-  finder.add([], cluster => found.push(cluster))
+  found.append(finder.add([]))
   expect finder.first_open_band() is none
   found.map(cluster => {
     expect cluster.spans.map(span => span.start.band).min() == cluster.first_band
