@@ -1,11 +1,14 @@
 // Decides what each core does next, as an image streams by. Bands are cut into tiles, each cluster
 // of those is thinned by itself, and a band is pasted and written once all that reaches it is
 // thinned. Later stages go first, so only about a line of lettering is in memory at a time.
-import ./clusters { Cluster, Finder }
-import ./cutter { Span }
+import ./bitmap { Bitmap }
+import ./clusters { Cluster, Finder, are_all_cut_from, regroup, some_cover }
+import ./cutter { Span, are_band, cover, have_lines }
 import ./inspection { Finding }
-import ./paster { Paster }
-import ./tile
+import ./paster { Paster, are_lines_of_band }
+import ./tile { Place }
+
+part proofs/agenda
 
 pub type Job =
   | cut(first: Size, end: Size)  // these bands
@@ -45,9 +48,9 @@ pub type Agenda {
   cut_early: Map<Int, List<List<Span>>> = Map(),  // by their first band, until it's their turn
   finder: Finder = Finder(),
   to_thin: Deque<Cluster> = Deque(),
-  next_to_paste: Size = 0,
+  pub readonly next_to_paste: Size = 0,
   bands: Deque<Band> = Deque(),  // from that one to the last that the finder has seen
-  paster: Paster?,               // none while a core is using it
+  pub readonly paster: Paster?,  // none while a core is using it
   written: Size = 0,             // the number of bands whose pasting is over
   next_to_sync: Size = 0,
   is_syncing: Bool = false,
@@ -55,39 +58,163 @@ pub type Agenda {
 }
 
 pub fn Agenda.new(height: Size, pace: Pace, take paster: Paster) -> Agenda {
+  claim result.has_nothing_in_hand()
+    and result.next_to_paste == 0
+    and identical(result.paster, some(paster))
+  claim every scan: Bitmap { result.is_right(scan) }
+
   Agenda { band_count: tile.bands_for(height), pace, paster }
 }
 
 fn Agenda.next_to_find(self) -> Size { @next_to_paste + @bands.size }
 
 fn Agenda.find_clusters(edit self, take spans: List<Span>) {
-  for cluster in take @finder.add(spans) {
+  claim @has_same_bands_as(old self) and identical(@cut_early, old @cut_early)
+  claim regroup(@unthinned(), (old self).unthinned(), spans)
+
+  complete = @finder.add(spans)
+  spec (found, growing) = (complete, @finder.growing)
+  for done, cluster in take complete {
+    invariant @has_same_bands_as(old self)
+      and @to_thin.items() == (old @to_thin).items() + found[..done]
+
     @bands[cluster.first_band - @next_to_paste].unthinned += 1
     @to_thin.push_back(cluster)
+  }
+
+  proof queuing_regroups(old @finder.growing, (old @to_thin).items(), old spans, growing, found)
+}
+
+fn Agenda.add_band(edit self, take spans: List<Span>) {
+  claim @found() == (old self).found() + 1 and @has_same_pasting_as(old self)
+  claim identical(@cut_early, old @cut_early)
+  claim every scan: Bitmap {
+    if (old self).is_right(scan) and are_band(spans, scan, (old self).found()) {
+      @follows(old self, scan)
+    }
+  }
+
+  @bands.push_back(Band {})
+  @find_clusters(spans)
+  proof band_is_in_hand(old self, self, old spans)
+}
+
+fn Agenda.accept_cut(edit self, first: Size, take cut: List<List<Span>>) {
+  claim @has_same_pasting_as(old self)
+  claim every scan: Bitmap {
+    if (old self).is_right(scan) and are_bands(cut, scan, first) { @follows(old self, scan) }
+  }
+
+  spec is_given = cut
+  @cut_early[first] = cut
+  while @cut_early.swap_remove(@next_to_find()) is some(in_turn) {
+    invariant @has_same_pasting_as(old self)
+    invariant every scan: Bitmap {
+      if (old self).is_right(scan) and are_bands(is_given, scan, first) { @follows(old self, scan) }
+    }
+
+    spec (bands, from) = (in_turn, @found())
+    for done, spans in take in_turn {
+      invariant @has_same_pasting_as(old self) and @found() == from + done
+      invariant every scan: Bitmap {
+        if (old self).is_right(scan) and are_bands(is_given, scan, first) {
+          @follows(old self, scan) and are_bands(bands, scan, from)
+        }
+      }
+
+      @add_band(spans)
+    }
+  }
+
+  spec before = self
+  if @next_to_find() == @band_count {
+    @find_clusters([])
+    proof closing_keeps_all(before, self)
+  }
+}
+
+// If a span came back after its band was pasted, this would panic, and not lose it.
+fn Agenda.accept_lines(edit self, take span: Span) {
+  claim @has_only_new_lines(old self)
+  claim every scan: Bitmap {
+    if (old self).has_right_lines(scan) and span.has_lines(scan) { @has_right_lines(scan) }
+  }
+
+  claim every place: Place {
+    if (old self).has_lines_at(place) or span.covers(place) { @has_lines_at(place) }
+  }
+
+  @bands[span.start.band - @next_to_paste].lines.push(span)
+  proof files_the_span(old self, self, old span)
+}
+
+fn Agenda.accept_thinned(edit self, take clusters: List<Cluster>) {
+  claim @has_only_new_lines(old self)
+  claim every scan: Bitmap {
+    if (old self).has_right_lines(scan) and all_have_lines(clusters, scan) {
+      @has_right_lines(scan)
+    }
+  }
+
+  claim every place: Place {
+    if (old self).has_lines_at(place) or some_cover(clusters, place) { @has_lines_at(place) }
+  }
+
+  for done, cluster in take clusters {
+    invariant @has_only_new_lines(old self)
+    invariant every scan: Bitmap {
+      if (old self).has_right_lines(scan) and all_have_lines(old clusters, scan) {
+        @has_right_lines(scan)
+      }
+    }
+
+    invariant every place: Place {
+      if (old self).has_lines_at(place) or some_cover((old clusters)[..done], place) {
+        @has_lines_at(place)
+      }
+    }
+
+    spec spans = cluster.spans
+    @bands[cluster.first_band - @next_to_paste].unthinned -= 1
+    for filed, span in take cluster.spans {
+      invariant @has_only_new_lines(old self)
+      invariant every scan: Bitmap {
+        if (old self).has_right_lines(scan) and all_have_lines(old clusters, scan) {
+          @has_right_lines(scan)
+        }
+      }
+
+      invariant every place: Place {
+        if (old self).has_lines_at(place)
+            or some_cover((old clusters)[..done], place)
+            or cover(spans[..filed], place) {
+          @has_lines_at(place)
+        }
+      }
+
+      @accept_lines(span)
+    }
   }
 }
 
 fn Agenda.accept(edit self, take report: Report) {
+  claim @next_to_paste == old @next_to_paste
+    and identical(@paster, report.paster() else old @paster)
+  claim every scan: Bitmap {
+    if (old self).is_right(scan) and report.is_right(scan) { @follows(old self, scan) }
+  }
+
+  claim every place: Place {
+    if report.has(place) { @has(place) }
+  }
+
   match take report {
     :idle => {}
     :synced => @is_syncing = false
-    :cut(first, cut) => {
-      @cut_early[first] = cut
-      while @cut_early.swap_remove(@next_to_find()) is some(in_turn) {
-        for spans in take in_turn {
-          @bands.push_back(Band {})
-          @find_clusters(spans)
-        }
-      }
-
-      if @next_to_find() == @band_count { @find_clusters([]) }
-    }
+    :cut(first, cut) => @accept_cut(first, cut)
     :thinned(clusters, findings) => {
       @findings.append(findings)
-      for cluster in take clusters {
-        @bands[cluster.first_band - @next_to_paste].unthinned -= 1
-        for span in take cluster.spans { @bands[span.start.band - @next_to_paste].lines.push(span) }
-      }
+      @accept_thinned(clusters)
     }
     :pasted(paster) => {
       @paster = paster
@@ -105,14 +232,24 @@ fn Agenda.finished_bands(self, at_most: Size) -> Size {
 }
 
 fn Agenda.paste_job(edit self) -> Job? {
+  claim if result is some(job) { @has_handed_out(old self, job) } else { identical(self, old self) }
+
   if @paster is none { return none }
 
   // Taking only a few lets another core sync those while this one pastes the next.
   count = @finished_bands(at_most: 4 * @pace.bands_per_job)
   if count == 0 or count < min(@pace.bands_per_job, @band_count - @next_to_paste) { return none }
   var lines = List<List<Span>>()
-  while lines.size < count and @bands.pop_front() is some(band) { lines.push(take band.lines) }
+  while lines.size < count and @bands.pop_front() is some(band) {
+    invariant lines.size <= count and lines.size <= (old @bands).size
+    invariant @bands.items() == (old @bands).items()[lines.size..]
+    invariant every i, spans in lines { spans == (old @bands).items()[i].lines }
+
+    lines.push(take band.lines)
+  }
+
   @next_to_paste += count
+  proof pastes_the_first_bands(old self, self, lines)
   :paste(try @paster.take(), lines)
 }
 
@@ -124,18 +261,25 @@ fn Agenda.sync_job(edit self) -> Job? {
   :sync
 }
 
-// Takes what a core has just done, and returns its next job.
-pub fn Agenda.next(edit self, take report: Report) -> Job {
-  @accept(report)
-  if (@paste_job() else @sync_job()) is some(job) { return job }
+fn Agenda.thin_job(edit self) -> Job? {
+  claim @has_handed_out(old self, result else :wait)
 
   var clusters = List<Cluster>(), tiles = 0
   while tiles < @pace.tiles_per_job and @to_thin.pop_front() is some(cluster) {
+    invariant clusters + @to_thin.items() == (old @to_thin).items()
+
     tiles += cluster.tile_count()
     clusters.push(cluster)
   }
 
-  if not clusters.is_empty() { return :thin(clusters) }
+  proof thins_the_first_clusters(old self, self, clusters)
+  if clusters.is_empty() { none } else { :thin(clusters) }
+}
+
+fn Agenda.next_job(edit self) -> Job {
+  claim @has_handed_out(old self, result)
+
+  if (@paste_job() else @sync_job() else @thin_job()) is some(job) { return job }
   if @next_to_cut < @band_count {
     first = @next_to_cut
     @next_to_cut = min(first + @pace.bands_per_job, @band_count)
@@ -149,4 +293,36 @@ pub fn Agenda.next(edit self, take report: Report) -> Job {
   if @next_to_find() < @band_count or may_sync { :wait } else { :stop }
 }
 
-pub fn Agenda.take_findings(edit self) -> List<Finding> { @findings.take() }
+// Takes what a core has just done, and returns its next job.
+pub fn Agenda.next(edit self, take report: Report) -> Job {
+  // There's only ever one paster, which is given the bands in order.
+  claim @passes_on(report.paster() else old @paster, old @next_to_paste, result)
+
+  // Given right work, it hands out right work, and none of the scan's ink goes missing.
+  claim every scan: Bitmap {
+    if (old self).is_right(scan) and report.is_right(scan) {
+      @is_right(scan) and result.is_right(scan, old @next_to_paste) and every place: Place {
+        if (old self).has(place) or report.has(place) or @has_newly_found(old self, scan, place) {
+          @has(place) or result.has(place)
+        }
+      }
+    }
+  }
+
+  @accept(report)
+  @next_job()
+}
+
+// Returns the findings, once every core has stopped. It panics unless the whole image was written.
+pub fn Agenda.finish(edit self) -> List<Finding> {
+  claim (old self).has_nothing_in_hand()
+    and (old @paster) is some(paster)
+    and paster.has_written_all()
+
+  is_idle = @bands.is_empty() and @to_thin.is_empty() and @finder.growing.is_empty()
+  if not (is_idle and @paster is some(paster) and paster.has_written_all()) {
+    panic("the cores only stop when every band is written")
+  }
+
+  @findings.take()
+}

@@ -10,7 +10,7 @@ import ./paster { Paster }
 import ./tile
 import ./workbench { Workbench }
 
-locked port Jobs = Agenda { next, take_findings }
+locked port Jobs = Agenda { next, finish }
 
 fn work<E>(
   take cutter: Cutter,
@@ -80,7 +80,7 @@ pub fn stream<E: Copy>(
       cores.each(pace.cores, _ => work(Cutter(width, height), read, write, sync))
     }
 
-    inspection.in_order(Jobs.take_findings())
+    inspection.in_order(Jobs.finish())
   }
 }
 
