@@ -3,42 +3,27 @@ import cores
 import tasks
 import ./agenda { Agenda, Pace, Report }
 import ./bitmap { Bitmap }
-import ./cutter { Cutter }
-import ./inspection { Finding }
+import ./inspection
 import ./losses { Loss }
 import ./paster { Paster }
 import ./tile
-import ./workbench { Workbench }
+import ./worker { Worker }
 
 locked port Jobs = Agenda { next, finish }
 
+// What each core does.
 fn work<E>(
-  take cutter: Cutter,
+  take worker: Worker,
   read: fn(Size, edit [u8]) fails E,
   write: fn(Size, [u8]) fails E,
   sync: fn() fails E,
 ) {
-  var report = Report.idle, bench = Workbench()
+  var report = Report.idle
   loop {
-    report = match take Jobs.next(report) {
-      :cut(first, end) => :cut(first, List.filled_by(end - first, i => cutter.cut(first + i, read)))
-      :thin(clusters) => {
-        var thinned = clusters, findings = List<Finding>()
-        for edit cluster in thinned { bench.thin(edit cluster, edit findings) }
-        :thinned(thinned, findings)
-      }
-      :paste(paster, bands) => {
-        var using = paster
-        for spans in take bands { using.add_band(spans, write) }
-        :pasted(using)
-      }
-      :sync => {
-        sync()
-        :synced
-      }
-      :wait => if tasks.sleep(10us) is :woke { :idle } else { return }  // Another core has failed.
-      :stop => return
-    }
+    job = Jobs.next(report)
+    if job is :stop { return }
+    if job is :wait and tasks.sleep(10us) is not :woke { return }  // Another core has failed.
+    report = worker.do(job, read, write, sync)
   }
 }
 
@@ -75,9 +60,9 @@ pub fn stream<E: Copy>(
 ) -> List<Loss> {
   with Jobs = Agenda(height, pace, Paster(width, height, header)) {
     if pace.cores == 1 {
-      work(Cutter(width, height), read, write, sync)
+      work(Worker(width, height), read, write, sync)
     } else {
-      cores.each(pace.cores, _ => work(Cutter(width, height), read, write, sync))
+      cores.each(pace.cores, _ => work(Worker(width, height), read, write, sync))
     }
 
     inspection.in_order(Jobs.finish())
