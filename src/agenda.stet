@@ -301,11 +301,7 @@ pub fn Agenda.next(edit self, take report: Report) -> Job {
   // Given right work, it hands out right work, and none of the scan's ink goes missing.
   claim every scan: Bitmap {
     if (old self).is_right(scan) and report.is_right(scan) {
-      @is_right(scan) and result.is_right(scan, old @next_to_paste) and every place: Place {
-        if (old self).has(place) or report.has(place) or @has_newly_found(old self, scan, place) {
-          @has(place) or result.has(place)
-        }
-      }
+      @carries_on(old self, report, result, scan)
     }
   }
 

@@ -55,3 +55,10 @@ pub fn blots(width: Size, height: Size, middle: Int, seed: Int) -> Bitmap {
 
   image
 }
+
+// Columns of blots, so that clusters of many heights begin and end in different bands.
+pub fn scattered(seed: Int) -> Bitmap {
+  (left, right, dust) =
+    (blots(100, 200, 25, seed), blots(100, 200, 75, seed + 1), noise(100, 200, 0.001, seed))
+  painted_where(100, 200, (x, y) => left.has_ink(x, y) or right.has_ink(x, y) or dust.has_ink(x, y))
+}

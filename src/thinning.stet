@@ -5,8 +5,11 @@ import ./agenda { Agenda, Pace, Report }
 import ./bitmap { Bitmap }
 import ./inspection
 import ./losses { Loss }
+import ./model { Goal }
 import ./paster { Paster }
 import ./tile
+import ./transfers { reads_agree_with }
+import ./turns { has_written, take_turns }
 import ./worker { Worker }
 
 locked port Jobs = Agenda { next, finish }
@@ -58,13 +61,19 @@ pub fn stream<E: Copy>(
   write: concurrent fn(Size, [u8]) fails E,
   sync: concurrent fn() fails E,
 ) -> List<Loss> {
-  with Jobs = Agenda(height, pace, Paster(width, height, header)) {
-    if pace.cores == 1 {
-      work(Worker(width, height), read, write, sync)
-    } else {
-      cores.each(pace.cores, _ => work(Worker(width, height), read, write, sync))
-    }
+  // Whichever scan was read, what's written is the header and then that scan's center lines. For
+  // more cores, see turns.stet.
+  claim every goal: Goal {
+    is_its_goal = goal.is_for(width, height, header) and reads_agree_with(goal.scan)
+    if pace.cores == 1 and succeeds and is_its_goal { has_written(goal) }
+  }
 
+  if pace.cores == 1 {
+    return inspection.in_order(take_turns(width, height, pace, [], header, read, write, sync))
+  }
+
+  with Jobs = Agenda(height, pace, Paster(width, height, header)) {
+    cores.each(pace.cores, _ => work(Worker(width, height), read, write, sync))
     inspection.in_order(Jobs.finish())
   }
 }

@@ -1,4 +1,4 @@
-import ./pictures { blots, noise, painted_where }
+import ./pictures { blots, noise, painted_where, scattered }
 import ./plain
 import ./plain_losses
 
@@ -37,13 +37,6 @@ test "a change wakes the tiles that it moves into" {
 
   expect thin(scan).lines.ink_count() < 10
   expect_the_rules(scan)
-}
-
-// Columns of blots, so that clusters of many heights begin and end in different bands.
-fn scattered(seed: Int) -> Bitmap {
-  (left, right, dust) =
-    (blots(100, 200, 25, seed), blots(100, 200, 75, seed + 1), noise(100, 200, 0.001, seed))
-  painted_where(100, 200, (x, y) => left.has_ink(x, y) or right.has_ink(x, y) or dust.has_ink(x, y))
 }
 
 test "several cores give the same answer, however they take turns" (seed: u32) {

@@ -83,6 +83,20 @@ spec fn Agenda.follows(self, earlier: Agenda, scan: Bitmap) -> Bool {
   }
 }
 
+pub spec fn Agenda.carries_on(
+  self,
+  earlier: Agenda,
+  report: Report,
+  job: Job,
+  scan: Bitmap,
+) -> Bool {
+  @is_right(scan) and job.is_right(scan, earlier.next_to_paste) and every place: Place {
+    if earlier.has(place) or report.has(place) or @has_newly_found(earlier, scan, place) {
+      @has(place) or job.has(place)
+    }
+  }
+}
+
 spec fn Agenda.has_same_pasting_as(self, earlier: Agenda) -> Bool {
   @next_to_paste == earlier.next_to_paste and identical(@paster, earlier.paster)
 }
