@@ -92,6 +92,25 @@ pub fn Bitmap.find_ink(self, from: Size, to: Size, y: Size) -> Size? {
   none
 }
 
+// Whether the other image is the same size, and has ink wherever this one does.
+pub simd fn Bitmap.is_within(self, other: Bitmap) -> Bool {
+  claim if result {
+    every x in 0..@width, y in 0..@height {
+      if @is_inked(x, y) { other.is_inked(x, y) }
+    }
+  }
+
+  if (@width, @height, @rows.size) != (other.width, other.height, other.rows.size) { return false }
+  var extra: u8 = 0
+  for i, byte in @rows {
+    invariant every j in 0..i { (@rows[j] & ~other.rows[j] & ~extra) == 0 }
+
+    extra |= byte & ~other.rows[i]
+  }
+
+  extra == 0
+}
+
 pub fn Bitmap.ink_count(self) -> Int { @rows.sum(byte => byte.count_ones()) }
 
 // Fills a buffer from this offset in the rows.

@@ -25,3 +25,10 @@ test "ink is found only within the columns asked for" {
   expect image.find_ink(129, 199, 1) is none
   expect image.find_ink(129, 200, 1) == 199
 }
+
+test "an image is within another only if it has no ink of its own" {
+  image = picture(["#........#", ".#......#."])
+  expect image.is_within(image) and Bitmap.blank(10, 2).is_within(image)
+  expect not image.is_within(picture(["#........#", ".#........"]))
+  expect not Bitmap.blank(9, 2).is_within(image)
+}

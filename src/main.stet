@@ -10,6 +10,10 @@ import ./pbm
 import ./plain
 import ./plain_losses
 import ./thinning { Outcome }
+import ./transfers
+
+// The claims about what `thinning.stream` writes only see `send`, so no write may go round that.
+claim before io.File.write_at(_, _, _) inside transfers.send { true }
 
 // Thins thick lettering down to center lines for engraving. Images are PBM files.
 type Command =
@@ -75,6 +79,8 @@ fn sound_raw_header(file: io.File) -> pbm.Header? {
 
 // With no path, this reads standard input, which may also be redirected from the output's file.
 fn open_scan(scan_path: Path?, lines_path: Path?) -> Scan {
+  claim if succeeds and scan_path is not none { refuse_to_overwrite(_, lines_path) returned _ }
+
   if scan_path is some(path) {
     stat = io.stat(path)
     refuse_to_overwrite(stat, lines_path)
@@ -126,6 +132,13 @@ fn thin_plainly(scan: Bitmap) -> Outcome {
 // Thins from file to file, without holding either image. Returns false if that can't be done,
 // having changed and said nothing. The general way then copes with whatever it was, or reports it.
 fn try_streaming(scan: io.File, header: pbm.Header, path: Path) -> Bool {
+  // Only a finished draft replaces the output, and only once its losses have been reported.
+  claim before draft.Draft.commit(_) {
+    any thinning.stream returned losses { warn_of(losses) returned _ }
+  }
+
+  claim if succeeds and result { draft.Draft.commit returned _ }
+
   lines = draft.begin(path) else return false
   losses = thinning.stream(
     header.width,
@@ -146,6 +159,18 @@ fn try_streaming(scan: io.File, header: pbm.Header, path: Path) -> Bool {
 }
 
 fn thin_file(scan_path: Path?, lines_path: Path?, options: ThinOptions) {
+  // Nothing is written until the scan has been checked, and then only to the path that it was
+  // compared with.
+  claim before draft.begin(path) {
+    open_scan(scan_path, lines_path) returned _ and lines_path == path
+  }
+
+  claim before write_image(path, _) {
+    open_scan(scan_path, lines_path) returned _ and lines_path == path
+  }
+
+  claim never uses files except [files.read, try_streaming, write_image]
+
   scan = open_scan(scan_path, lines_path)
   if not options.plain and scan is :on_disk(file, header) and lines_path is some(path) {
     if try_streaming(file, header, path) { return }

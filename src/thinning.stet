@@ -90,9 +90,10 @@ pub data Outcome { lines: Bitmap, losses: List<Loss> }
 pub fn thin(scan: Bitmap, pace: Pace? = none) -> Outcome {
   require scan.width > 0
 
-  // Thinning never puts ink where the scan had none.
+  // Thinning never puts ink where the scan had none. That's proved of what `stream` writes, but
+  // here the rows come back through a lock, so it's checked again at the end.
   claim result.lines.width == scan.width and result.lines.height == scan.height
-  tested claim every x in 0..scan.width, y in 0..scan.height {
+  claim every x in 0..scan.width, y in 0..scan.height {
     if result.lines.is_inked(x, y) { scan.is_inked(x, y) }
   }
 
@@ -109,6 +110,8 @@ pub fn thin(scan: Bitmap, pace: Pace? = none) -> Outcome {
       sync: () => {},
     )
 
-    Outcome { lines: Bitmap.of_rows(scan.width, scan.height, Lines.take_all()), losses }
+    lines = Bitmap.of_rows(scan.width, scan.height, Lines.take_all())
+    if not lines.is_within(scan) { panic("thinning only removes ink") }
+    Outcome { lines, losses }
   }
 }
