@@ -32,7 +32,7 @@ pub data Pace {
   cores: Int where 1 <= it <= 64,
   bands_per_job: Count,
   tiles_per_job: Count,
-  bands_per_sync: Size,
+  bands_per_sync: Size where it >= 1,  // With 0, a sync would always be due.
 }
 
 // A band that has been cut and isn't yet pasted.

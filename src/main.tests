@@ -1,7 +1,9 @@
 // These tests run the real main on a simulated machine.
 import server/scenarios {
-  CommandResult, check_all_or_nothing, read_file, read_file_bytes, run_command, write_file,
+  CommandResult, check_all_or_nothing, main_host, power_loss, read_file, read_file_bytes,
+  run_command, write_file,
 }
+import sim
 import ./pictures { blots }
 
 const bar = "P1 8 3 11111111 11111111 11111111"
@@ -133,5 +135,91 @@ test "whatever fails as a raw file streams by, the lines are the old or the new"
     write_file("scan.pbm", pbm.encode(blots(20, 60, 10, 1)))
     write_file("lines.pbm", "earlier")
     check_all_or_nothing("thin scan.pbm lines.pbm")
+  })
+}
+
+// Large enough for several cores, and for syncs on the way. Its dashes are already thin.
+fn large_scan(has_dot: Bool) -> List<u8> {
+  var image = Bitmap.blank(2000, 2000)
+  for y in 10..2000 by 40 {
+    for x in 0..3 { image.paint(y + x, y) }
+  }
+
+  if has_dot {
+    for i in 0..4 { image.paint(i % 2, i / 2) }
+  }
+
+  pbm.encode(image)
+}
+
+const large_with_dot = large_scan(true)
+const large_lines = large_scan(false)
+
+fn with_large_scan(scene: fn()) {
+  scenarios.run(
+    main,
+    autostart: false,
+    settings: ["STET_CORES=3"],
+    files: [("lines.pbm", "earlier")],
+    () => {
+      write_file("scan.pbm", large_with_dot)
+      scene()
+    },
+  )
+}
+
+// Expects these lines after a power cut, and no draft beside them.
+fn expect_to_keep(lines: [u8]) {
+  expect main_host().edit_disk(disk => disk.files.keys().sorted()) == ["lines.pbm", "scan.pbm"]
+  power_loss()
+  expect read_file_bytes("lines.pbm") is some(kept) and kept == lines
+}
+
+// The header has been checked by the tenth file operation, and there are then 72 bands to read.
+test "a raw scan that's cut short while several cores read it is refused" with scenarios {
+  set_time_limit(120s)
+  with_large_scan(() => {
+    (operation, lost_bytes) = (each(10, 35, 70), each(1, 100_000))
+    (run, _) = sim.pause_at_file_operation(
+      operation,
+      1m,
+      () => run_command("thin scan.pbm lines.pbm"),
+      _ => write_file("scan.pbm", large_with_dot[..large_with_dot.size - lost_bytes]),
+    )
+
+    expect run == refusal(2, "\"scan.pbm\": it's busy")
+    expect_to_keep("earlier")
+  })
+}
+
+// A sync that fails loses its writes, though later ones succeed. So the draft can't be used.
+test "if one sync fails while several cores are at work, the lines are written afresh"
+    with scenarios {
+  set_time_limit(120s)
+  with_large_scan(() => {
+    (run, failure) = sim.pause_at_file_operation(
+      each(10, 50),
+      1m,
+      () => run_command("thin scan.pbm lines.pbm"),
+      _ => main_host().edit_disk(disk => { disk.failing_syncs = 1 }),
+    )
+
+    expect failure is not none and main_host().edit_disk(disk => disk.failing_syncs) == 0
+    expect run == CommandResult { stderr: dot_warning }
+    expect_to_keep(large_lines)
+  })
+}
+
+// One core would only sync twice in all, so this also shows that the scene has several.
+test "if syncs keep failing while several cores are at work, the earlier lines stay"
+    with scenarios {
+  set_time_limit(120s)
+  with_large_scan(() => {
+    good_syncs = each(0, 3)
+    main_host().edit_disk(disk => { disk.syncs_before_failure = good_syncs })
+    problem = refusal(3, "couldn't write the image: \"lines.pbm\": the system reported an error")
+    expect run_command("thin scan.pbm lines.pbm")
+      == CommandResult { exit_code: 3, stderr: dot_warning + problem.stderr }
+    expect_to_keep("earlier")
   })
 }

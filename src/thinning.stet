@@ -44,7 +44,7 @@ pub fn pace_for(width: Size, height: Size) -> Pace {
     cores: core_count,
     bands_per_job: (24 * 1024).ceil_div(tile.core_side * bitmap.row_bytes(width)),
     tiles_per_job: 48,
-    bands_per_sync: tile.bands_for(height).ceil_div(if core_count == 1 { 1 } else { 10 }),
+    bands_per_sync: max(tile.bands_for(height), 1).ceil_div(if core_count == 1 { 1 } else { 10 }),
   }
 }
 

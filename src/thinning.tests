@@ -73,6 +73,24 @@ test "every core stops if one can't read" {
   })
 }
 
+type Unwritable {}
+
+test "every core stops if one can't write, or can't sync" {
+  (scan, is_sync_bad) = (scattered(1), each(true, false))
+  pace = Pace { cores: 3, bands_per_job: 1, tiles_per_job: 1, bands_per_sync: 1 }
+  simulate(() => {
+    expect stream(
+      scan.width,
+      scan.height,
+      pace,
+      header: [],
+      read: (at, edit into) => scan.read(at, edit into),
+      write: (_, _) => if not is_sync_bad { fail Unwritable {} },
+      sync: () => if is_sync_bad { fail Unwritable {} },
+    ) fails Unwritable {}
+  })
+}
+
 test "an image that fills several blocks of output is written in order" {
   scan = painted_where(each(2048, 2100), 600, (x, y) => x == y or x + y == 2000)
   expect thin(scan).lines == scan
