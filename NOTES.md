@@ -4,6 +4,9 @@
 - Zhang-Suen thinning erases some dots and diagonal strokes. SPEC.md asks for that method and for a
   warning, so the program says what was lost and doesn't put it back. Would the engraver rather have
   it put back? The result would then no longer be Zhang-Suen's.
+- Where does a tapered end become a corner? A point whose edges meet at more than about 50 degrees
+  counts as a corner, so its line can stop well short of the tip with no warning: by 36 pixels, in a
+  flick 40 long that swells from 2 to 38 thick. Warning of all points would warn of square ends too.
 
 ## Rules that must always hold
 1. Thinning never puts ink where my scan had none.
@@ -17,8 +20,12 @@
 - Every patch of ink that vanishes gets a warning of its own, even a speck of dust. A dot that shrinks
   to a single pixel gets none, since that pixel is its center.
 - A diagonal gets a warning when its line loses 8 diagonal steps from one end. For a thin stroke it
-  takes fewer: half the stroke's thickness plus 2, and at least 3. Smaller losses aren't reported, so a
-  hairline only a few pixels long can shrink to a point with no warning.
+  takes fewer: 2 more than its depth, which is the distance from its middle to paper, or a little over
+  half its thickness. That's at least 3. Smaller losses aren't reported, so a hairline only a few pixels
+  long can shrink to a point with no warning.
+- A square corner loses a diagonal too, from its edge to the stroke's middle, and needs no warning. So
+  the depth that a lost line gains is taken off its length. But a loss of 8 steps is always reported if
+  it gains less than 2 pixels of depth in 3 steps, as a tapered stroke does.
 - A stroke that wears away and then vanishes can get both warnings. Erased patches are listed first.
 - A file with anything but whitespace after its image, such as a second page, is refused. A plain PBM
   may also end with comments. A width or a height of 0 is refused.

@@ -174,8 +174,9 @@ fn is_notable(scan: Scan, trail: [Run], bounds: Bounds) -> Bool {
   trail[..trail.size - 1].all(run => {
     here = depth(scan, run.start)
     (shallowest, deepest) = (min(shallowest, here), max(deepest, here))
-    level_steps = max(bounds.width(), bounds.height()) - (deepest - shallowest)
-    min(diagonal_steps, level_steps) >= min(deepest + 2, 8)
+    (length, gain) = (max(bounds.width(), bounds.height()), deepest - shallowest)
+    min(diagonal_steps, length - gain) >= min(deepest + 2, 8)
+      or (diagonal_steps >= 8 and 3 * gain < 2 * length)
   })
 }
 

@@ -1,4 +1,5 @@
 import ./bitmap { Bitmap }
+import ./brush { Point }
 import ./pictures { painted_where, picture }
 import ./plain
 import ./plain_losses
@@ -105,4 +106,99 @@ test "the square corners of a thick stroke get no warning" {
   }
 
   expect losses_of(stroke.image()) == []
+}
+
+// A brush stroke through the middle of a sheet. Its radius changes evenly, and its heading turns by
+// `bend` degrees from end to end.
+data Flick { degrees: F64, bend: F64, length: Int, first_radius: F64, last_radius: F64 }
+
+// Its center line, a pixel at a time.
+fn Flick.path(self, offset: F64) -> List<Point> {
+  (reach, heading) = (F64(@length) / 2.0, @degrees.to_radians())
+  var at = Point { x: 55.0 + offset - reach * heading.cos(), y: 55.0 - reach * heading.sin() }
+  List.filled_by(@length + 1, i => {
+    (here, angle) = (at, (@degrees + @bend * (F64(i) / F64(@length) - 0.5)).to_radians())
+    at = Point { x: at.x + angle.cos(), y: at.y + angle.sin() }
+    here
+  })
+}
+
+fn is_near(point: Point, loss: Loss) -> Bool {
+  bounds = match loss {
+    :erased_mark(bounds) | :worn_diagonal(bounds) => bounds
+  }
+
+  F64(bounds.left - 2) <= point.x <= F64(bounds.right + 2)
+    and F64(bounds.top - 2) <= point.y <= F64(bounds.bottom + 2)
+}
+
+// Expects a warning at each end whose line is 12 or more pixels short, and counts those ends.
+fn Flick.short_ends(self, offset: F64) -> Int {
+  path = @path(offset)
+  var scan = Bitmap.blank(110, 110)
+  for i, point in path {
+    radius = @first_radius + (@last_radius - @first_radius) * F64(i) / F64(@length)
+    brush.dab(edit scan, point, radius)
+  }
+
+  thinned = thinning.thin(scan)
+  var first = path.size, last = -1
+  for y in 0..scan.height {
+    for x in 0..scan.width {
+      if not thinned.lines.has_ink(x, y) { continue }
+      nearest = path.find_min_by(point => (point.x - F64(x)).hypot(point.y - F64(y)))
+        else panic("it has points")
+      (first, last) = (min(first, nearest), max(last, nearest))
+    }
+  }
+
+  var count = 0
+  for missing in [path[..first], path[last + 1..]] {
+    if missing.size < 12 { continue }
+    count += 1
+    expect losses_of(scan).any(loss => missing.any(point => is_near(point, loss)))
+  }
+
+  count
+}
+
+// At a slope of 0.4, the stroke's edges meet at just under 50 degrees. Whether a stroke wears away
+// depends on just where its edges fall between pixels, and most of these don't.
+test "a tapered stroke gets a warning where its line comes out 12 pixels short" {
+  degrees = each(45.0, 135.0, 225.0, 315.0)
+  starts = [
+    (1.0, 0.0),
+    (1.0, 0.5),
+    (1.8, 0.5),
+    (2.2, 0.5),
+    (3.0, 0.75),
+    (3.5, 0.0),
+    (3.5, 0.5),
+    (4.5, 0.75),
+  ]
+  var short_ends = 0
+  for slope in [0.05, 0.1, 0.25, 0.4] {
+    for (first_radius, offset) in starts {
+      last_radius = first_radius + 40.0 * slope
+      flick = Flick { degrees, bend: 0.0, length: 40, first_radius, last_radius }
+      short_ends += flick.short_ends(offset)
+    }
+  }
+
+  expect short_ends > 0
+}
+
+test "a curved stroke gets a warning where its line comes out 12 pixels short" {
+  diagonal = each(45.0, 135.0)
+  var short_ends = 0
+  for bend in [-40.0, -10.0, -3.0, 3.0, 10.0, 40.0] {
+    // It sets off along the diagonal, and curves away.
+    degrees = diagonal + 0.4 * bend
+    for radius in [1.0, 1.5, 2.0, 2.7, 5.0, 5.5] {
+      flick = Flick { degrees, bend, length: 70, first_radius: radius, last_radius: radius }
+      short_ends += flick.short_ends(0.5)
+    }
+  }
+
+  expect short_ends > 0
 }

@@ -30,6 +30,7 @@ fn depth(scan: Bitmap, x: Size, y: Size) -> Int {
 // A diagonal that thins to two pixels thick is then eaten from its end, which leaves a trail of
 // removed tips. So does a stroke's square corner, but that trail only leads from the edge to the
 // middle, and is no loss. So a trail is judged by its length, less the depth that it gains.
+// A tapered stroke's trail gains depth too, but more slowly than a corner's pixel for each step.
 fn is_notable(scan: Bitmap, trail: [Run]) -> Bool {
   bounds = marks.bounds_of(trail)
   diagonal_steps = min(bounds.width(), bounds.height())
@@ -37,8 +38,9 @@ fn is_notable(scan: Bitmap, trail: [Run]) -> Bool {
 
   depths = trail.map(run => depth(scan, run.left, run.y)).sorted()
   (shallowest, deepest) = (depths[0], depths[depths.size - 1])
-  level_steps = max(bounds.width(), bounds.height()) - (deepest - shallowest)
-  min(diagonal_steps, level_steps) >= notable_length(deepest)
+  (length, gain) = (max(bounds.width(), bounds.height()), deepest - shallowest)
+  is_long_taper = diagonal_steps >= 8 and 3 * gain < 2 * length
+  is_long_taper or min(diagonal_steps, length - gain) >= notable_length(deepest)
 }
 
 pub fn find(scan: Bitmap, thinned: Thinned) -> List<Loss> {
