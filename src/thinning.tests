@@ -75,19 +75,64 @@ test "every core stops if one can't read" {
 
 type Unwritable {}
 
-test "every core stops if one can't write, or can't sync" {
-  (scan, is_sync_bad) = (scattered(1), each(true, false))
-  pace = Pace { cores: 3, bands_per_job: 1, tiles_per_job: 1, bands_per_sync: 1 }
+const busy_pace = Pace { cores: 3, bands_per_job: 1, tiles_per_job: 1, bands_per_sync: 1 }
+
+test "every core stops if one can't write" {
+  scan = scattered(1)
   simulate(() => {
     expect stream(
       scan.width,
       scan.height,
-      pace,
+      busy_pace,
       header: [],
       read: (at, edit into) => scan.read(at, edit into),
-      write: (_, _) => if not is_sync_bad { fail Unwritable {} },
-      sync: () => if is_sync_bad { fail Unwritable {} },
+      write: (_, _) => fail Unwritable {},
+      sync: () => {},
     ) fails Unwritable {}
+  })
+}
+
+type Tally { count: Int = 0 }
+fn Tally.add(edit self) { @count += 1 }
+fn Tally.total(self) -> Int { @count }
+
+locked port Syncs = Tally { add, total }
+
+// Streams to a disk whose syncs fail, and returns how many were tried and whether the stream
+// failed.
+fn with_failing_syncs(scan: Bitmap) -> (Int, Bool) {
+  with Syncs = Tally {} {
+    has_failed = {
+      _ = stream(
+        scan.width,
+        scan.height,
+        busy_pace,
+        header: [],
+        read: (at, edit into) => scan.read(at, edit into),
+        write: (_, _) => {},
+        sync: () => {
+          Syncs.add()
+          fail Unwritable {}
+        },
+      )
+
+      false
+    } catch Unwritable(_) {
+      true
+    }
+
+    (Syncs.total(), has_failed)
+  }
+}
+
+test "every core stops if one can't sync" {
+  scan = scattered(1)
+  expect with_failing_syncs(scan) == (1, true)
+
+  // Pasting comes first. So in a few orders, one core pastes it all before any is free to sync.
+  simulate(() => {
+    (syncs, has_failed) = with_failing_syncs(scan)
+    expect syncs <= 1 and has_failed == (syncs == 1)
   })
 }
 
