@@ -35,6 +35,20 @@ test "a round dot of any size is reported exactly when nothing is left of it" {
   expect erased > 1
 }
 
+// The dot's cluster is only searched if its Euler number fell. The frame puts another mark and a
+// hole in that cluster, and is thinned too.
+test "an erased dot inside a frame is reported, wherever it lies among the tiles" {
+  top = each(14..42)
+  for left in 14..42 {
+    scan = painted_where(50, 50, (x, y) => {
+      max((2 * (x - left) - 1).abs(), (2 * (y - top) - 1).abs()) is 1 | 5 | 7
+    })
+
+    dot = Bounds { left, top, right: left + 1, bottom: top + 1 }
+    expect thinning.thin(scan).losses == [:erased_mark(dot)]
+  }
+}
+
 test "an arm that wears away is reported, though the rest of its letter stays" {
   scan = picture([
     "#.......",
