@@ -82,6 +82,16 @@ pub proof fn adds_no_ink(scan: Bitmap, x: Int, y: Int) {
   unfold ink_after(scan, 0, x, y)
 }
 
+// So nor does the file that's written, in a pixel or in the bits that pad a row.
+pub proof fn file_has_no_new_ink(goal: Goal, file: [u8]) {
+  require goal.is_met_by(file)
+  claim every x in 0..8 * goal.row_bytes(), y in 0..goal.scan.height {
+    if bit_at(file, 8 * (goal.header.size + y * goal.row_bytes()) + x) { goal.scan.is_inked(x, y) }
+  } by {
+    adds_no_ink(goal.scan, x, y)
+  }
+}
+
 // Running the result through again changes nothing.
 pub proof fn second_run_changes_nothing(scan: Bitmap, lines: Bitmap, again: Bitmap) {
   require is_thinning(scan, lines), is_thinning(lines, again)
