@@ -65,6 +65,13 @@ fn read_part(file: io.File, from: Size, to: Size) -> List<u8> {
 
 // Returns the header of a raw file that's sure to be sound, without reading its pixels.
 fn sound_raw_header(file: io.File) -> pbm.Header? {
+  // The file has all of its pixels, and what follows those was read to the end and is whitespace.
+  claim if succeeds and result is some(sound) {
+    any read_part(_, from, to) returned ending {
+      from == sound.full_size() <= to and pbm.is_blank(ending) and io.File.size(file) returned to
+    }
+  }
+
   size = file.size()
   header = pbm.header(read_part(file, 0, min(size, peek_bytes))) catch pbm.Problem(_) {
     return none

@@ -58,9 +58,19 @@ pub fn header(start: [u8]) -> Header {
   Header { is_raw, width, height, size: start.size - reader.rest.size }
 }
 
+// The fewest bytes that a raw file with this header can have.
+pub spec fn Header.full_size(self) -> Int { @size + @height * @width.ceil_div(8) }
+
+pub spec fn is_blank(bytes: [u8]) -> Bool {
+  every byte in bytes { byte is ' ' | '\t'..='\r' }
+}
+
 // Where a raw image's pixels end. Asking this first keeps a header from claiming memory that the
 // file doesn't fill.
 pub fn Header.raw_end(self, file_size: Size) -> Size {
+  require @width > 0, @size <= file_size
+  claim if file_size < @full_size() { fails } else { succeeds and result == @full_size() }
+
   row_bytes = bitmap.row_bytes(@width)
   if @height > (file_size - @size) / row_bytes { fail Problem.cut_short }
   @size + @height * row_bytes
@@ -69,6 +79,8 @@ pub fn Header.raw_end(self, file_size: Size) -> Size {
 // Checks what follows the pixels. After raw ones, a # is more likely to be pixels that the header
 // left out than a comment.
 pub fn check_ending(rest: [u8]) {
+  claim succeeds == is_blank(rest)
+
   if rest.skip(0, whitespace) < rest.size { fail Problem.extra_data }
 }
 
@@ -94,6 +106,15 @@ fn Reader.plain_pixels(edit self, width: Size, height: Size) -> Bitmap {
 }
 
 pub fn decode(file: [u8]) -> Bitmap {
+  // A raw file is refused unless it has all of its pixels, and only whitespace after them.
+  claim if succeeds {
+    any header(start) returned head {
+      start == file
+        and (not head.is_raw
+          or (head.full_size() <= file.size and is_blank(file[head.full_size()..])))
+    }
+  }
+
   head = header(file)
   if head.is_raw {
     end = head.raw_end(file.size)
