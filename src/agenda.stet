@@ -73,7 +73,7 @@ fn Agenda.find_clusters(edit self, take spans: List<Span>) {
   claim regroup(@unthinned(), (old self).unthinned(), spans)
 
   complete = @finder.add(spans)
-  spec (found, growing) = (complete, @finder.growing)
+  spec found = complete
   for done, cluster in take complete {
     invariant @has_same_bands_as(old self)
       and @to_thin.items() == (old @to_thin).items() + found[..done]
@@ -81,8 +81,6 @@ fn Agenda.find_clusters(edit self, take spans: List<Span>) {
     @bands[cluster.first_band - @next_to_paste].unthinned += 1
     @to_thin.push_back(cluster)
   }
-
-  proof queuing_regroups(old @finder.growing, (old @to_thin).items(), old spans, growing, found)
 }
 
 fn Agenda.add_band(edit self, take spans: List<Span>) {
@@ -96,7 +94,6 @@ fn Agenda.add_band(edit self, take spans: List<Span>) {
 
   @bands.push_back(Band {})
   @find_clusters(spans)
-  proof band_is_in_hand(old self, self, old spans)
 }
 
 fn Agenda.accept_cut(edit self, first: Size, take cut: List<List<Span>>) {
@@ -108,7 +105,6 @@ fn Agenda.accept_cut(edit self, first: Size, take cut: List<List<Span>>) {
   spec is_given = cut
   @cut_early[first] = cut
   while @cut_early.swap_remove(@next_to_find()) is some(in_turn) {
-    invariant @has_same_pasting_as(old self)
     invariant every scan: Bitmap {
       if (old self).is_right(scan) and are_bands(is_given, scan, first) { @follows(old self, scan) }
     }
@@ -145,7 +141,6 @@ fn Agenda.accept_lines(edit self, take span: Span) {
   }
 
   @bands[span.start.band - @next_to_paste].lines.push(span)
-  proof files_the_span(old self, self, old span)
 }
 
 fn Agenda.accept_thinned(edit self, take clusters: List<Cluster>) {
@@ -161,7 +156,6 @@ fn Agenda.accept_thinned(edit self, take clusters: List<Cluster>) {
   }
 
   for done, cluster in take clusters {
-    invariant @has_only_new_lines(old self)
     invariant every scan: Bitmap {
       if (old self).has_right_lines(scan) and all_have_lines(old clusters, scan) {
         @has_right_lines(scan)
@@ -177,7 +171,6 @@ fn Agenda.accept_thinned(edit self, take clusters: List<Cluster>) {
     spec spans = cluster.spans
     @bands[cluster.first_band - @next_to_paste].unthinned -= 1
     for filed, span in take cluster.spans {
-      invariant @has_only_new_lines(old self)
       invariant every scan: Bitmap {
         if (old self).has_right_lines(scan) and all_have_lines(old clusters, scan) {
           @has_right_lines(scan)
@@ -242,8 +235,6 @@ fn Agenda.paste_job(edit self) -> Job? {
   var lines = List<List<Span>>()
   while lines.size < count and @bands.pop_front() is some(band) {
     invariant lines.size <= count and lines.size <= (old @bands).size
-    invariant @bands.items() == (old @bands).items()[lines.size..]
-    invariant every i, spans in lines { spans == (old @bands).items()[i].lines }
 
     lines.push(take band.lines)
   }
@@ -272,7 +263,6 @@ fn Agenda.thin_job(edit self) -> Job? {
     clusters.push(cluster)
   }
 
-  proof thins_the_first_clusters(old self, self, clusters)
   if clusters.is_empty() { none } else { :thin(clusters) }
 }
 

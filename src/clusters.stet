@@ -5,8 +5,6 @@ import ./bitmap { Bitmap }
 import ./cutter { Span, are_cut_from, cover, have_lines }
 import ./tile { Place, Tile }
 
-part proofs/clusters
-
 // Usually a letter, or a speck of dust. Its spans are in no particular order.
 pub data Cluster { spans: List<Span>, first_band: Size }
 
@@ -90,13 +88,11 @@ pub fn Finder.add(edit self, take spans: List<Span>) -> List<Cluster> {
 
     root = sets.find(i)
     if root == i { continue }
-    spec before = clusters
     var moved = clusters[i].spans.take()
 
     // Moving the shorter list keeps a large cluster from being moved again and again.
     if moved.size > clusters[root].spans.size { swap(edit moved, edit clusters[root].spans) }
     clusters[root].spans.append(moved)
-    proof merging_regroups(before, clusters, i, root)
   }
 
   @seams.clear()
@@ -104,7 +100,6 @@ pub fn Finder.add(edit self, take spans: List<Span>) -> List<Cluster> {
   for done, span in take spans {
     invariant regroup(clusters, old @growing, (old spans)[..done])
 
-    spec before = clusters
     root = sets.find(clusters.size)
     clusters.push(Cluster { spans: [], first_band: span.start.band })
     if seam_of(span, root, tile => tile.has_bottom_seam()) is some(seam) {
@@ -113,17 +108,11 @@ pub fn Finder.add(edit self, take spans: List<Span>) -> List<Cluster> {
     }
 
     clusters[root].spans.push(span)
-    proof adding_regroups(before, clusters, root, (old spans)[done])
-    prove (old spans)[..done + 1] == (old spans)[..done] + [(old spans)[done]]
   }
 
   var renumbered = List.filled(clusters.size, Size(0)), complete = List<Cluster>()
   spec all = clusters
   for i, cluster in take clusters {
-    invariant every kept in @growing + complete {
-      any other in all { other.spans == kept.spans }
-    }
-
     invariant every place: Place {
       if some_cover(all[..i], place) { some_cover(@growing, place) or some_cover(complete, place) }
     }

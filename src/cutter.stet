@@ -79,8 +79,6 @@ simd fn merge_rows(rows: [u8], row_bytes: Size, edit merged: [u8]) {
 
   simd512.enable()
   for at in 0..row_bytes by 64 {
-    invariant are_merged(rows, row_bytes, merged, at)
-
     var any = [u8(0); 64]
     for y in 0..side {
       invariant every earlier in 0..y, k in 0..64 {
@@ -126,13 +124,9 @@ fn Cutter.span(self, start: Place, count: Size) -> Span {
   row_bytes = bitmap.row_bytes(@width)
   var tiles = List.filled(count, tile.blank)
   for i in 0..count {
-    invariant tiles.size == count and every j in 0..i { @has_tile(start.column + j, tiles[j], 16) }
-
     window = @window(start.column + i)
     edit cut = tiles[i]
     for k in 0..16 {
-      invariant @has_tile(start.column + i, cut, k)
-
       cut.even[k] = window.of(@rows[2 * k * row_bytes..])
       cut.odd[k] = window.of(@rows[(2 * k + 1) * row_bytes..])
       proof cuts_row(self, start.column + i, window, 2 * k, cut.even[k])

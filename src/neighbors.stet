@@ -133,10 +133,5 @@ pub proof fn peels_each_pixel(above: u32, row: u32, below: u32, is_first_pass: B
   claim row_has(peeled(above, row, below, is_first_pass), x)
     == (row_has(row, x) and not model.is_removed(ring_in(above, row, below, x), is_first_pass))
 
-  near = Neighbors.of(above, row, below)
   unfold peeled(above, row, below, is_first_pass)
-  unfold model.is_removed(ring_in(above, row, below, x), is_first_pass)
-  prove near.ring(31 - x) == ring_in(above, row, below, x)
-  prove is_set(near.removable(is_first_pass), 31 - x)
-    == plain.is_removed(near.ring(31 - x), is_first_pass)
 }

@@ -36,9 +36,7 @@ pub fn Paster.new(width: Size, height: Size, header: [u8]) -> Paster {
   var bytes = List.filled(slack_before, u8(0))
   bytes.reserve_exact(block_bytes + (min(height, core_side) + 1) * row_bytes + slack_after)
   bytes.extend(header)
-  paster = Paster { row_bytes, height, bytes }
-  proof begins_with_header(paster, width, header)
-  paster
+  Paster { row_bytes, height, bytes }
 }
 
 fn Paster.rows_left(self) -> Size { max(@height - @next_band * core_side, 0) }
@@ -51,23 +49,15 @@ simd fn paste(edit rows: [u8], row_bytes: Size, spans: [Span]) {
 
   simd512.enable()
   for done, span in spans {
-    invariant adds_only(old rows, rows, row_bytes, spans)
-    invariant every earlier in spans[..done] {
-      has_tiles(rows, row_bytes, earlier, earlier.tiles.size)
-    }
-
     for i, ink in span.tiles {
-      invariant adds_only(old rows, rows, row_bytes, spans)
       invariant every earlier in spans[..done] {
         has_tiles(rows, row_bytes, earlier, earlier.tiles.size)
       }
 
       invariant has_tiles(rows, row_bytes, span, i)
 
-      spec before = rows
       bit: Size = Place { ..span.start, column: span.start.column + i }.left() + 8 * slack_before
       paste_tile(edit rows, row_bytes, bit, ink)
-      proof pastes_one_more(old rows, before, rows, row_bytes, spans, done, i)
     }
   }
 }
@@ -78,9 +68,6 @@ inline fn paste_tile(edit rows: [u8], row_bytes: Size, bit: Size, ink: Tile) {
   var lanes = ink.inked_lanes()
   proof skips_only_paper(rows, row_bytes, bit, ink, lanes)
   while lanes != 0 {
-    invariant adds_only_tile(old rows, rows, row_bytes, bit, ink)
-    invariant has_other_lanes(rows, row_bytes, bit, ink, lanes)
-
     k = lanes.trailing_zeros()
     at = (2 * k - margin) * row_bytes + bit / 8
     spec before = rows

@@ -97,8 +97,6 @@ pub fn Patch.is_whole(self, tiles: [Tile]) -> Bool {
     if not (is_top_whole and is_bottom_whole) { return false }
   }
 
-  proof has_blank_seams(tiles[0])
-  proof has_blank_seams(tiles[end])
   true
 }
 
@@ -125,9 +123,7 @@ pub fn scatter(tiles: [Tile], edit cluster: Cluster) {
   claim is_scattered(tiles, old cluster.spans, cluster.spans)
 
   var at: Size = 1
-  spec before = cluster.spans
   for done, edit span in cluster.spans {
-    invariant have_same_places(before, cluster.spans)
     invariant 1 <= at and (done == 0 or at <= tiles.size)
     invariant tiles_of(cluster.spans[..done]) == if done == 0 { [] } else { tiles[1..at] }
     invariant at == 1 + tiles_of(cluster.spans[..done]).size
@@ -190,7 +186,6 @@ pub inline fn Patch.first_round(edit self) -> Size {
   @due.clear()
   @due.grow_to(@links.size, 0)
   for i, edit position in @due { position = u32(i + 1) }
-  prove every i in 1..@links.size - 1 { @due[..@links.size - 2][i - 1] == i }
   @links.size - 2
 }
 
@@ -235,13 +230,7 @@ inline fn Wakeups.drain(edit self, edit due: [u32]) -> Size {
   var count: Size = 0, spilled: u64 = 0
   @words[0] &= ~u64(3)
   spec words = @words
-  proof clears_the_start(marks, words)
   for w, edit word in @words {
-    invariant @words.size == words.size
-      and every later in w..words.size { @words[later] == words[later] }
-    invariant spilled == if w == 0 { 0 } else { words[w - 1] >> 32 }
-    invariant count <= due.size and has_listed(marks, due[..count], 32 * w - 1)
-
     var marked = (word | spilled) & 0xffff_ffff
     spec all = marked
     spec var passed = 0
@@ -255,16 +244,12 @@ inline fn Wakeups.drain(edit self, edit due: [u32]) -> Size {
       proof takes_lowest(all, marked, passed)
       due[count] = u32(32 * w + marked.trailing_zeros() - 1)
       count += 1
-      prove due[..count] == listed + [due[count - 1]]
       proof lists_one_more(marks, listed, w, all, passed, marked.trailing_zeros(), due[count - 1])
       spec passed = marked.trailing_zeros() + 1
       marked &= marked - 1
     }
-
-    proof lists_no_more(marks, due[..count], w, all, passed)
   }
 
-  proof has_listed_all(marks, due[..count])
   if count > 0 and due[count - 1] == due.size - 1 { count - 1 } else { count }
 }
 

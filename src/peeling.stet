@@ -52,12 +52,14 @@ pub simd fn thin(edit patch: Patch, edit tiles: [Tile], edit tips: [Tile]) {
   spec var passes = 0
   proof patches.begins_ready(start, patch, count)
   while count > 0 {
+    // Each core is as the sheet is after these passes, and a tile that isn't due won't change.
     invariant patch.is_ready(start, passes, tiles, count)
 
     spec stale = tiles
     patch.refresh_due_margins(edit tiles, count)
     proof patches.refresh_begins_the_round(start, passes, patch, count, stale, tiles)
     for at in 0..count {
+      // The tiles before `at` are two passes further on, and have woken all who see their changes.
       invariant patch.is_midway(start, passes, tiles, at, count)
 
       spec (earlier, before) = (patch, tiles)

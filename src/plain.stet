@@ -59,14 +59,7 @@ fn after_pass(image: Bitmap, is_first_pass: Bool, edit tips: Bitmap) -> Bitmap {
 
   var after = copy image
   for y in 0..image.height {
-    invariant after.width == image.width and after.height == image.height
-    invariant every u in 0..image.width, v in 0..image.height {
-      after.is_inked(u, v)
-        == if v < y { model.stays(image, u, v, is_first_pass) } else { image.is_inked(u, v) }
-    }
-
     for x in 0..image.width {
-      invariant after.width == image.width and after.height == image.height
       invariant every u in 0..image.width, v in 0..image.height {
         is_done = v < y or (v == y and u < x)
         after.is_inked(u, v)

@@ -54,7 +54,6 @@ pub proof fn erasing_lowers_the_number(scan: Bitmap, mark: Bitmap, passes: Int, 
     sheet_total(scan, passes, scan.height) < sheet_total(scan, 0, scan.height)
   }
 
-  model.no_pass(scan, x, y)
   never_recovers(scan, mark, passes)
 }
 

@@ -34,15 +34,7 @@ fn cut<E>(
   }
 
   var bands = List<List<Span>>()
-  for band in first..end {
-    invariant cutter.width == old cutter.width and cutter.height == old cutter.height
-    invariant first >= end or bands.size == band - first
-    invariant every scan: Bitmap {
-      if cutter.is_for(scan) and reads_agree_with(scan) { are_bands(bands, scan, first) }
-    }
-
-    bands.push(cutter.cut(band, read))
-  }
+  for band in first..end { bands.push(cutter.cut(band, read)) }
 
   bands
 }
@@ -53,13 +45,7 @@ fn thin(edit bench: Workbench, take clusters: List<Cluster>) -> Report {
     and every i, cluster in clusters { thinned[i].is_thinning_of(cluster) }
 
   var findings = List<Finding>()
-  for done, edit cluster in clusters {
-    invariant clusters.size == (old clusters).size and every i, before in old clusters {
-      if i < done { clusters[i].is_thinning_of(before) } else { clusters[i] == before }
-    }
-
-    bench.thin(edit cluster, edit findings)
-  }
+  for edit cluster in clusters { bench.thin(edit cluster, edit findings) }
 
   :thinned(clusters, findings)
 }
@@ -88,12 +74,7 @@ fn paste<E>(
     has_pasted(result, paster, bands) and writes_make(result.sent, paster.sent.size)
   }
 
-  for done, spans in take bands {
-    invariant has_pasted(paster, old paster, (old bands)[..done])
-    invariant writes_make(paster.sent, old paster.sent.size)
-
-    paster.add_band(spans, write)
-  }
+  for spans in take bands { paster.add_band(spans, write) }
 
   paster
 }

@@ -139,83 +139,12 @@ spec fn Agenda.has_handed_out(self, earlier: Agenda, job: Job) -> Bool {
   @passes_on(earlier.paster, earlier.next_to_paste, job) and @has_split_with(earlier, job)
 }
 
-proof fn joins_clusters(one: [Cluster], other: [Cluster]) {
-  claim every scan: Bitmap {
-    are_all_cut_from(one + other, scan)
-      == (are_all_cut_from(one, scan) and are_all_cut_from(other, scan))
-  }
-
-  claim every place: Place {
-    some_cover(one + other, place) == (some_cover(one, place) or some_cover(other, place))
-  }
-}
-
-proof fn queuing_regroups(
-  were_growing: [Cluster],
-  queued: [Cluster],
-  spans: [Span],
-  growing: [Cluster],
-  complete: [Cluster],
-) {
-  require regroup(growing + complete, were_growing, spans)
-  claim regroup(growing + (queued + complete), were_growing + queued, spans)
-
-  joins_clusters(growing, complete)
-  joins_clusters(queued, complete)
-  joins_clusters(growing, queued + complete)
-  joins_clusters(were_growing, queued)
-}
-
-proof fn band_is_in_hand(earlier: Agenda, agenda: Agenda, spans: [Span]) {
-  require regroup(agenda.unthinned(), earlier.unthinned(), spans),
-    identical(agenda.cut_early, earlier.cut_early)
-  require agenda.next_to_paste == earlier.next_to_paste, agenda.found() == earlier.found() + 1
-  require every i, band in agenda.bands.items() {
-    band.lines
-      == if i < earlier.bands.items().size { earlier.bands.items()[i].lines[..] } else { [] }
-  }
-
-  claim every scan: Bitmap {
-    if earlier.is_right(scan) and are_band(spans, scan, earlier.found()) {
-      agenda.follows(earlier, scan)
-    }
-  } by {
-    unfold are_band(spans, scan, earlier.found())
-    prove every i, band in earlier.bands.items() { agenda.bands.items()[i].lines == band.lines }
-  }
-}
-
 proof fn closing_keeps_all(earlier: Agenda, agenda: Agenda) {
   require regroup(agenda.unthinned(), earlier.unthinned(), []),
     identical(agenda.cut_early, earlier.cut_early)
   require agenda.has_same_bands_as(earlier)
   claim every scan: Bitmap {
     if earlier.is_right(scan) { agenda.follows(earlier, scan) }
-  }
-
-  prove every i, band in earlier.bands.items() { agenda.bands.items()[i].lines == band.lines }
-}
-
-proof fn files_the_span(earlier: Agenda, agenda: Agenda, span: Span) {
-  spec at = span.start.band - earlier.next_to_paste
-
-  require agenda.has_only_new_lines(earlier), 0 <= at < agenda.bands.items().size
-  require every i, band in earlier.bands.items() {
-    agenda.bands.items()[i].lines == if i == at { band.lines + [span] } else { band.lines }
-  }
-
-  claim every scan: Bitmap {
-    if earlier.has_right_lines(scan) and span.has_lines(scan) { agenda.has_right_lines(scan) }
-  }
-
-  claim every place: Place {
-    if earlier.has_lines_at(place) or span.covers(place) { agenda.has_lines_at(place) }
-  }
-
-  prove every place: Place {
-    if span.covers(place) or cover(earlier.bands.items()[at].lines, place) {
-      cover(agenda.bands.items()[at].lines, place)
-    }
   }
 }
 
@@ -235,28 +164,4 @@ proof fn pastes_the_first_bands(earlier: Agenda, agenda: Agenda, lines: [List<Sp
       agenda.has_lines_at(place) or any spans in lines { cover(spans, place) }
     }
   }
-
-  prove every i, band in earlier.bands.items() {
-    band.lines == if i < lines.size { lines[i] } else { agenda.bands.items()[i - lines.size].lines }
-  }
-}
-
-proof fn thins_the_first_clusters(earlier: Agenda, agenda: Agenda, clusters: [Cluster]) {
-  require clusters + agenda.to_thin.items() == earlier.to_thin.items(),
-    agenda.finder.growing == earlier.finder.growing
-  claim every scan: Bitmap {
-    if are_all_cut_from(earlier.unthinned(), scan) {
-      are_all_cut_from(agenda.unthinned(), scan) and are_all_cut_from(clusters, scan)
-    }
-  }
-
-  claim every place: Place {
-    if some_cover(earlier.unthinned(), place) {
-      some_cover(agenda.unthinned(), place) or some_cover(clusters, place)
-    }
-  }
-
-  joins_clusters(clusters, agenda.to_thin.items())
-  joins_clusters(agenda.finder.growing, agenda.to_thin.items())
-  joins_clusters(earlier.finder.growing, earlier.to_thin.items())
 }

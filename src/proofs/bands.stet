@@ -70,22 +70,10 @@ pub spec fn Paster.has_added(self, earlier: Paster, goal: Goal, spans: [Span]) -
   }
 }
 
-proof fn begins_with_header(paster: Paster, width: Int, header: [u8]) {
-  require paster.file() == header, paster.next_band == 0, paster.row_bytes == width.ceil_div(8)
-  claim every goal: Goal {
-    if goal.is_for(width, paster.height, header) { paster.is_right(goal) }
-  } by {
-    unfold has_no_stray_bit(goal, paster.file())
-  }
-}
-
 proof fn has_same_bit(one: [u8], other: [u8], bit: Int, shift: Int) {
   require bit >= 0, bit + 8 * shift >= 0
   require (one.get(bit / 8) else 0) == (other.get(bit / 8 + shift) else 0)
   claim bit_at(one, bit) == bit_at(other, bit + 8 * shift)
-
-  unfold bit_at(one, bit)
-  unfold bit_at(other, bit + 8 * shift)
 }
 
 // Each bit that's pasted is a pixel of the lines.
@@ -93,7 +81,6 @@ proof fn pasted_bit_is_a_line(goal: Goal, spans: [Span], band: Int, bit: Int) {
   require are_lines_of_band(spans, goal.scan, band), is_span_bit(goal.row_bytes(), spans, bit)
   claim is_line_bit(goal, bit_of(goal, bit - 8, 28 * band)) and bit >= 8
 
-  unfold is_span_bit(goal.row_bytes(), spans, bit)
   prove every span in spans {
     every i, ink in span.tiles {
       if is_tile_bit(goal.row_bytes(), left_of(span, i), ink, bit) {
@@ -101,7 +88,6 @@ proof fn pasted_bit_is_a_line(goal: Goal, spans: [Span], band: Int, bit: Int) {
       }
     }
   } by {
-    unfold span.has_lines(goal.scan)
     tile_bit_is_a_line(goal, span.place(i), ink, bit)
   }
 }
@@ -114,17 +100,13 @@ proof fn tile_bit_is_a_line(goal: Goal, place: Place, ink: Tile, bit: Int) {
 
   claim is_line_bit(goal, in_file) and bit >= 8
 
-  unfold is_tile_bit(goal.row_bytes(), left, ink, bit)
-  unfold ink.shows_lines(goal.scan, place)
   prove every x in 2..30, y in 2..30 {
     if ink.has(x, y) and bit == row_start(goal.row_bytes(), left, y) + x {
       is_line_bit(goal, in_file) and bit >= 8
     }
   } by {
     model.adds_no_ink(goal.scan, place.x(x), place.y(y))
-    bitmap.rows_are_in_order(goal.row_bytes(), y - 2, 0)
     prove in_file == bit_of(goal, place.x(x), place.y(y))
-    unfold is_line_bit(goal, in_file)
   }
 }
 
@@ -136,15 +118,6 @@ spec fn has_new_rows(before: [u8], rows: [u8], file: [u8]) -> Bool {
     at = bit - 8 * before.size + 8
     bit_at(file, bit) == if at < 8 { bit_at(before, bit) } else { is_set(rows, at) }
   }
-}
-
-proof fn keeps_place(goal: Goal, before: [u8], rows: [u8], file: [u8], place: Place) {
-  require has_new_rows(before, rows, file)
-  claim if has_lines_at(goal, before, place) { has_lines_at(goal, file, place) }
-
-  unfold has_new_rows(before, rows, file)
-  unfold has_lines_at(goal, before, place)
-  unfold has_lines_at(goal, file, place)
 }
 
 proof fn adds_place(goal: Goal, before: [u8], rows: [u8], file: [u8], span: Span, place: Place) {
@@ -159,10 +132,7 @@ proof fn adds_place(goal: Goal, before: [u8], rows: [u8], file: [u8], span: Span
 
   i = place.column - span.start.column
   ink = span.tiles[i]
-  unfold span.has_lines(goal.scan)
   prove span.place(i) == place and has_tile(rows, row_bytes, left_of(span, i), ink)
-  unfold ink.shows_lines(goal.scan, place)
-  unfold has_lines_at(goal, file, place)
   unfold has_new_rows(before, rows, file)
   prove every x in 2..30, y in 2..30 {
     if survives(goal.scan, place.x(x), place.y(y)) {
@@ -171,11 +141,6 @@ proof fn adds_place(goal: Goal, before: [u8], rows: [u8], file: [u8], span: Span
   } by {
     model.adds_no_ink(goal.scan, place.x(x), place.y(y))
     bitmap.rows_are_in_order(row_bytes, place.y(y), min(28 * place.band + 28, height))
-    bitmap.rows_are_in_order(row_bytes, place.y(y), 28 * place.band)
-    prove ink.has(x, y) and before.size == goal.header.size + 28 * place.band * row_bytes
-    bit = bit_of(goal, place.x(x), place.y(y))
-    prove 8 * before.size <= bit < 8 * file.size
-    prove bit - 8 * before.size + 8 == row_start(row_bytes, left_of(span, i), y) + x
   }
 }
 
@@ -228,17 +193,10 @@ proof fn new_bit(
   }
 
   (before, file, blank) = (earlier.file(), paster.file(), grown[earlier.bytes.size - 1..])
-  if at < 0 or bit / 8 < earlier.sent.size {
-    prove file[bit / 8] == before[bit / 8]
-    has_same_bit(file, before, bit, 0)
-    return
-  }
+  if at < 0 or bit / 8 < earlier.sent.size { return }
 
-  prove file[bit / 8] == rows[at / 8]
   has_same_bit(file, rows, bit, 1 - before.size)
-  prove (before.get(bit / 8) else 0) == blank[at / 8]
   has_same_bit(before, blank, bit, 1 - before.size)
-  if at >= 8 { unfold bit_at(before, bit) }
   if is_span_bit(goal.row_bytes(), spans, at) {
     pasted_bit_is_a_line(goal, spans, earlier.next_band, at)
   }
@@ -266,27 +224,12 @@ proof fn adds_band_to(
   claim paster.has_added(earlier, goal, spans)
 
   (before, rows, file) = (earlier.file(), pasted[earlier.bytes.size - 1..], paster.file())
-  prove file.size == goal.header.size + min(28 * paster.next_band, paster.height) * paster.row_bytes
-  prove before.size >= goal.header.size
-  prove file.size == before.size
-    or before.size == goal.header.size + 28 * earlier.next_band * goal.row_bytes()
   prove every bit in 0..8 * file.size {
     at = bit - 8 * before.size + 8
     (bit_at(file, bit) == if at < 8 { bit_at(before, bit) } else { is_set(rows, at) })
       and (at < 8 or not bit_at(file, bit) or is_line_bit(goal, bit))
   } by {
     new_bit(goal, earlier, grown, pasted, paster, spans, bit)
-  }
-
-  unfold has_new_rows(before, rows, file)
-  prove has_new_rows(before, rows, file)
-  unfold has_no_stray_bit(goal, before)
-  unfold has_no_stray_bit(goal, file)
-  prove paster.is_right(goal)
-  prove every place: Place {
-    if earlier.has_place(goal, place) { paster.has_place(goal, place) }
-  } by {
-    keeps_place(goal, before, rows, file, place)
   }
 
   prove every place: Place {
@@ -298,39 +241,16 @@ proof fn adds_band_to(
   }
 }
 
-proof fn bytes_are_their_bits(one: u8, other: u8) {
-  require every k in 0..8 { ((one >> (7 - k)) & 1 == 1) == ((other >> (7 - k)) & 1 == 1) }
-  claim one == other
-}
-
 proof fn has_the_header(goal: Goal, file: [u8]) {
   require has_no_stray_bit(goal, file), goal.header.size <= file.size
   claim goal.header.is_prefix_of(file)
 
-  unfold has_no_stray_bit(goal, file)
   prove every i, byte in goal.header { file[i] == byte } by {
     prove every k in 0..8 {
       ((file[i] >> (7 - k)) & 1 == 1) == ((byte >> (7 - k)) & 1 == 1)
     } by {
       prove bit_at(file, 8 * i + k) == bit_at(goal.header, 8 * i + k)
-      unfold bit_at(file, 8 * i + k)
-      unfold bit_at(goal.header, 8 * i + k)
     }
-
-    bytes_are_their_bits(file[i], byte)
-  }
-}
-
-proof fn each_pixel_has_its_own_bit(goal: Goal, x: Int, y: Int) {
-  require 0 <= x < 8 * goal.row_bytes(), is_line_bit(goal, bit_of(goal, x, y))
-  claim survives(goal.scan, x, y)
-
-  unfold is_line_bit(goal, bit_of(goal, x, y))
-  prove every u in 0..goal.scan.width, v in 0..goal.scan.height {
-    if bit_of(goal, u, v) == bit_of(goal, x, y) { u == x and v == y }
-  } by {
-    bitmap.rows_are_in_order(goal.row_bytes(), y, v)
-    bitmap.rows_are_in_order(goal.row_bytes(), v, y)
   }
 }
 
@@ -344,8 +264,6 @@ pub proof fn meets_the_goal(goal: Goal, paster: Paster) {
   claim goal.is_met_by(paster.sent)
 
   file = paster.sent
-  prove paster.file() == file
-    and file.size == goal.header.size + goal.scan.height * goal.row_bytes()
   has_the_header(goal, file)
   prove every x in 0..8 * goal.row_bytes(), y in 0..goal.scan.height {
     bit_at(file, bit_of(goal, x, y)) == survives(goal.scan, x, y)
@@ -354,16 +272,7 @@ pub proof fn meets_the_goal(goal: Goal, paster: Paster) {
       model.adds_no_ink(goal.scan, x, y)
       place = Place { band: y / 28, column: (x + 2) / 28 }
       (u, v) = ((x + 2) % 28 + 2, y % 28 + 2)
-      prove place.x(u) == x and place.y(v) == y
-      unfold place.has_ink(goal.scan)
-      prove place.has_ink(goal.scan)
-      unfold has_lines_at(goal, file, place)
       prove is_set(file, bit_of(goal, place.x(u), place.y(v)))
-    } else {
-      bitmap.rows_are_in_order(goal.row_bytes(), y, goal.scan.height)
-      bitmap.rows_are_in_order(goal.row_bytes(), y, 0)
-      unfold has_no_stray_bit(goal, file)
-      if is_line_bit(goal, bit_of(goal, x, y)) { each_pixel_has_its_own_bit(goal, x, y) }
     }
   }
 }

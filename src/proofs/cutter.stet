@@ -47,23 +47,6 @@ proof fn loads_band(
     }
   } by {
     unfold are_rows_of(cutter.rows, cutter.width, scan, band)
-    prove every x in 0..cutter.width, y in 0..side {
-      row_pixel(cutter.rows, cutter.width, x, y) == scan.is_inked(x, top + y)
-    } by {
-      at = 1 + y * row_bytes + x / 8
-      bit = 8 * (slack_before + y * row_bytes) + x
-      unfold row_pixel(cutter.rows, cutter.width, x, y)
-      unfold bit_at(cutter.rows, bit)
-      bitmap.rows_are_in_order(row_bytes, y, first)
-      bitmap.rows_are_in_order(row_bytes, y, end)
-      prove bit / 8 == at and bit % 8 == x % 8
-      if first <= y < end {
-        prove cutter.rows[at] == fetched[at - 1 - first * row_bytes]
-        prove scan.rows.get((top + y) * row_bytes + x / 8) == cutter.rows[at]
-      } else {
-        prove (cutter.rows.get(at) else 0) == 0
-      }
-    }
   }
 }
 
@@ -84,8 +67,6 @@ proof fn has_each_byte(bytes: [u8], at: Int, k: Int) {
   claim has_bit(bytes.load_be64(at), 63 - k) == bit_at(bytes, 8 * at + k)
 
   unfold bit_at(bytes, 8 * at + k)
-  prove (8 * at + k) / 8 == at + k / 8 and (8 * at + k) % 8 == k % 8
-  cases k / 8
 }
 
 proof fn shifts_into_place(word: u64, shift: Int, inside: u32) {
@@ -134,22 +115,6 @@ proof fn cuts_row(cutter: Cutter, column: Int, window: Window, y: Int, pixels: u
   require window.sees(cutter.rows[at..], pixels), column >= 0
 
   claim cutter.has_row(column, y, pixels)
-
-  unfold cutter.has_row(column, y, pixels)
-  prove every x in 0..side {
-    row_has(pixels, x) == row_pixel(cutter.rows, cutter.width, 28 * column - 4 + x, y)
-  } by {
-    unfold row_pixel(cutter.rows, cutter.width, 28 * column - 4 + x, y)
-    bitmap.skips_bytes(cutter.rows, at, 28 * column + 4 + x)
-  }
-}
-
-proof fn holds_anywhere(cutter: Cutter, scan: Bitmap, band: Int, x: Int, y: Int) {
-  require cutter.holds(scan, band), 0 <= y < side
-  claim row_pixel(cutter.rows, cutter.width, x, y) == scan.is_inked(x, 28 * band - 2 + y)
-
-  unfold are_rows_of(cutter.rows, cutter.width, scan, band)
-  unfold row_pixel(cutter.rows, cutter.width, x, y)
 }
 
 proof fn cuts_exactly(cutter: Cutter, span: Span) {
@@ -157,20 +122,9 @@ proof fn cuts_exactly(cutter: Cutter, span: Span) {
   claim every scan: Bitmap {
     if cutter.holds(scan, span.start.band) { span.is_cut_from(scan) }
   } by {
-    unfold span.is_cut_from(scan)
     prove every i, ink in span.tiles { ink.shows(scan, 0, span.place(i), 0) } by {
       place = span.place(i)
       unfold ink.shows(scan, 0, place, 0)
-      prove every x in 0..side, y in 0..side {
-        ink.has(x, y) == model.ink_after(scan, 0, place.x(x), place.y(y))
-      } by {
-        row = if y % 2 == 0 { ink.even[y / 2] } else { ink.odd[y / 2] }
-        prove cutter.has_row(place.column, y, row)
-        unfold cutter.has_row(place.column, y, row)
-        unfold ink.has(x, y)
-        holds_anywhere(cutter, scan, place.band, place.x(x), y)
-        model.no_pass(scan, place.x(x), place.y(y))
-      }
     }
   }
 }
@@ -222,14 +176,7 @@ proof fn sees_seams(cutter: Cutter, column: Int, window: Window, ink: u32) {
   claim if ink == 0 { cutter.is_blank(column) and not cutter.has_left_seam(column) }
   claim if (ink & tile.right_seam) != 0 { cutter.has_left_seam(column + 1) }
 
-  left = 28 * column - 4
-  prove every x in left..left + side { cutter.has_column(x) == row_has(ink, x - left) }
-  unfold cutter.is_blank(column)
   seam_has_a_pixel(ink)
-  prove cutter.has_column(left + 28) == row_has(ink, 28)
-    and cutter.has_column(left + 29) == row_has(ink, 29)
-  prove cutter.has_column(left + 30) == row_has(ink, 30)
-    and cutter.has_column(left + 31) == row_has(ink, 31)
 }
 
 proof fn merges_pixel(cutter: Cutter, x: Int, y: Int) {
@@ -238,10 +185,7 @@ proof fn merges_pixel(cutter: Cutter, x: Int, y: Int) {
 
   row_bytes = cutter.width.ceil_div(8)
   bit = 8 * (slack_before + y * row_bytes) + x
-  unfold row_pixel(cutter.rows, cutter.width, x, y)
   if not (0 <= x < cutter.width) { return }
-  unfold bit_at(cutter.rows, bit)
-  unfold bit_at(cutter.any_row, 8 + x)
   prove bit / 8 == 1 + y * row_bytes + x / 8 and bit % 8 == x % 8 and y * row_bytes >= 0
   prove x / 8 < cutter.any_row.size - 1
     and is_within(cutter.rows[1..], y * row_bytes + x / 8, cutter.any_row[1..][x / 8])
@@ -256,17 +200,12 @@ proof fn leaves_out_only_paper(cutter: Cutter, spans: [Span], band: Int, count: 
   claim every scan: Bitmap {
     if cutter.holds(scan, band) and are_cut_from(spans, scan) { are_band(spans, scan, band) }
   } by {
-    prove count == 0
-    unfold are_band(spans, scan, band)
     prove every place: Place {
       if place.band == band and place.has_ink(scan) { cover(spans, place) }
     } by {
-      unfold place.has_ink(scan)
-      unfold cutter.is_blank(place.column)
       prove every x in 2..30, y in 2..30 {
         if scan.is_inked(place.x(x), place.y(y)) { cutter.has_column(place.x(x)) }
       } by {
-        holds_anywhere(cutter, scan, band, place.x(x), y)
         merges_pixel(cutter, place.x(x), y)
       }
     }

@@ -35,8 +35,6 @@ proof fn ends_with_last(spans: [Span]) {
   spec earlier = spans[..spans.size - 1]
   claim places_of(spans) == places_of(earlier) + places_in(spans[spans.size - 1])
   claim tiles_of(spans) == tiles_of(earlier) + spans[spans.size - 1].tiles
-
-  prove spans == earlier + [spans[spans.size - 1]]
 }
 
 proof fn keeps_places(before: [Span], after: [Span]) {
@@ -46,9 +44,7 @@ proof fn keeps_places(before: [Span], after: [Span]) {
   if after.size == 0 { return }
   last = after.size - 1
   keeps_places(before[..last], after[..last])
-  ends_with_last(before)
   ends_with_last(after)
-  prove places_in(after[last]) == places_in(before[last])
 }
 
 proof fn each_tile_is_cut(scan: Bitmap, spans: [Span]) {
@@ -58,8 +54,6 @@ proof fn each_tile_is_cut(scan: Bitmap, spans: [Span]) {
 
   if spans.size == 0 { return }
   each_tile_is_cut(scan, spans[..spans.size - 1])
-  ends_with_last(spans)
-  unfold spans[spans.size - 1].is_cut_from(scan)
 }
 
 proof fn each_span_has_lines(scan: Bitmap, spans: [Span]) {
@@ -69,15 +63,7 @@ proof fn each_span_has_lines(scan: Bitmap, spans: [Span]) {
 
   if spans.size == 0 { return }
   (earlier, last) = (spans[..spans.size - 1], spans[spans.size - 1])
-  ends_with_last(spans)
-  prove every i, ink in tiles_of(earlier) { ink == tiles_of(spans)[i] }
   each_span_has_lines(scan, earlier)
-  unfold last.has_lines(scan)
-  prove every i, ink in last.tiles { ink.shows_lines(scan, last.place(i)) } by {
-    prove ink == tiles_of(spans)[tiles_of(earlier).size + i]
-  }
-
-  prove spans == earlier + [last]
 }
 
 pub proof fn is_whole_cluster(spans: [Span], start: Start) {
@@ -88,10 +74,6 @@ pub proof fn is_whole_cluster(spans: [Span], start: Start) {
     if cutter.are_cut_from(spans, scan) { start.is_of(scan) }
   } by {
     each_tile_is_cut(scan, spans)
-    unfold start.shape.is_cut_from(scan, start.tiles)
-    prove every i in 1..start.tiles.size - 1 {
-      start.tiles[i] == tiles_of(spans)[i - 1] and start.shape.places[i] == places_of(spans)[i - 1]
-    }
   }
 }
 
@@ -105,9 +87,6 @@ pub proof fn returns_the_lines(shape: Shape, tiles: [Tile], before: [Span], afte
     if shape.has_lines(scan, tiles) { cutter.have_lines(after, scan) }
   } by {
     keeps_places(before, after)
-    prove every i, ink in tiles_of(after) { ink.shows_lines(scan, places_of(after)[i]) } by {
-      prove ink == tiles[i + 1] and places_of(after)[i] == shape.places[i + 1]
-    }
 
     each_span_has_lines(scan, after)
   }

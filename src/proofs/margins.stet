@@ -9,49 +9,20 @@ spec fn has_stacked(above: Tile, own: Tile, below: Tile, x: Int, y: Int) -> Bool
   if y < 2 { above.has(x, y + 28) } else if y >= 30 { below.has(x, y - 28) } else { own.has(x, y) }
 }
 
-proof fn row_takes_sides(left: u32, own: u32, right: u32) {
-  claim every x in 0..32 {
-    row_has(with_sides(left, own, right), x)
-      == if x < 2 {
-        row_has(left, x + 28)
-      } else if x >= 30 {
-        row_has(right, x - 28)
-      } else {
-        row_has(own, x)
-      }
-  }
-}
-
 proof fn takes_sides(left: Tile, own: Tile, right: Tile, after: Tile) {
   require every k in 0..16 {
     after.even[k] == with_sides(left.even[k], own.even[k], right.even[k])
       and after.odd[k] == with_sides(left.odd[k], own.odd[k], right.odd[k])
   }
 
-  claim every x in 0..side, y in 0..side {
-    after.has(x, y) == has_between(left, own, right, x, y)
-  } by {
-    row_takes_sides(left.even[y / 2], own.even[y / 2], right.even[y / 2])
-    row_takes_sides(left.odd[y / 2], own.odd[y / 2], right.odd[y / 2])
-    unfold after.has(x, y)
-    unfold own.has(x, y)
-    unfold left.has(x + 28, y)
-    unfold right.has(x - 28, y)
-  }
+  claim every x in 0..side, y in 0..side { after.has(x, y) == has_between(left, own, right, x, y) }
 }
 
 proof fn takes_ends(above: Tile, own: Tile, below: Tile, after: Tile) {
   require after.even[0] == above.even[14], after.odd[0] == above.odd[14]
   require after.even[15] == below.even[1], after.odd[15] == below.odd[1]
   require every k in 1..15 { after.even[k] == own.even[k] and after.odd[k] == own.odd[k] }
-  claim every x in 0..side, y in 0..side {
-    after.has(x, y) == has_stacked(above, own, below, x, y)
-  } by {
-    unfold after.has(x, y)
-    unfold own.has(x, y)
-    unfold above.has(x, y + 28)
-    unfold below.has(x, y - 28)
-  }
+  claim every x in 0..side, y in 0..side { after.has(x, y) == has_stacked(above, own, below, x, y) }
 }
 
 // A pixel of a tile, where there's only paper beyond the list.

@@ -6,14 +6,10 @@ pub proof fn next_pass(scan: Bitmap, passes: Int, x: Int, y: Int) {
   claim ink_after(scan, passes + 1, x, y)
     == (ink_after(scan, passes, x, y)
       and not is_removed(ring_after(scan, passes, x, y), passes % 2 == 0))
-
-  unfold ink_after(scan, passes + 1, x, y)
 }
 
 pub proof fn no_pass(scan: Bitmap, x: Int, y: Int) {
   claim ink_after(scan, 0, x, y) == scan.is_inked(x, y)
-
-  unfold ink_after(scan, 0, x, y)
 }
 
 pub proof fn only_shrinks(scan: Bitmap, earlier: Int, later: Int, x: Int, y: Int) {
@@ -21,17 +17,11 @@ pub proof fn only_shrinks(scan: Bitmap, earlier: Int, later: Int, x: Int, y: Int
   decreases later - earlier
   claim if ink_after(scan, later, x, y) { ink_after(scan, earlier, x, y) }
 
-  if earlier < later {
-    only_shrinks(scan, earlier, later - 1, x, y)
-    unfold ink_after(scan, later, x, y)
-    if later <= 0 { unfold ink_after(scan, later - 1, x, y) }
-  }
+  if earlier < later { only_shrinks(scan, earlier, later - 1, x, y) }
 }
 
 pub proof fn outlasts(scan: Bitmap, passes: Int, x: Int, y: Int) {
   claim if survives(scan, x, y) { ink_after(scan, Passes { count: passes }.count, x, y) }
-
-  unfold survives(scan, x, y)
 }
 
 // Whether the round after these passes leaves a pixel as it is.
@@ -45,8 +35,6 @@ pub proof fn stillness_spreads(scan: Bitmap, passes: Int, x: Int, y: Int) {
   require every u in x - 1..x + 2, v in y - 1..y + 2 { is_still(scan, passes, u, v) }
   claim is_still(scan, passes + 1, x, y)
 
-  next_pass(scan, passes, x, y)
-  next_pass(scan, passes + 2, x, y)
   prove ring_after(scan, passes + 2, x, y) == ring_after(scan, passes, x, y)
 }
 
@@ -73,10 +61,6 @@ pub spec fn is_after(scan: Bitmap, passes: Int, image: Bitmap) -> Bool {
 proof fn is_after_anywhere(scan: Bitmap, passes: Int, image: Bitmap, x: Int, y: Int) {
   require passes >= 0, is_after(scan, passes, image)
   claim ink_after(image, 0, x, y) == ink_after(scan, passes, x, y)
-
-  only_shrinks(scan, 0, passes, x, y)
-  no_pass(scan, x, y)
-  no_pass(image, x, y)
 }
 
 pub proof fn one_more_pass(scan: Bitmap, passes: Int, before: Bitmap, after: Bitmap) {
@@ -88,13 +72,6 @@ pub proof fn one_more_pass(scan: Bitmap, passes: Int, before: Bitmap, after: Bit
   } by {
     is_after_anywhere(scan, passes, before, x, y)
   }
-
-  prove every x in 0..scan.width, y in 0..scan.height {
-    after.is_inked(x, y) == ink_after(scan, passes + 1, x, y)
-  } by {
-    next_pass(scan, passes, x, y)
-    prove ring_after(before, 0, x, y) == ring_after(scan, passes, x, y)
-  }
 }
 
 proof fn stays_still(scan: Bitmap, passes: Int, later: Int, x: Int, y: Int) {
@@ -105,13 +82,12 @@ proof fn stays_still(scan: Bitmap, passes: Int, later: Int, x: Int, y: Int) {
 
   if later == passes {
     only_shrinks(scan, 0, passes, x, y)
-    only_shrinks(scan, 0, passes + 2, x, y)
-    no_pass(scan, x, y)
   } else {
     prove every u in x - 1..x + 2, v in y - 1..y + 2 { is_still(scan, later - 1, u, v) } by {
       stays_still(scan, passes, later - 1, u, v)
     }
 
+    // A pixel whose neighbors were still is still for one more pass.
     stillness_spreads(scan, later - 1, x, y)
   }
 }
@@ -122,31 +98,11 @@ pub spec fn is_still_from(scan: Bitmap, passes: Int, x: Int, y: Int) -> Bool {
   }
 }
 
-proof fn lasts(scan: Bitmap, passes: Int, later: Int, x: Int, y: Int) {
-  require is_still_from(scan, passes, x, y), ink_after(scan, passes, x, y)
-  decreases max(later - passes, 0)
-  claim ink_after(scan, later, x, y)
-
-  if later <= passes {
-    only_shrinks(scan, later, passes, x, y)
-  } else {
-    lasts(scan, passes, later - 1, x, y)
-    prove is_still(scan, Passes { count: later - 1 }.count, x, y)
-    only_shrinks(scan, later, later + 1, x, y)
-  }
-}
-
 pub proof fn is_final(scan: Bitmap, passes: Int, x: Int, y: Int) {
   require is_still_from(scan, passes, x, y)
   claim survives(scan, x, y) == ink_after(scan, passes, x, y)
 
-  outlasts(scan, passes, x, y)
   unfold survives(scan, x, y)
-  if ink_after(scan, passes, x, y) {
-    prove every later: Passes { ink_after(scan, later.count, x, y) } by {
-      lasts(scan, passes, later.count, x, y)
-    }
-  }
 }
 
 // After a round that changes nothing, no other does.
@@ -171,49 +127,24 @@ spec fn has_settled(scan: Bitmap, passes: Int, x: Int, y: Int) -> Bool {
   passes >= 0 and ink_after(scan, passes, x, y) == survives(scan, x, y)
 }
 
-proof fn stays_settled(scan: Bitmap, passes: Int, later: Int, x: Int, y: Int) {
-  require passes <= later, 0 <= later
-  claim if has_settled(scan, passes, x, y) or not ink_after(scan, passes, x, y) {
-    has_settled(scan, later, x, y)
-  }
-
-  only_shrinks(scan, passes, later, x, y)
-  outlasts(scan, later, x, y)
-}
-
 // Whether the first `count` pixels of the square of nine around this one have settled.
 spec fn square_has_settled(scan: Bitmap, passes: Int, x: Int, y: Int, count: Int) -> Bool {
   passes >= 0 and every i in 0..count { has_settled(scan, passes, x - 1 + i % 3, y - 1 + i / 3) }
 }
 
-proof fn is_a_time(scan: Bitmap, passes: Int, x: Int, y: Int, count: Int) {
-  require square_has_settled(scan, passes, x, y, count)
-  claim any time: Passes { square_has_settled(scan, time.count, x, y, count) }
-
-  prove square_has_settled(scan, Passes { count: passes }.count, x, y, count)
-}
-
 proof fn square_stays_settled(scan: Bitmap, passes: Int, later: Int, x: Int, y: Int, count: Int) {
   require passes <= later, square_has_settled(scan, passes, x, y, count)
   claim square_has_settled(scan, later, x, y, count)
-
-  prove every i in 0..count { has_settled(scan, later, x - 1 + i % 3, y - 1 + i / 3) } by {
-    stays_settled(scan, passes, later, x - 1 + i % 3, y - 1 + i / 3)
-  }
 }
 
 proof fn square_settles(scan: Bitmap, x: Int, y: Int, count: Int) {
   require count >= 0
   claim any time: Passes { square_has_settled(scan, time.count, x, y, count) }
 
-  if count == 0 {
-    is_a_time(scan, 0, x, y, 0)
-    return
-  }
+  if count == 0 { return }
 
   square_settles(scan, x, y, count - 1)
   (u, v) = (x - 1 + (count - 1) % 3, y - 1 + (count - 1) / 3)
-  unfold survives(scan, u, v)
   prove every time: Passes, gone: Passes {
     if square_has_settled(scan, time.count, x, y, count - 1)
         and ink_after(scan, gone.count, u, v) == survives(scan, u, v) {
@@ -221,24 +152,13 @@ proof fn square_settles(scan: Bitmap, x: Int, y: Int, count: Int) {
     }
   } by {
     later = max(time.count, gone.count)
-    square_stays_settled(scan, time.count, later, x, y, count - 1)
     only_shrinks(scan, gone.count, later, u, v)
-    outlasts(scan, later, u, v)
-    is_a_time(scan, later, x, y, count)
-  }
-
-  outlasts(scan, 0, u, v)
-  prove any gone: Passes { ink_after(scan, gone.count, u, v) == survives(scan, u, v) } by {
-    prove if survives(scan, u, v) { ink_after(scan, Passes { count: 0 }.count, u, v) }
   }
 }
 
 proof fn lines_anywhere(scan: Bitmap, lines: Bitmap, x: Int, y: Int) {
   require is_thinning(scan, lines)
   claim ink_after(lines, 0, x, y) == survives(scan, x, y)
-
-  adds_no_ink(scan, x, y)
-  no_pass(lines, x, y)
 }
 
 // If a pass would remove this pixel of the lines, it would have done so once its square had
@@ -251,16 +171,9 @@ proof fn pass_spares(scan: Bitmap, lines: Bitmap, passes: Int, x: Int, y: Int) {
     ink_after(lines, 0, u, v) == ink_after(scan, passes, u, v)
   } by {
     lines_anywhere(scan, lines, u, v)
-    i = 3 * (v - y + 1) + u - x + 1
-    prove has_settled(scan, passes, x - 1 + i % 3, y - 1 + i / 3)
   }
 
-  prove ring_after(lines, 0, x, y) == ring_after(scan, passes, x, y)
-
-  lines_anywhere(scan, lines, x, y)
-  no_pass(lines, x, y)
   outlasts(scan, passes + 1, x, y)
-  next_pass(scan, passes, x, y)
 }
 
 proof fn both_passes_spare(scan: Bitmap, lines: Bitmap, x: Int, y: Int) {
@@ -277,19 +190,11 @@ proof fn both_passes_spare(scan: Bitmap, lines: Bitmap, x: Int, y: Int) {
   } by {
     square_stays_settled(scan, time.count, time.count + 1, x, y, 9)
     pass_spares(scan, lines, time.count, x, y)
-    pass_spares(scan, lines, time.count + 1, x, y)
+    pass_spares(scan, lines, time.count + 1, x, y)  // the other kind of pass
   }
 }
 
-pub proof fn starts_as_itself(scan: Bitmap) {
-  claim is_after(scan, 0, scan)
-
-  prove every x in 0..scan.width, y in 0..scan.height {
-    scan.is_inked(x, y) == ink_after(scan, 0, x, y)
-  } by {
-    no_pass(scan, x, y)
-  }
-}
+pub proof fn starts_as_itself(scan: Bitmap) { claim is_after(scan, 0, scan) }
 
 proof fn lines_are_settled(scan: Bitmap, lines: Bitmap) {
   require is_thinning(scan, lines)
@@ -302,8 +207,7 @@ proof fn lines_are_settled(scan: Bitmap, lines: Bitmap) {
     both_passes_spare(scan, lines, x, y)
   }
 
-  starts_as_itself(lines)
   one_more_pass(lines, 0, lines, lines)
-  one_more_pass(lines, 1, lines, lines)
+  one_more_pass(lines, 1, lines, lines)  // So a whole round leaves the lines as they are.
   stops_for_good(lines, 0, lines)
 }

@@ -36,18 +36,12 @@ proof fn stores_row(before: [u8], rows: [u8], at: Int, offset: Int, ink: u32, pi
   claim adds_row(before, rows, 8 * at + offset, ink)
 
   start = 8 * at + offset
-  unfold adds_row(before, rows, start, ink)
   prove every bit in 0..8 * rows.size {
     bit_at(rows, bit)
       == (bit_at(before, bit) or (2 <= bit - start < 30 and row_has(ink, bit - start)))
   } by {
-    unfold bit_at(rows, bit)
-    unfold bit_at(before, bit)
     k = bit / 8 - at
-    if 0 <= k < 8 {
-      prove rows[at + k] == before[at + k] | byte_of(pixels, k)
-      byte_has_pixel(before[at + k], ink, offset, k, bit % 8)
-    }
+    if 0 <= k < 8 { byte_has_pixel(before[at + k], ink, offset, k, bit % 8) }
   }
 }
 
@@ -90,37 +84,12 @@ spec fn has_other_lanes(rows: [u8], row_bytes: Int, left: Int, ink: Tile, lanes:
   }
 }
 
-proof fn core_is_inked(even: u32, odd: u32) {
-  claim every x in 2..30 {
-    if row_has(even, x) or row_has(odd, x) { ((even | odd) & core_columns) != 0 }
-  }
-}
-
 proof fn skips_only_paper(rows: [u8], row_bytes: Int, left: Int, ink: Tile, lanes: u16) {
   require every k in 0..16 {
     has_bit(lanes, k) == (((ink.even[k] | ink.odd[k]) & tile.core[k]) != 0)
   }
 
   claim has_other_lanes(rows, row_bytes, left, ink, lanes)
-
-  prove every k in 0..16 {
-    tile.core[k] == if 1 <= k < 15 { core_columns } else { 0 }
-  }
-
-  prove every x in 2..30, y in 2..30 {
-    if ink.has(x, y) { has_bit(lanes, y / 2) }
-  } by {
-    unfold ink.has(x, y)
-    core_is_inked(ink.even[y / 2], ink.odd[y / 2])
-  }
-}
-
-proof fn takes_lowest(lanes: u16) {
-  require lanes != 0
-  claim lanes.trailing_zeros() < 16 and has_bit(lanes, lanes.trailing_zeros())
-  claim every k in 0..16 {
-    has_bit(lanes & (lanes -% 1), k) == (has_bit(lanes, k) and k != lanes.trailing_zeros())
-  }
 }
 
 proof fn pastes_row(
@@ -142,15 +111,6 @@ proof fn pastes_row(
   claim adds_only_tile(first, rows, row_bytes, left, ink) and keeps_bits(before, rows)
   claim every x in 2..30 {
     if ink.has(x, y) { is_set(rows, start + x) }
-  }
-
-  unfold adds_row(before, rows, start, row)
-  prove every x in 2..30 { ink.has(x, y) == row_has(row, x) } by { unfold ink.has(x, y) }
-  prove every bit in start + 2..start + 30 {
-    if row_has(row, bit - start) { is_tile_bit(row_bytes, left, ink, bit) }
-  } by {
-    unfold is_tile_bit(row_bytes, left, ink, bit)
-    prove ink.has(bit - start, y)
   }
 }
 
@@ -178,14 +138,8 @@ proof fn pastes_lane(
   claim adds_only_tile(first, rows, row_bytes, left, ink)
   claim has_other_lanes(rows, row_bytes, left, ink, lanes & (lanes -% 1))
 
-  takes_lowest(lanes)
   pastes_row(first, before, halfway, row_bytes, left, ink, 2 * k)
   pastes_row(first, halfway, rows, row_bytes, left, ink, 2 * k + 1)
-  prove every x in 2..30, y in 2..30 {
-    if ink.has(x, y) and y / 2 == k { is_set(rows, row_start(row_bytes, left, y) + x) }
-  } by {
-    cases y == 2 * k
-  }
 }
 
 // The bit at which tile i of a span begins, counting the slack.
@@ -208,33 +162,5 @@ spec fn adds_only(before: [u8], rows: [u8], row_bytes: Int, spans: [Span]) -> Bo
 spec fn has_tiles(rows: [u8], row_bytes: Int, span: Span, count: Int) -> Bool {
   every i, ink in span.tiles {
     i >= count or has_tile(rows, row_bytes, left_of(span, i), ink)
-  }
-}
-
-proof fn pastes_one_more(
-  first: [u8],
-  before: [u8],
-  rows: [u8],
-  row_bytes: Int,
-  spans: [Span],
-  done: Int,
-  i: Int,
-) {
-  require 0 <= done < spans.size,
-    0 <= i < spans[done].tiles.size,
-    adds_only(first, before, row_bytes, spans)
-
-  spec span = spans[done]
-
-  require adds_only_tile(before, rows, row_bytes, left_of(span, i), span.tiles[i])
-
-  claim adds_only(first, rows, row_bytes, spans)
-
-  prove every bit in 0..8 * rows.size {
-    if is_tile_bit(row_bytes, left_of(span, i), span.tiles[i], bit) {
-      is_span_bit(row_bytes, spans, bit)
-    }
-  } by {
-    unfold is_span_bit(row_bytes, spans, bit)
   }
 }

@@ -17,13 +17,8 @@ proof fn peels_pixel(before: Tile, after: Tile, is_first_pass: Bool, x: Int, y: 
   if y % 2 == 0 {
     prove (k + 15) % 16 == k - 1
     neighbors.peels_each_pixel(before.odd[k - 1], before.even[k], before.odd[k], is_first_pass, x)
-    prove before.ring(x, y)
-      == neighbors.ring_in(before.odd[k - 1], before.even[k], before.odd[k], x)
   } else {
-    prove (k + 1) % 16 == k + 1
     neighbors.peels_each_pixel(before.even[k], before.odd[k], before.even[k + 1], is_first_pass, x)
-    prove before.ring(x, y)
-      == neighbors.ring_in(before.even[k], before.odd[k], before.even[k + 1], x)
   }
 }
 
@@ -43,13 +38,10 @@ proof fn follows_the_sheet(
 
   if not before.shows(scan, passes, place, inset) { return }
   unfold before.shows(scan, passes, place, inset)
-  unfold after.shows(scan, passes + 1, place, inset + 1)
   prove every x in inset + 1..31 - inset, y in inset + 1..31 - inset {
     after.has(x, y) == model.ink_after(scan, passes + 1, place.x(x), place.y(y))
   } by {
     peels_pixel(before, after, passes % 2 == 0, x, y)
-    model.next_pass(scan, passes, place.x(x), place.y(y))
-    prove before.ring(x, y) == model.ring_after(scan, passes, place.x(x), place.y(y))
   }
 }
 

@@ -119,17 +119,6 @@ pub proof fn begins_ready(start: Start, patch: Patch, count: Int) {
   require patch.shape() == start.shape, patch.has_due(count)
   require every i in 1..patch.links.size - 1 { is_listed(patch.due[..count], i) }
   claim patch.is_ready(start, 0, start.tiles, count)
-
-  (shape, tiles) = (start.shape, start.tiles)
-  prove every scan: Bitmap {
-    if start.is_of(scan) { shape.is_ready(scan, 0, tiles, patch.due[..count]) }
-  } by {
-    unfold shape.is_cut_from(scan, tiles)
-    unfold shape.is_ready(scan, 0, tiles, patch.due[..count])
-    prove every i in 1..tiles.size - 1 { shape.has_core(scan, tiles[i], i, 0) } by {
-      unfold tiles[i].shows(scan, 0, shape.places[i], 0)
-    }
-  }
 }
 
 proof fn stays_still_inside(shape: Shape, scan: Bitmap, passes: Int, i: Int, inset: Int) {
@@ -137,8 +126,6 @@ proof fn stays_still_inside(shape: Shape, scan: Bitmap, passes: Int, i: Int, ins
   claim shape.is_still(scan, passes + 1, i, inset + 1)
 
   place = shape.places[i]
-  unfold shape.is_still(scan, passes, i, inset)
-  unfold shape.is_still(scan, passes + 1, i, inset + 1)
   prove every x in inset + 1..31 - inset, y in inset + 1..31 - inset {
     shape.pixel(scan, passes + 3, i, x, y) == shape.pixel(scan, passes + 1, i, x, y)
   } by {
@@ -148,8 +135,6 @@ proof fn stays_still_inside(shape: Shape, scan: Bitmap, passes: Int, i: Int, ins
       (p, q) = (u - place.x(0), v - place.y(0))
       prove shape.pixel(scan, passes + 2, i, p, q) == shape.pixel(scan, passes, i, p, q)
     }
-
-    model.stillness_spreads(scan, passes, place.x(x), place.y(y))
   }
 }
 
@@ -165,10 +150,7 @@ proof fn sleeper_is_done(
   require shape.has(i), shape.may_sleep(scan, passes, ink, i)
   claim shape.is_done(scan, passes, ink, i, marks)
 
-  stays_still_inside(shape, scan, passes - 2, i, 0)
   stays_still_inside(shape, scan, passes - 1, i, 1)
-  unfold shape.is_still(scan, passes, i, 2)
-  unfold shape.has_told(scan, passes, i, marks)
 }
 
 proof fn refreshed_pixel(
@@ -189,15 +171,8 @@ proof fn refreshed_pixel(
     == start.shape.pixel(scan, passes, i, x, y)
 
   (shape, (j, v)) = (start.shape, source)
-  unfold shape.is_ready(scan, passes, tiles, due)
   is_same_upright(start, scan, passes, i, x, y)
-  if is_listed(due, j) {
-    is_same_sideways(start, scan, passes, j, x, v)
-    (k, u) = sideways(j, x)
-    prove has_at(tiles, k, u, v) == shape.pixel(scan, passes, k, u, v)
-  } else {
-    prove has_at(tiles, j, x, v) == shape.pixel(scan, passes, j, x, v)
-  }
+  if is_listed(due, j) { is_same_sideways(start, scan, passes, j, x, v) }
 }
 
 // After the refresh, each tile that's due has the sheet's own pixels in its margin.
@@ -217,9 +192,6 @@ pub proof fn refresh_begins_the_round(
   prove every scan: Bitmap {
     if start.is_of(scan) { shape.is_midway(scan, passes, tiles, due, patch.wakeups) }
   } by {
-    unfold shape.is_ready(scan, passes, stale, due)
-    unfold shape.is_midway(scan, passes, tiles, due, patch.wakeups)
-    prove shape.has_blank_ends(tiles)
     prove every i in 1..tiles.size - 1, x in 0..side, y in 0..side {
       tiles[i].has(x, y) == shape.pixel(scan, passes, i, x, y)
     } by {
@@ -244,9 +216,6 @@ proof fn has_still_told(
 ) {
   require marks.includes(earlier)
   claim if shape.has_told(scan, passes, i, earlier) { shape.has_told(scan, passes, i, marks) }
-
-  unfold shape.has_told(scan, passes, i, earlier)
-  unfold shape.has_told(scan, passes, i, marks)
 }
 
 proof fn updated_tile_is_done(
@@ -268,11 +237,6 @@ proof fn updated_tile_is_done(
 
   require marks.knows_of_changes(i, shape.links[i], before, after)
   claim shape.is_done(scan, passes, kept, i, marks)
-
-  unfold before.shows(scan, passes, shape.places[i], 0)
-  unfold after.shows(scan, passes + 2, shape.places[i], 2)
-  unfold has_core_of(before, after, kept)
-  unfold shape.has_told(scan, passes, i, marks)
 }
 
 pub proof fn update_goes_on(
@@ -298,18 +262,11 @@ pub proof fn update_goes_on(
   claim patch.is_midway(start, passes, tiles, at + 1, count)
 
   (shape, waiting, rest) = (start.shape, patch.due[at..count], patch.due[at + 1..count])
-  prove waiting == [i] + rest
-  prove not is_listed(rest, i) by {
-    prove every k in 0..rest.size { patch.due[..count][at] < patch.due[..count][at + 1 + k] }
-  }
 
   prove every j in 1..tiles.size - 1 { is_listed(waiting, j) == (j == i or is_listed(rest, j)) }
   prove every scan: Bitmap {
     if start.is_of(scan) { shape.is_midway(scan, passes, tiles, rest, patch.wakeups) }
   } by {
-    unfold shape.is_midway(scan, passes, before, waiting, earlier.wakeups)
-    unfold shape.is_midway(scan, passes, tiles, rest, patch.wakeups)
-    prove shape.has(waiting[0])
     updated_tile_is_done(shape, scan, passes, i, before[i], ink, tiles[i], patch.wakeups)
     prove every j in 1..tiles.size - 1 {
       if not is_listed(waiting, j) { shape.has_told(scan, passes, j, patch.wakeups) }
@@ -346,9 +303,6 @@ proof fn change_wakes(
   is_same_upright(start, scan, passes + 2, j, u, y)
   if not shape.has(k) { return }
   unfold shape.has_told(scan, passes, k, marks)
-  prove if shape.pixel(scan, passes + 2, k, u, v) != shape.pixel(scan, passes, k, u, v) {
-    marks.knows_of(k, shape.links[k], u, v)
-  }
 }
 
 pub proof fn only_woken_tiles_matter(
@@ -368,13 +322,9 @@ pub proof fn only_woken_tiles_matter(
   prove every scan: Bitmap {
     if start.is_of(scan) { shape.is_ready(scan, passes + 2, tiles, due) }
   } by {
-    unfold shape.is_midway(scan, passes, tiles, earlier.due[were_due..were_due], marks)
-    unfold shape.is_ready(scan, passes + 2, tiles, due)
-    prove every i in 1..tiles.size - 1 { shape.is_done(scan, passes, tiles[i], i, marks) }
     prove every i in 1..tiles.size - 1 {
       if not marks.wakes(i) { shape.may_sleep(scan, passes + 2, tiles[i], i) }
     } by {
-      unfold shape.is_still(scan, passes, i, 0)
       prove every x in 0..side, y in 0..side {
         shape.pixel(scan, passes + 2, i, x, y) == shape.pixel(scan, passes, i, x, y)
       } by {
@@ -395,7 +345,6 @@ proof fn stays_still(start: Start, scan: Bitmap, passes: Int, later: Int, i: Int
   claim shape.is_still(scan, later, i, 0)
 
   if later == passes { return }
-  unfold shape.is_still(scan, later, i, 0)
   prove every x in 0..side, y in 0..side {
     shape.pixel(scan, later + 2, i, x, y) == shape.pixel(scan, later, i, x, y)
   } by {
@@ -409,7 +358,6 @@ proof fn stays_still(start: Start, scan: Bitmap, passes: Int, later: Int, i: Int
       if shape.has(k) {
         stays_still(start, scan, passes, later - 1, k)
         stays_still_inside(shape, scan, later - 1, k, 0)
-        unfold shape.is_still(scan, later, k, 1)
       }
     }
   }
@@ -426,11 +374,8 @@ pub proof fn ends_with_the_lines(start: Start, passes: Int, patch: Patch, tiles:
     if start.is_of(scan) { start.shape.has_lines(scan, tiles) }
   } by {
     shape = start.shape
-    unfold shape.is_ready(scan, passes, tiles, patch.due[..0])
-    prove every i in 1..tiles.size - 1 { shape.may_sleep(scan, passes, tiles[i], i) }
     prove every i in 1..tiles.size - 1 { tiles[i].shows_lines(scan, shape.places[i]) } by {
       place = shape.places[i]
-      unfold tiles[i].shows_lines(scan, place)
       prove every x in 0..side, y in 0..side {
         tiles[i].has(x, y) == model.survives(scan, place.x(x), place.y(y))
       } by {
@@ -438,9 +383,6 @@ pub proof fn ends_with_the_lines(start: Start, passes: Int, patch: Patch, tiles:
           if later.count >= passes { model.is_still(scan, later.count, place.x(x), place.y(y)) }
         } by {
           stays_still(start, scan, passes - 2, later.count, i)
-          unfold shape.is_still(scan, later.count, i, 0)
-          prove shape.pixel(scan, later.count + 2, i, x, y)
-            == shape.pixel(scan, later.count, i, x, y)
         }
 
         model.is_final(scan, passes, place.x(x), place.y(y))

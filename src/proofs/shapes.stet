@@ -62,17 +62,6 @@ pub spec fn Shape.is_whole(self, tiles: [Tile]) -> Bool {
     and every i in 1..tiles.size - 1 { @meets_above_and_below(tiles, i) }
 }
 
-proof fn row_is_within(row: u32, columns: u32) {
-  require (row & ~columns) == 0
-  claim every x in 0..32 {
-    if row_has(row, x) {
-      columns != 0
-        and (x >= 4 or (columns & tile.left_seam) != 0)
-        and (x < 28 or (columns & tile.right_seam) != 0)
-    }
-  }
-}
-
 proof fn has_blank_seams(ink: Tile) {
   claim every x in 0..32, y in 0..32 {
     if ink.has(x, y) {
@@ -80,10 +69,6 @@ proof fn has_blank_seams(ink: Tile) {
         and (x >= 4 or (ink.columns() & tile.left_seam) != 0)
         and (x < 28 or (ink.columns() & tile.right_seam) != 0)
     }
-  } by {
-    unfold ink.has(x, y)
-    row_is_within(ink.even[y / 2], ink.columns())
-    row_is_within(ink.odd[y / 2], ink.columns())
   }
 }
 
@@ -112,13 +97,6 @@ pub spec fn Start.is_of(self, scan: Bitmap) -> Bool { @shape.is_cut_from(scan, @
 proof fn was_ink(start: Start, scan: Bitmap, passes: Int, i: Int, x: Int, y: Int) {
   require start.is_of(scan), passes >= 0, 0 <= x < 32, 0 <= y < 32
   claim if start.shape.pixel(scan, passes, i, x, y) { has_at(start.tiles, i, x, y) }
-
-  unfold start.shape.is_cut_from(scan, start.tiles)
-  if start.shape.has(i) {
-    place = start.shape.places[i]
-    unfold start.tiles[i].shows(scan, 0, place, 0)
-    model.only_shrinks(scan, 0, passes, place.x(x), place.y(y))
-  }
 }
 
 // The tile whose core columns have column x of tile i, and which column it is there.
@@ -146,8 +124,6 @@ proof fn is_same_sideways(start: Start, scan: Bitmap, passes: Int, i: Int, x: In
   (j, u) = sideways(i, x)
   was_ink(start, scan, passes, i, x, y)
   was_ink(start, scan, passes, j, u, y)
-  unfold start.shape.is_cut_from(scan, start.tiles)
-  prove start.shape.meets_next(start.tiles, i - 1) and start.shape.meets_next(start.tiles, i)
 }
 
 proof fn is_same_upright(start: Start, scan: Bitmap, passes: Int, i: Int, x: Int, y: Int) {
@@ -161,6 +137,4 @@ proof fn is_same_upright(start: Start, scan: Bitmap, passes: Int, i: Int, x: Int
   claim if shape.has(j) and y >= 30 { shape.links[j].above == i }
 
   was_ink(start, scan, passes, i, x, y)
-  unfold shape.is_cut_from(scan, start.tiles)
-  prove shape.meets_above_and_below(start.tiles, i)
 }

@@ -55,9 +55,6 @@ proof fn follows_the_rule(scan: Bitmap, passes: Int, x: Int, y: Int) {
   claim ink_after(scan, passes + 1, x, y)
     == (ink_after(scan, passes, x, y)
       and not plain.is_removed(model.ring_after(scan, passes, x, y), passes % 2 == 0))
-
-  model.next_pass(scan, passes, x, y)
-  unfold model.is_removed(model.ring_after(scan, passes, x, y), passes % 2 == 0)
 }
 
 // Only this step depends on Zhang-Suen's rule.
@@ -78,17 +75,12 @@ proof fn is_on_the_sheet(scan: Bitmap, passes: Int, x: Int, y: Int) {
   claim if ink_after(scan, passes, x, y) or ink_after(scan, passes + 1, x, y) {
     0 <= x < scan.width and 0 <= y < scan.height and scan.is_inked(x, y)
   }
-
-  model.only_shrinks(scan, 0, passes, x, y)
-  model.only_shrinks(scan, 0, passes + 1, x, y)
-  model.no_pass(scan, x, y)
 }
 
 proof fn sides_owe_nothing(scan: Bitmap, passes: Int, x: Int, y: Int) {
   require passes >= 0, x == -1 or x == scan.width - 1
   claim owed_right(scan, passes, x, y) == 0
 
-  unfold owed_right(scan, passes, x, y)
   outside = if x == -1 { x } else { x + 1 }
   is_on_the_sheet(scan, passes, outside, y - 1)
   is_on_the_sheet(scan, passes, outside, y)
@@ -102,7 +94,6 @@ proof fn ends_owe_nothing(scan: Bitmap, passes: Int, width: Int, y: Int) {
 
   if width > 0 {
     ends_owe_nothing(scan, passes, width - 1, y)
-    unfold owed_below(scan, passes, width - 1, y)
     outside = if y == -1 { y } else { y + 1 }
     is_on_the_sheet(scan, passes, width - 1, outside)
     is_on_the_sheet(scan, passes, width, outside)
@@ -114,14 +105,6 @@ proof fn pixel_adds_up(scan: Bitmap, passes: Int, x: Int, y: Int) {
     == effect(scan, passes, x, y)
       + (owed_right(scan, passes, x, y) - owed_right(scan, passes, x - 1, y))
       + (owed_below(scan, passes, x, y) - owed_below(scan, passes, x, y - 1))
-
-  unfold share_after(scan, passes + 1, x, y)
-  unfold share_after(scan, passes, x, y)
-  unfold effect(scan, passes, x, y)
-  unfold owed_right(scan, passes, x, y)
-  unfold owed_right(scan, passes, x - 1, y)
-  unfold owed_below(scan, passes, x, y)
-  unfold owed_below(scan, passes, x, y - 1)
 }
 
 // No effect is positive, so their sum is at most that of any one pixel, here the one at x and y.
@@ -167,9 +150,7 @@ proof fn last_pixel_lowers_it(scan: Bitmap, mark: Bitmap, passes: Int, x: Int, y
   decreases (scan.height - y, scan.width - x)
   claim sheet_total(scan, passes + 1, scan.height) < sheet_total(scan, passes, scan.height)
 
-  prove every u in x - 1..x + 2, v in y - 1..y + 2 { not ink_after(scan, passes + 1, u, v) } by {
-    is_on_the_sheet(scan, passes, u, v)
-  }
+  prove every u in x - 1..x + 2, v in y - 1..y + 2 { not ink_after(scan, passes + 1, u, v) }
 
   (u, v) = if ink_after(scan, passes, x + 1, y) {
     (x + 1, y)
@@ -185,7 +166,8 @@ proof fn last_pixel_lowers_it(scan: Bitmap, mark: Bitmap, passes: Int, x: Int, y
     is_on_the_sheet(scan, passes, u, v)
     last_pixel_lowers_it(scan, mark, passes, u, v)
   } else {
-    prove effect(scan, passes, x, y) == -1 by { unfold effect(scan, passes, x, y) }
+    // Taking away a pixel that stands alone takes away one mark.
+    prove effect(scan, passes, x, y) == -1
     sheet_adds_up(scan, passes, scan.height, x, y)
     ends_owe_nothing(scan, passes, scan.width, scan.height - 1)
   }

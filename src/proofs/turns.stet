@@ -54,16 +54,6 @@ proof fn stays_on_course(before: State, core: Int, job: Job, after: State) {
         and done.is_right(goal.scan) {
       is_on_course(goal, after.agenda, after.reports, after.paster)
     }
-  } by {
-    prove every place: Place {
-      if is_to_be_reported(before.reports, place) {
-        given.has(place) or is_to_be_reported(after.reports, place)
-      }
-    }
-
-    prove every place: Place {
-      if done.has(place) { is_to_be_reported(after.reports, place) }
-    }
   }
 }
 

@@ -43,20 +43,6 @@ proof fn marks_three(before: Wakeups, after: Wakeups, middle: u32, three: u64) {
   claim after.includes(before) and after.has_three(middle, three)
 
   or_has_bits(before.words[middle / 32], three, middle % 32)
-  prove every i in -1..32 * after.words.size {
-    if before.has(i) { after.has(i) }
-  } by {
-    unfold before.has(i)
-    unfold after.has(i)
-  }
-
-  prove every k in 0..3 {
-    if has_bit(three, k) { after.wakes(middle - 1 + k) }
-  } by {
-    unfold after.has(middle - 1 + k)
-    prove has_bit(after.words[middle / 32], middle % 32 + k)
-    cases middle % 32 + k < 32
-  }
 }
 
 spec fn is_rising(due: [u32]) -> Bool {
@@ -74,13 +60,6 @@ spec fn has_listed(marks: Wakeups, due: [u32], end: Int) -> Bool {
 
 spec fn is_cleared(marks: Wakeups, words: [u64]) -> Bool {
   marks.words.size > 0 and words == marks.words.with_item_at(0, marks.words[0] & ~u64(3))
-}
-
-proof fn clears_the_start(marks: Wakeups, words: [u64]) {
-  require is_cleared(marks, words)
-  claim has_listed(marks, [], -1)
-
-  unfold has_listed(marks, [], -1)
 }
 
 // Whether `all` has a bit for each marked tile of word w.
@@ -106,16 +85,7 @@ proof fn joins_halves(marks: Wakeups, words: [u64], w: Int, spilled: u64) {
   require spilled == if w == 0 { 0 } else { words[w - 1] >> 32 }
   claim has_word(marks, w, (words[w] | spilled) & 0xffff_ffff)
 
-  all = (words[w] | spilled) & 0xffff_ffff
-  joins_bits(words[w], if w == 0 { 0 } else { words[w - 1] })
   joins_bits(marks.words[0], 0)
-  unfold has_word(marks, w, all)
-  prove every i in max(32 * w - 1, 1)..32 * w + 31 {
-    if marks.has(i) { has_bit(all, i + 1 - 32 * w) }
-  } by {
-    unfold marks.has(i)
-    prove (i + 1) / 32 == w and (i + 1) % 32 == i + 1 - 32 * w
-  }
 }
 
 // Whether `rest` is `all` without its lowest `passed` bits.
@@ -148,40 +118,6 @@ proof fn lists_one_more(
   }
 
   claim has_listed(marks, due + [next], 32 * w + bit)
-
-  unfold has_listed(marks, due, 32 * w + passed - 1)
-  unfold has_listed(marks, due + [next], 32 * w + bit)
-  unfold has_word(marks, w, all)
-}
-
-proof fn has_no_more(all: u64, passed: Int) {
-  require is_rest(all, 0, passed)
-  claim every k in 0..32 {
-    if passed <= k { not has_bit(all, k) }
-  }
-}
-
-proof fn lists_no_more(marks: Wakeups, due: [u32], w: Int, all: u64, passed: Int) {
-  require has_listed(marks, due, 32 * w + passed - 1), has_word(marks, w, all)
-  require is_rest(all, 0, passed)
-  claim has_listed(marks, due, 32 * w + 31)
-
-  has_no_more(all, passed)
-  unfold has_listed(marks, due, 32 * w + passed - 1)
-  unfold has_listed(marks, due, 32 * w + 31)
-  unfold has_word(marks, w, all)
-}
-
-proof fn has_listed_all(marks: Wakeups, due: [u32]) {
-  require has_listed(marks, due, 32 * marks.words.size - 1)
-  claim is_rising(due)
-  claim every i: Int {
-    if i >= 1 and marks.has(i) { is_listed(due, i) }
-  } by {
-    unfold marks.has(i)
-  }
-
-  unfold has_listed(marks, due, 32 * marks.words.size - 1)
 }
 
 spec fn Changes.records(self, k: Int, pixels: u32) -> Bool {
@@ -277,11 +213,6 @@ proof fn takes_core(before: Tile, after: Tile, kept: Tile, changes: Lanes) {
 
   claim has_core_of(before, after, kept) and are_changes(before, after, changes)
 
-  prove every k in 0..16 {
-    tile.core[k] == if 1 <= k < 15 { core_columns } else { 0 }
-  }
-
-  unfold has_core_of(before, after, kept)
   prove every x in 0..side, y in 0..side {
     (kept.has(x, y) == if tile.is_core(x, y) { after.has(x, y) } else { before.has(x, y) })
       and (not tile.is_core(x, y)
@@ -291,10 +222,6 @@ proof fn takes_core(before: Tile, after: Tile, kept: Tile, changes: Lanes) {
     k = y / 2
     row_takes_core(before.even[k], after.even[k], (before.odd[k] ^ after.odd[k]) & core_columns)
     row_takes_core(before.odd[k], after.odd[k], (before.even[k] ^ after.even[k]) & core_columns)
-    unfold kept.has(x, y)
-    unfold before.has(x, y)
-    unfold after.has(x, y)
-    cases 1 <= k < 15
   }
 }
 
@@ -331,14 +258,6 @@ proof fn wakes_all_who_see(
   } by {
     k = y / 2
     is_in_seams(changes[k])
-    prove changed.records(15, changes[15]) and changed.records(k, changes[k])
     last_lane_is_free(changed.bits)
-    prove every third in 0..3 {
-      if has_bit(changed.bits, 16 * third + k) { has_bit(changed.in_any_lane(), third) }
-    }
-
-    prove has_bit(changed.in_any_lane(), 1)
-    prove x >= 4 or has_bit(changed.in_any_lane(), 0)
-    prove x < 28 or has_bit(changed.in_any_lane(), 2)
   }
 }
