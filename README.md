@@ -47,19 +47,48 @@ The exit code is 0 even with warnings, 1 for a damaged image, 2 for a wrong comm
 that can't be read, and 3 if an image can't be written.
 
 ## What's proved and what's tested
-Proved, for every input:
-- The thinned image in memory has the scan's width and height.
-- Given a pixel's eight neighbors, the bit logic makes the same decision as the plain rule.
-- One pass over one tile only removes ink.
+The proofs call a pixel part of the *center lines* if no pass of Zhang-Suen's rule ever removes it
+(src/model.stet). They take that rule from `plain.is_removed`, which is tested on examples that were
+worked by hand. They cover every scan, in runs that finish. That a run does finish, without a panic
+and in good time, is only tested.
 
-Only tested:
-- The whole result has no ink where the scan had none. Cutting the scan into tiles, copying between
-  neighboring tiles and putting them back together aren't proved.
-- The whole result agrees with the plain version, pixel for pixel, on any number of cores. That covers
-  fetching the neighbors and skipping finished areas. It's tried on generated images and on the trial's
-  whole sheet.
-- Running the result through again changes nothing, on the same images.
-- Reading and writing PBM, refusing damaged files, never overwriting the scan, and replacing the
-  output whole or not at all.
-- The warnings, which agree with a plain search of the whole image. Those for diagonals are an
-  estimate. In tests on straight strokes, each line that came out 12 or more pixels short got one.
+### Proved
+- The center lines have no ink where the scan had none, and thinning them again changes nothing.
+- The plain version gives exactly the center lines.
+- So does the fast one, `thinning.stream`, on one core. It writes the header and then every byte of
+  the rows, each at its own offset, and nothing else. That covers cutting the scan into tiles, fetching
+  each pixel's neighbors, the margins, leaving a tile asleep, stopping, and pasting the tiles together.
+  So a blank result wouldn't pass, the two versions agree, and the file has no new ink.
+- The same holds for several workers that take turns at the jobs, in any order (src/turns.stet).
+- A raw file is refused unless it has all the pixels that its header calls for, and only whitespace
+  after them.
+- A streamed result only replaces the output once it's complete, and its warnings have been printed.
+- `thin` writes nothing until a scan that you name has been compared with the output's path.
+
+### Where those proofs stop
+- **Several cores.** Real cores run the same agenda and workers through a lock, which a proof can't see
+  through. That this comes to taking turns (`thinning.work`) is only tested, in simulated orders and on
+  real cores.
+- **The files.** Parsing and wording a header, plain PBM, and passing the reads and writes on to the
+  files are only tested. The proof supposes that the scan doesn't change while it's read.
+- **An image in memory,** as in the trial or a pipe, goes through the same `stream`, but collecting its
+  rows is only tested. That the result has the scan's size and no new ink is checked on every call.
+- **Clusters.** That each has all the ink that touches it, with its tiles linked to their neighbors, is
+  checked on every call. So is that every band was written. A slip there would stop the program.
+
+### The warnings
+They're only tested, against a plain search of the whole image.
+- A cluster is only searched for erased marks if its Euler number, its marks less its holes, has
+  changed. So the warnings rest on that number. It's proved that a sheet's number falls whenever a mark
+  is erased, whatever else thinning does, and that the bit logic gives each pixel its share of it.
+  Adding those up over a cluster's tiles is only tested, as with a dot at every position in a tile.
+- Those for diagonals are an estimate. In tests on straight, curved and tapered strokes, each line that
+  came out 12 or more pixels short got one. That leaves out points blunter than 50 degrees (NOTES.md).
+  Each threshold is tested from both sides.
+
+### Also only tested
+- Refusing other damage, and telling that two names are the same file.
+- Replacing the output whole or not at all. That includes a scan that's cut short, and syncs that fail,
+  while several cores are at work.
+- The machine code. test/vectors.sh runs an AVX-512 build and an AVX2 build against the plain version,
+  and says that it was skipped if the processor can't run both.
