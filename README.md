@@ -62,7 +62,8 @@ and in good time, is only tested.
 - The same holds for several workers that take turns at the jobs, in any order (src/turns.stet).
 - A raw file is refused unless it has all the pixels that its header calls for, and only whitespace
   after them.
-- A streamed result only replaces the output once it's complete, and its warnings have been printed.
+- A streamed result only replaces the output once it's complete, the scan has been checked for a
+  change, and its warnings have been printed.
 - `thin` writes nothing until a scan that you name has been compared with the output's path.
 
 ### Where those proofs stop
@@ -70,11 +71,13 @@ and in good time, is only tested.
   through. That this comes to taking turns (`thinning.work`) is only tested, in simulated orders and on
   real cores.
 - **The files.** Parsing and wording a header, plain PBM, and passing the reads and writes on to the
-  files are only tested. The proof supposes that the scan doesn't change while it's read.
+  files are only tested. The proof supposes that the scan doesn't change while it's read. A change to
+  its size or its time is checked for on every call.
 - **An image in memory,** as in the trial or a pipe, goes through the same `stream`, but collecting its
   rows is only tested. That the result has the scan's size and no new ink is checked on every call.
 - **Clusters.** That each has all the ink that touches it, with its tiles linked to their neighbors, is
-  checked on every call. So is that every band was written. A slip there would stop the program.
+  checked on every call. So is that every band was written. A slip there would stop the program, and
+  leave the output as it was.
 
 ### The warnings
 They're only tested, against a plain search of the whole image.
@@ -88,7 +91,7 @@ They're only tested, against a plain search of the whole image.
 
 ### Also only tested
 - Refusing other damage, and telling that two names are the same file.
-- Replacing the output whole or not at all. That includes a scan that's cut short, and syncs that fail,
-  while several cores are at work.
+- Replacing the output whole or not at all. That includes a scan that's cut short or rewritten, and
+  syncs that fail, while several cores are at work.
 - The machine code. test/vectors.sh runs an AVX-512 build and an AVX2 build against the plain version,
   and says that it was skipped if the processor can't run both.

@@ -40,7 +40,13 @@ fn refuse_to_overwrite(scan: io.Stat?, lines_path: Path?) {
 }
 
 // A raw file is read as it's needed. Any other scan is read whole.
-type Scan = on_disk(io.File, pbm.Header) | in_memory(Bitmap)
+type Scan = on_disk(RawFile) | in_memory(Bitmap)
+type RawFile { file: io.File, header: pbm.Header, as_opened: io.Stat }
+
+// What's read from a file as it's being rewritten may be parts of two scans.
+fn RawFile.refuse_if_changed(self) {
+  if @file.stat() != @as_opened { fail @file.error(:busy) }
+}
 
 // A file with a longer header than this, or more after its pixels, is read whole.
 const peek_bytes = 4096
@@ -93,7 +99,12 @@ fn open_scan(scan_path: Path?, lines_path: Path?) -> Scan {
     refuse_to_overwrite(stat, lines_path)
     if stat?.kind == :file {
       file = io.open(path)
-      if sound_raw_header(file) is some(header) { return :on_disk(file, header) }
+      as_opened = file.stat()
+      if sound_raw_header(file) is some(header) {
+        return :on_disk(RawFile { file, header, as_opened })
+      }
+
+      return :in_memory(pbm.decode(file.read_all()))  // If it changes meanwhile, it's read again.
     }
 
     return :in_memory(pbm.decode(io.reader(path).read_all()))
@@ -106,9 +117,11 @@ fn open_scan(scan_path: Path?, lines_path: Path?) -> Scan {
 
 fn Scan.into_image(take self) -> Bitmap {
   match take self {
-    :on_disk(file, header) => {
-      rows =
-        read_part(file, header.size, header.size + header.height * bitmap.row_bytes(header.width))
+    :on_disk(raw) => {
+      header = raw.header
+      end = header.size + header.height * bitmap.row_bytes(header.width)
+      rows = read_part(raw.file, header.size, end)
+      raw.refuse_if_changed()
       Bitmap.of_rows(header.width, header.height, rows)
     }
     :in_memory(image) => image
@@ -138,24 +151,31 @@ fn thin_plainly(scan: Bitmap) -> Outcome {
 
 // Thins from file to file, without holding either image. Returns false if that can't be done,
 // having changed and said nothing. The general way then copes with whatever it was, or reports it.
-fn try_streaming(scan: io.File, header: pbm.Header, path: Path) -> Bool {
+fn try_streaming(scan: RawFile, path: Path) -> Bool {
   // Only a finished draft replaces the output, and only once its losses have been reported.
   claim before draft.Draft.commit(_) {
     any thinning.stream returned losses { warn_of(losses) returned _ }
   }
 
+  claim before draft.Draft.commit(_) { RawFile.refuse_if_changed returned _ }
   claim if succeeds and result { draft.Draft.commit returned _ }
 
   lines = draft.begin(path) else return false
-  losses = thinning.stream(
-    header.width,
-    header.height,
-    thinning.pace_for(header.width, header.height),
-    pbm.raw_header(header.width, header.height),
-    read: (at, edit into) => read_exactly(scan, header.size + at, edit into),
-    write: (at, bytes) => lines.file.write_at(at, bytes),
-    sync: () => lines.sync_so_far(),
-  ) catch _ {
+  header = scan.header
+  losses = {
+    found = thinning.stream(
+      header.width,
+      header.height,
+      thinning.pace_for(header.width, header.height),
+      pbm.raw_header(header.width, header.height),
+      read: (at, edit into) => read_exactly(scan.file, header.size + at, edit into),
+      write: (at, bytes) => lines.file.write_at(at, bytes),
+      sync: () => lines.sync_so_far(),
+    )
+
+    scan.refuse_if_changed()
+    found
+  } catch _ {
     lines.abandon()
     return false
   }
@@ -179,8 +199,8 @@ fn thin_file(scan_path: Path?, lines_path: Path?, options: ThinOptions) {
   claim never uses files except [files.read, try_streaming, write_image]
 
   scan = open_scan(scan_path, lines_path)
-  if not options.plain and scan is :on_disk(file, header) and lines_path is some(path) {
-    if try_streaming(file, header, path) { return }
+  if not options.plain and scan is :on_disk(raw) and lines_path is some(path) {
+    if try_streaming(raw, path) { return }
   }
 
   image = scan.into_image()

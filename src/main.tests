@@ -223,3 +223,23 @@ test "if syncs keep failing while several cores are at work, the earlier lines s
     expect_to_keep("earlier")
   })
 }
+
+// Bands that are read before and after the change disagree about the rows that they share.
+test "a raw scan that's rewritten while several cores read it is refused" with scenarios {
+  set_time_limit(120s)
+  with_large_scan(() => {
+    // One has a line down its left edge. The other differs only by its dot.
+    var ruled = Bitmap.blank(2000, 2000)
+    for y in 0..2000 { ruled.paint(0, y) }
+    (operation, rescanned) = (each(20, 50), each(pbm.encode(ruled), large_lines))
+    (run, _) = sim.pause_at_file_operation(
+      operation,
+      1m,
+      () => run_command("thin scan.pbm lines.pbm"),
+      _ => write_file("scan.pbm", rescanned),
+    )
+
+    expect run == refusal(2, "\"scan.pbm\": it's busy")
+    expect_to_keep("earlier")
+  })
+}

@@ -10,6 +10,7 @@ import ./paster { Paster }
 import ./tile
 import ./transfers { reads_agree_with }
 import ./turns { has_written, take_turns }
+import ./workbench { TornCluster }
 import ./worker { Worker }
 
 locked port Jobs = Agenda { next, finish }
@@ -51,7 +52,7 @@ pub fn pace_for(width: Size, height: Size) -> Pace {
 // Thins an image until nothing more can go, and returns what was lost. `read` fills a buffer from
 // an offset in the scan's rows. `write` gets `header` and then the result's rows, in order, in
 // pieces that come with their offsets. `sync` is called now and then, to start those on their way
-// to the disk.
+// to the disk. If the scan changes meanwhile, this may fail with `TornCluster`.
 pub fn stream<E: Copy>(
   width: Size,
   height: Size,
@@ -108,7 +109,9 @@ pub fn thin(scan: Bitmap, pace: Pace? = none) -> Outcome {
       read: (at, edit into) => scan.read(at, edit into),
       write: (_, more) => Lines.add(more),
       sync: () => {},
-    )
+    ) catch TornCluster(_) {
+      panic("an image in memory doesn't change, so each cluster is whole")
+    }
 
     lines = Bitmap.of_rows(scan.width, scan.height, Lines.take_all())
     if not lines.is_within(scan) { panic("thinning only removes ink") }

@@ -136,6 +136,27 @@ test "every core stops if one can't sync" {
   })
 }
 
+// A file's time can miss a change, so `stream` has to cope with one by itself.
+test "a scan that changes between bands never causes a panic" (seed: u32, changes: u8) {
+  scans = [scattered(seed), noise(100, 200, F64(seed % 10) / 9.0, seed)]
+  var size = 0
+  _ = take_turns(
+    100,
+    200,
+    busy_pace,
+    turns: [],
+    header: [],
+    read: (at, edit into) => scans[(changes >> ((at / 13 + 2) / 28)) & 1].read(at, edit into),
+    write: (_, bytes) => { size += bytes.size },
+    sync: () => {},
+  ) catch TornCluster(_) {
+    expect changes != 0 and changes != 255
+    return
+  }
+
+  expect size == 13 * 200
+}
+
 test "an image that fills several blocks of output is written in order" {
   scan = painted_where(each(2048, 2100), 600, (x, y) => x == y or x + y == 2000)
   expect thin(scan).lines == scan

@@ -23,13 +23,17 @@ pub fn Workbench.new() -> Workbench {
   bench
 }
 
+// A cluster lacks some ink that touches it. Bands overlap, so that happens if the scan changed
+// between the reading of two of them.
+pub data TornCluster {}
+
 // Replaces the cluster's ink with its lines, and adds what it lost to `findings`.
 pub fn Workbench.thin(edit self, edit cluster: Cluster, edit findings: List<Finding>) {
-  claim cluster.is_thinning_of(old cluster)
+  claim if succeeds { cluster.is_thinning_of(old cluster) }
 
   @patch.lay_out(edit cluster)
   gather(cluster, edit @lines)
-  if not @patch.is_whole(@lines) { panic("a cluster has all the ink that touches it") }
+  if not @patch.is_whole(@lines) { fail TornCluster {} }
   spec (spans, start) = (cluster.spans, Start { shape: @patch.shape(), tiles: @lines })
   proof is_whole_cluster(spans, start)
   euler_before = euler_number(@lines)

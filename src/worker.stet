@@ -40,9 +40,11 @@ fn cut<E>(
 }
 
 fn thin(edit bench: Workbench, take clusters: List<Cluster>) -> Report {
-  claim result is :thinned(thinned, _)
-    and thinned.size == clusters.size
-    and every i, cluster in clusters { thinned[i].is_thinning_of(cluster) }
+  claim if succeeds {
+    result is :thinned(thinned, _)
+      and thinned.size == clusters.size
+      and every i, cluster in clusters { thinned[i].is_thinning_of(cluster) }
+  }
 
   var findings = List<Finding>()
   for edit cluster in clusters { bench.thin(edit cluster, edit findings) }
