@@ -216,3 +216,12 @@ test "a curved stroke gets a warning where its line comes out 12 pixels short" {
 
   expect short_ends > 0
 }
+
+test "an arm that wears away to the middle of a thick stroke is reported" {
+  scan = painted_where(170, 170, (x, y) => {
+    (u, v) = (x - 85, 85 - y)
+    (u + v).abs() <= 35 or (-2 <= u - v < 2 and 0 <= u + v <= 67)
+  })
+
+  expect losses_of(scan).any(loss => is_near(Point { x: 115.0, y: 55.0 }, loss))
+}
