@@ -225,3 +225,49 @@ test "an arm that wears away to the middle of a thick stroke is reported" {
 
   expect losses_of(scan).any(loss => is_near(Point { x: 115.0, y: 55.0 }, loss))
 }
+
+// Thins a figure in each of its four mirror images. It has a stroke along its diagonal, from (0, 0)
+// in the middle of the sheet. Wherever 9 of the steps `first..=last` get no line, which is 12
+// pixels, this expects a warning among them. It returns how often that was.
+fn short_diagonals(first: Int, last: Int, is_ink: fn(Int, Int) -> Bool) -> Int {
+  var count = 0
+  for (across, down) in [(1, 1), (1, -1), (-1, 1), (-1, -1)] {
+    scan = painted_where(140, 140, (x, y) => is_ink(across * (x - 70), down * (y - 70)))
+    lines = thinning.thin(scan).lines
+    var missing = List<Point>()
+    for step in first..=last {
+      (x, y) = (70 + across * step, 70 + down * step)
+      if not [-2, -1, 0, 1, 2].any(aside => lines.has_ink(x + aside, y)) {
+        missing.push(Point { x: F64(x), y: F64(y) })
+      }
+    }
+
+    if missing.size < 9 { continue }
+    count += 1
+    expect losses_of(scan).any(loss => missing.any(point => is_near(point, loss)))
+  }
+
+  count
+}
+
+type Body = ball | upright | slanted
+
+test "an arm gets a warning if its line comes out 12 pixels short, whatever it's joined to" {
+  (body, radius) = (each(Body.all), each(12, 25, 40))
+  edge = if body is :upright { radius } else { radius * 5 / 7 }
+  var short_arms = 0
+  for half_width in [1, 2, 4] {
+    for steps in [9, 14, 20] {
+      short_arms += short_diagonals(edge + 1, edge + steps, (u, v) => {
+        is_arm = -half_width <= u - v < half_width and 0 <= u + v <= 2 * (edge + steps) + half_width
+        is_arm or match body {
+          :ball => u * u + v * v <= radius * radius
+          :upright => u.abs() <= edge
+          :slanted => (u + v).abs() <= 2 * edge
+        }
+      })
+    }
+  }
+
+  expect short_arms > 0
+}
