@@ -26,6 +26,8 @@
 - A square corner loses a diagonal too, from its edge to the stroke's middle, and needs no warning. So
   the depth that a lost line gains is taken off its length. But a loss of 8 steps is always reported if
   it gains less than 2 pixels of depth in 3 steps, as a tapered stroke does.
+- A lost line is judged at each step from its shallower end, so an arm is reported however thick the
+  stroke is that it's joined to.
 - A stroke that wears away and then vanishes can get both warnings. Erased patches are listed first.
 - A file with anything but whitespace after its image, such as a second page, is refused. A plain PBM
   may also end with comments. A width or a height of 0 is refused.

@@ -165,19 +165,29 @@ fn depth(scan: Scan, from: Spot) -> Int {
   radius
 }
 
-fn is_notable(scan: Scan, trail: [Run], bounds: Bounds) -> Bool {
-  diagonal_steps = min(bounds.width(), bounds.height())
-  if diagonal_steps < 3 { return false }
+fn is_long_enough(width: Int, height: Int, shallowest: Int, deepest: Int) -> Bool {
+  (diagonal_steps, length, gain) = (min(width, height), max(width, height), deepest - shallowest)
+  min(diagonal_steps, length - gain) >= min(deepest + 2, 8)
+    or (diagonal_steps >= 8 and 3 * gain < 2 * length)
+}
 
-  // Each depth can only count against a trail, and those at its two ends usually settle it.
-  var shallowest = depth(scan, trail[trail.size - 1].start), deepest = shallowest
-  trail[..trail.size - 1].all(run => {
+fn is_notable(scan: Scan, trail: [Run], bounds: Bounds) -> Bool {
+  if min(bounds.width(), bounds.height()) < 3 { return false }
+
+  last = trail.size - 1
+  is_upward = depth(scan, trail[last].start) < depth(scan, trail[0].start)
+  shallow_end = trail[if is_upward { last } else { 0 }]
+  var left = shallow_end.left, right = shallow_end.right, shallowest = Int.max_value(), deepest = 0
+  for i in 0..=last {
+    run = trail[if is_upward { last - i } else { i }]
     here = depth(scan, run.start)
+    (left, right) = (min(left, run.left), max(right, run.right))
     (shallowest, deepest) = (min(shallowest, here), max(deepest, here))
-    (length, gain) = (max(bounds.width(), bounds.height()), deepest - shallowest)
-    min(diagonal_steps, length - gain) >= min(deepest + 2, 8)
-      or (diagonal_steps >= 8 and 3 * gain < 2 * length)
-  })
+    height = (run.y - shallow_end.y).abs() + 1
+    if is_long_enough(right - left + 1, height, shallowest, deepest) { return true }
+  }
+
+  false
 }
 
 pub fn find_worn(patch: Patch, scan: [Tile], take trails: List<Run>, edit findings: List<Finding>) {

@@ -31,16 +31,34 @@ fn depth(scan: Bitmap, x: Size, y: Size) -> Int {
 // removed tips. So does a stroke's square corner, but that trail only leads from the edge to the
 // middle, and is no loss. So a trail is judged by its length, less the depth that it gains.
 // A tapered stroke's trail gains depth too, but more slowly than a corner's pixel for each step.
+fn is_long_enough(trail: [Run], depths: [Int]) -> Bool {
+  bounds = marks.bounds_of(trail)
+  diagonal_steps = min(bounds.width(), bounds.height())
+  (some(shallowest), some(deepest)) = (depths.min(), depths.max()) else panic("a trail has runs")
+  (length, gain) = (max(bounds.width(), bounds.height()), deepest - shallowest)
+  is_long_taper = diagonal_steps >= 8 and 3 * gain < 2 * length
+  is_long_taper or min(diagonal_steps, length - gain) >= notable_length(deepest)
+}
+
+// An arm's trail goes on into the stroke that it's joined to, and the depth that it gains there
+// mustn't make up for the arm. So a trail is judged at each step from its shallower end.
 fn is_notable(scan: Bitmap, trail: [Run]) -> Bool {
   bounds = marks.bounds_of(trail)
   diagonal_steps = min(bounds.width(), bounds.height())
   if diagonal_steps < notable_length(1) { return false }  // Most trails need no measuring.
 
-  depths = trail.map(run => depth(scan, run.left, run.y)).sorted()
-  (shallowest, deepest) = (depths[0], depths[depths.size - 1])
-  (length, gain) = (max(bounds.width(), bounds.height()), deepest - shallowest)
-  is_long_taper = diagonal_steps >= 8 and 3 * gain < 2 * length
-  is_long_taper or min(diagonal_steps, length - gain) >= notable_length(deepest)
+  var runs = trail.sorted_by(run => (run.y, run.left))
+  var depths = runs.map(run => depth(scan, run.left, run.y))
+  if depths[depths.size - 1] < depths[0] {
+    runs.reverse()
+    depths.reverse()
+  }
+
+  for count in 1..=runs.size {
+    if is_long_enough(runs[..count], depths[..count]) { return true }
+  }
+
+  false
 }
 
 pub fn find(scan: Bitmap, thinned: Thinned) -> List<Loss> {
