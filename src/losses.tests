@@ -271,3 +271,14 @@ test "an arm gets a warning if its line comes out 12 pixels short, whatever it's
 
   expect short_arms > 0
 }
+
+test "a ball end that wears away through its neck is reported" {
+  scan = painted_where(120, 120, (x, y) => {
+    (u, v) = (60 - x, y - 60)
+    u * (u + 1) + v * v < 400
+      or (-2 <= u - v < 2 and 0 <= v <= 16)
+      or (15 <= v <= 17 and 16 <= u < 55)
+  })
+
+  expect losses_of(scan).any(loss => is_near(Point { x: 55.0, y: 65.0 }, loss))
+}
