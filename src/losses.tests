@@ -282,3 +282,22 @@ test "a ball end that wears away through its neck is reported" {
 
   expect losses_of(scan).any(loss => is_near(Point { x: 55.0, y: 65.0 }, loss))
 }
+
+// The neck turns into a level stroke, which stops the wear. Whether there's any depends on where
+// the ball's center falls between pixels.
+test "a ball end gets a warning if its line comes out 12 pixels short, whatever its neck" {
+  (radius, neck_steps) = (each(14, 20, 30), each(1, 5, 12))
+  bend = radius * 5 / 7 + neck_steps
+  var short_ends = 0
+  for half_width in [1, 2, 4] {
+    for (across, down) in [(1, 0), (0, 1), (1, 1)] {
+      short_ends += short_diagonals(0, bend, (u, v) => {
+        u * (u + across) + v * (v + down) < radius * radius
+          or (-half_width <= u - v < half_width and 0 <= v <= bend)
+          or ((v - bend).abs() <= half_width and bend <= u < 65)
+      })
+    }
+  }
+
+  expect short_ends > 0
+}
