@@ -28,6 +28,8 @@
   it gains less than 2 pixels of depth in 3 steps, as a tapered stroke does.
 - A lost line is judged at each step from its shallower end, so an arm is reported however thick the
   stroke is that it's joined to.
+- A loss of 8 steps is also reported if the line is left only at its shallower end, as when a ball end
+  wears away through its neck.
 - A stroke that wears away and then vanishes can get both warnings. Erased patches are listed first.
 - A file with anything but whitespace after its image, such as a second page, is refused. A plain PBM
   may also end with comments. A width or a height of 0 is refused.

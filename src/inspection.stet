@@ -171,12 +171,28 @@ fn is_long_enough(width: Int, height: Int, shallowest: Int, deepest: Int) -> Boo
     or (diagonal_steps >= 8 and 3 * gain < 2 * length)
 }
 
-fn is_notable(scan: Scan, trail: [Run], bounds: Bounds) -> Bool {
-  if min(bounds.width(), bounds.height()) < 3 { return false }
+// Whether a line comes within two pixels of one in a tile's core. The margin reaches that far.
+fn is_beside(lines: [Tile], spot: Spot) -> Bool {
+  var columns: u32 = 0
+  for y in spot.y - 2..=spot.y + 2 { columns |= lines[spot.tile].row(y) }
+  ((columns <<% (spot.x - 2)) >> (tile.side - 5)) != 0
+}
+
+fn is_notable(scan: Scan, lines: [Tile], trail: [Run], bounds: Bounds) -> Bool {
+  diagonal_steps = min(bounds.width(), bounds.height())
+  if diagonal_steps < 3 { return false }
 
   last = trail.size - 1
   is_upward = depth(scan, trail[last].start) < depth(scan, trail[0].start)
-  shallow_end = trail[if is_upward { last } else { 0 }]
+  (shallow_end, deep_end) = if is_upward {
+    (trail[last], trail[0])
+  } else {
+    (trail[0], trail[last])
+  }
+
+  wore_outward = is_beside(lines, shallow_end.start) and not is_beside(lines, deep_end.start)
+  if wore_outward and diagonal_steps >= 8 { return true }
+
   var left = shallow_end.left, right = shallow_end.right, shallowest = Int.max_value(), deepest = 0
   for i in 0..=last {
     run = trail[if is_upward { last - i } else { i }]
@@ -190,10 +206,16 @@ fn is_notable(scan: Scan, trail: [Run], bounds: Bounds) -> Bool {
   false
 }
 
-pub fn find_worn(patch: Patch, scan: [Tile], take trails: List<Run>, edit findings: List<Finding>) {
+pub fn find_worn(
+  patch: Patch,
+  scan: [Tile],
+  lines: [Tile],
+  take trails: List<Run>,
+  edit findings: List<Finding>,
+) {
   runs.for_each_mark(trails, trail => {
     bounds = bounds_of(trail)
-    if is_notable(Scan { tiles: scan, links: patch.links }, trail, bounds) {
+    if is_notable(Scan { tiles: scan, links: patch.links }, lines, trail, bounds) {
       findings.push(Finding { loss: :worn_diagonal(bounds), first_column: trail[0].left })
     }
   })

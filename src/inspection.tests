@@ -21,8 +21,8 @@ fn tile_at(image: Bitmap, place: Place) -> Tile {
   ink
 }
 
-// The warnings that both versions give if thinning removed these tips.
-fn worn_diagonals(scan: Bitmap, tips: Bitmap) -> List<Loss> {
+// The warnings that both versions give if thinning removed these tips, and left these lines.
+fn worn_diagonals(scan: Bitmap, lines: Bitmap, tips: Bitmap) -> List<Loss> {
   var cutter = Cutter(scan.width, scan.height), cluster = Cluster { spans: [], first_band: 0 }
   for band in 0..tile.bands_for(scan.height) {
     cluster.spans.append(cutter.cut(band, (at, edit into) => scan.read(at, edit into)))
@@ -33,10 +33,11 @@ fn worn_diagonals(scan: Bitmap, tips: Bitmap) -> List<Loss> {
   gather(cluster, edit tiles)
   var tip_tiles = patch.places.map(place => tile_at(tips, place))
   trails = trail_runs(edit patch, edit tip_tiles)
-  find_worn(patch, tiles, trails, edit findings)
+  line_tiles = patch.places.map(place => tile_at(lines, place))
+  find_worn(patch, tiles, line_tiles, trails, edit findings)
 
   losses = in_order(findings)
-  expect losses == plain_losses.find(scan, Thinned { lines: scan, tips })
+  expect losses == plain_losses.find(scan, Thinned { lines, tips })
   losses
 }
 
@@ -54,8 +55,9 @@ table half_width(depth: Int) -> Int {
 
 // Whether there's a warning for losing this many steps from the middle of a diagonal stroke. A
 // pinhole beside the first step makes it shallower than the others by `gain`. After the last, the
-// trail goes straight down for `tail` more. It's tried in two places among the tiles.
-fn is_reported(steps: Int, depth: Int, gain: Int = 0, tail: Int = 0) -> Bool {
+// trail goes straight down for `tail` more. The line is left in the sheet's corner, and at the
+// steps in `line_at`. It's tried in two places among the tiles.
+fn is_reported(steps: Int, depth: Int, gain: Int = 0, tail: Int = 0, line_at: [Int] = []) -> Bool {
   answers = [40, 51].map(first => {
     last = first + steps - 1
     scan = painted_where(112, 112, (x, y) => {
@@ -63,7 +65,8 @@ fn is_reported(steps: Int, depth: Int, gain: Int = 0, tail: Int = 0) -> Bool {
     })
 
     tips = painted_where(112, 112, (x, y) => first <= y <= last + tail and x == min(y, last))
-    losses = worn_diagonals(scan, tips)
+    lines = painted_where(112, 112, (x, y) => x == y and (y == 0 or line_at.has(y - first)))
+    losses = worn_diagonals(scan, lines, tips)
     whole = Bounds { left: first, top: first, right: last, bottom: last + tail }
     expect losses == [] or losses == [:worn_diagonal(whole)]
     not losses.is_empty()
@@ -95,4 +98,11 @@ test "8 steps are enough if they gain less than 2 pixels in 3" {
   expect is_reported(steps, 28, gain)
   expect not is_reported(steps, 28, gain + 1)
   expect not is_reported(steps: 7, depth: 28, gain: 1)
+}
+
+test "8 steps are enough if only their shallower end has a line within 2 pixels" {
+  expect is_reported(steps: 8, depth: 28, gain: 20, line_at: [-2, 10])
+  expect not is_reported(steps: 8, depth: 28, gain: 20, line_at: [-3, 10])
+  expect not is_reported(steps: 8, depth: 28, gain: 20, line_at: [-2, 9])
+  expect not is_reported(steps: 7, depth: 28, gain: 20, line_at: [-2, 10])
 }

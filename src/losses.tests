@@ -237,7 +237,7 @@ fn short_diagonals(first: Int, last: Int, is_ink: fn(Int, Int) -> Bool) -> Int {
     var missing = List<Point>()
     for step in first..=last {
       (x, y) = (70 + across * step, 70 + down * step)
-      if not [-2, -1, 0, 1, 2].any(aside => lines.has_ink(x + aside, y)) {
+      if lines.find_ink(x - 4, x + 5, y) is none {  // The widest stroke reaches this far.
         missing.push(Point { x: F64(x), y: F64(y) })
       }
     }

@@ -40,9 +40,14 @@ fn is_long_enough(trail: [Run], depths: [Int]) -> Bool {
   is_long_taper or min(diagonal_steps, length - gain) >= notable_length(deepest)
 }
 
+fn is_beside(lines: Bitmap, run: Run) -> Bool {
+  offsets = [-2, -1, 0, 1, 2]
+  offsets.any(across => offsets.any(down => lines.has_ink(run.left + across, run.y + down)))
+}
+
 // An arm's trail goes on into the stroke that it's joined to, and the depth that it gains there
 // mustn't make up for the arm. So a trail is judged at each step from its shallower end.
-fn is_notable(scan: Bitmap, trail: [Run]) -> Bool {
+fn is_notable(scan: Bitmap, lines: Bitmap, trail: [Run]) -> Bool {
   bounds = marks.bounds_of(trail)
   diagonal_steps = min(bounds.width(), bounds.height())
   if diagonal_steps < notable_length(1) { return false }  // Most trails need no measuring.
@@ -53,6 +58,10 @@ fn is_notable(scan: Bitmap, trail: [Run]) -> Bool {
     runs.reverse()
     depths.reverse()
   }
+
+  // A ball end wears the other way, from its middle out through its neck, so it's no corner.
+  wore_outward = is_beside(lines, runs[0]) and not is_beside(lines, runs[runs.size - 1])
+  if wore_outward and diagonal_steps >= 8 { return true }
 
   for count in 1..=runs.size {
     if is_long_enough(runs[..count], depths[..count]) { return true }
@@ -68,7 +77,9 @@ pub fn find(scan: Bitmap, thinned: Thinned) -> List<Loss> {
   })
 
   marks.for_each(thinned.tips, trail => {
-    if is_notable(scan, trail) { losses.push(:worn_diagonal(marks.bounds_of(trail))) }
+    if is_notable(scan, thinned.lines, trail) {
+      losses.push(:worn_diagonal(marks.bounds_of(trail)))
+    }
   })
 
   losses

@@ -46,7 +46,7 @@ pub fn Workbench.thin(edit self, edit cluster: Cluster, edit findings: List<Find
   if has_erased or not trails.is_empty() { gather(cluster, edit @spare) }
   scatter(@lines, edit cluster)
   proof returns_the_lines(start.shape, @lines, spans, cluster.spans)
-  inspection.find_worn(@patch, @spare, trails, edit findings)
+  inspection.find_worn(@patch, @spare, @lines, trails, edit findings)
   if has_erased {
     inspection.find_erased(edit @patch, @spare, edit @lines, edit findings)
   }
