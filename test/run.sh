@@ -33,6 +33,8 @@ expect_exit 2 "$PROGRAM" thin bar.pbm link.pbm
 expect_text err 'would overwrite the original'
 expect_exit 2 "$PROGRAM" thin - bar.pbm < bar.pbm
 expect_text err 'would overwrite the original'
+expect_exit 2 sh -c '"$PROGRAM" thin bar.pbm - >> bar.pbm'
+expect_text err 'would overwrite the original'
 
 # A raw scan's lines replace a file and keep its mode, and a link to the file stays a link.
 printf 'P4\n8 3\n\377\377\377' > raw.pbm
