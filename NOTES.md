@@ -37,6 +37,7 @@
   That goes by its size and its time, so a change that keeps both can be missed.
 - If a write or a sync fails while a scan streams through, it's tried once more with both images in
   memory. Only a second failure is reported.
-- Naming the scan as the output is refused with exit code 2, even through a link or `< scan`. So is
-  giving the trial one file for both images. Any other output file is replaced, whole or not at all.
+- Naming the scan as the output is refused with exit code 2, even through a link, `< scan` or
+  `>> scan`. So is giving the trial one file for both images, once the sheet has been saved there. Any
+  other output file is replaced, whole or not at all.
 - The trial draws the same sheet every time, and reports on standard error.

@@ -34,9 +34,16 @@ Command is cli.Cli
 type WouldOverwrite {}
 type WriteFailed { cause: io.Error }
 
+// What a path leads to, or with no path, the file that a standard stream is redirected to. A
+// terminal or a socket doesn't count, since it can be both streams without any harm.
+fn stat_of(path: Path?, stream: Path) -> io.Stat? {
+  stat = try io.stat(path else stream)
+  if path is not none or stat.kind == :file { stat } else { none }
+}
+
 fn refuse_to_overwrite(scan: io.Stat?, lines_path: Path?) {
-  (some(original), some(path)) = (scan, lines_path) else return
-  if io.stat(path) is some(target) and target.is_same_file(original) { fail WouldOverwrite {} }
+  (some(original), some(target)) = (scan, stat_of(lines_path, "/dev/stdout")) else return
+  if target.is_same_file(original) { fail WouldOverwrite {} }
 }
 
 // A raw file is read as it's needed. Any other scan is read whole.
@@ -92,11 +99,11 @@ fn sound_raw_header(file: io.File) -> pbm.Header? {
 
 // With no path, this reads standard input, which may also be redirected from the output's file.
 fn open_scan(scan_path: Path?, lines_path: Path?) -> Scan {
-  claim if succeeds and scan_path is not none { refuse_to_overwrite(_, lines_path) returned _ }
+  claim if succeeds { refuse_to_overwrite(_, lines_path) returned _ }
 
+  stat = stat_of(scan_path, "/dev/stdin")
+  refuse_to_overwrite(stat, lines_path)
   if scan_path is some(path) {
-    stat = io.stat(path)
-    refuse_to_overwrite(stat, lines_path)
     if stat?.kind == :file {
       file = io.open(path)
       as_opened = file.stat()
@@ -111,7 +118,7 @@ fn open_scan(scan_path: Path?, lines_path: Path?) -> Scan {
   }
 
   redirected = io.open_stdin() else return :in_memory(pbm.decode(io.read_stdin()))
-  refuse_to_overwrite(redirected.stat(), lines_path)
+  refuse_to_overwrite(redirected.stat(), lines_path)  // A system may have no /dev/stdin.
   :in_memory(pbm.decode(redirected.read_all()))
 }
 
@@ -213,7 +220,7 @@ fn run_trial(sheet_path: Path?, lines_path: Path?) {
   sheet = lettering.sheet()
   if sheet_path is some(path) {
     write_image(path, sheet)
-    refuse_to_overwrite(io.stat(path), lines_path)
+    if lines_path is not none { refuse_to_overwrite(io.stat(path), lines_path) }
   }
 
   start = Clock.monotonic()
