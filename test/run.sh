@@ -50,6 +50,13 @@ done
 expect_exit 3 "$PROGRAM" thin raw.pbm folder/
 test ! -e folder
 
+# If a dot's warning can't be written, the earlier lines stay.
+printf 'P4\n8 2\n\300\300' > dot.pbm
+for version in '' --plain; do
+  expect_exit 3 sh -c '"$PROGRAM" thin $1 dot.pbm lines.pbm 2> /dev/full' sh "$version"
+  cmp expected.pbm lines.pbm
+done
+
 expect_exit 2 "$PROGRAM" thin missing.pbm lines.pbm
 expect_text err 'no such file or folder'
 
