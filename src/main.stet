@@ -2,6 +2,7 @@
 import cli
 import io
 import system { Disk }
+import unix { Stderr }
 import ./bitmap { Bitmap }
 import ./draft
 import ./lettering
@@ -146,6 +147,11 @@ fn write_image(path: Path?, image: Bitmap) {
 }
 
 fn warn_of(losses: [Loss]) {
+  // No warning is dropped, unless its reader has had enough, as `head` does.
+  claim if succeeds {
+    every Stderr.write(_) returned outcome { outcome is :done | :failed(:closed) }
+  }
+
   for some_losses in losses.chunks(256) {
     io.print_error(some_losses.map(loss => "centerline: warning: {loss.message()}").join("\n"))
   }
