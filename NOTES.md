@@ -37,6 +37,8 @@
   That goes by its size and its time, so a change that keeps both can be missed.
 - If a write or a sync fails while a scan streams through, it's tried once more with both images in
   memory. Only a second failure is reported.
+- If a warning can't be written, as to a log on a full disk, the lines aren't written either. They still
+  are if a pipe's reader has just stopped, as `head` does.
 - Naming the scan as the output is refused with exit code 2, even through a link, `< scan` or
   `>> scan`. So is giving the trial one file for both images, once the sheet has been saved there. Any
   other output file is replaced, whole or not at all.

@@ -44,7 +44,7 @@ pixels from 0 at the top left:
     centerline: warning: the line of a diagonal stroke wore away, at x 0 to 3, y 0 to 3
 
 The exit code is 0 even with warnings, 1 for a damaged image, 2 for a wrong command line or a scan
-that can't be read, and 3 if an image can't be written.
+that can't be read, and 3 if an image or a warning can't be written.
 
 ## What's proved and what's tested
 The proofs call a pixel part of the *center lines* if no pass of Zhang-Suen's rule ever removes it

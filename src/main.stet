@@ -34,6 +34,7 @@ Command is cli.Cli
 
 type WouldOverwrite {}
 type WriteFailed { cause: io.Error }
+type WarningsLost {}
 
 // What a path leads to, or with no path, the file that a standard stream is redirected to. A
 // terminal or a socket doesn't count, since it can be both streams without any harm.
@@ -153,7 +154,8 @@ fn warn_of(losses: [Loss]) {
   }
 
   for some_losses in losses.chunks(256) {
-    io.print_error(some_losses.map(loss => "centerline: warning: {loss.message()}").join("\n"))
+    text = some_losses.map(loss => "centerline: warning: {loss.message()}\n").join("")
+    if Stderr.write(text) is :failed(reason) and reason != :closed { fail WarningsLost {} }
   }
 }
 
@@ -193,7 +195,11 @@ fn try_streaming(scan: RawFile, path: Path) -> Bool {
     return false
   }
 
-  warn_of(losses)
+  warn_of(losses) catch lost {
+    lines.abandon()
+    fail lost
+  }
+
   lines.commit() catch cause { fail WriteFailed { cause } }
   true
 }
@@ -255,6 +261,7 @@ fn main() -> u8 {
       WouldOverwrite(_) => io.report(2, "centerline: the lines would overwrite the original")
       io.Error(cause) => io.report(2, "centerline: {cause}")
       WriteFailed(write) => io.report(3, "centerline: couldn't write the image: {write.cause}")
+      WarningsLost(_) => io.report(3, "centerline: couldn't write the warnings")
     }
   }
 

@@ -55,7 +55,13 @@ printf 'P4\n8 2\n\300\300' > dot.pbm
 for version in '' --plain; do
   expect_exit 3 sh -c '"$PROGRAM" thin $1 dot.pbm lines.pbm 2> /dev/full' sh "$version"
   cmp expected.pbm lines.pbm
+  if ls -A | grep '^\.'; then exit 1; fi  # No draft is left.
 done
+
+# A reader that stops early doesn't stop the lines. These dots have more warnings than a pipe holds.
+{ printf 'P4\n8 30000\n'; yes 00 | tr '\n' '\000' | head -c 30000; } > dots.pbm
+"$PROGRAM" thin dots.pbm blank.pbm 2>&1 | head -n 1 | grep -q 'erased completely'
+{ printf 'P4\n8 30000\n'; head -c 30000 /dev/zero; } | cmp - blank.pbm
 
 expect_exit 2 "$PROGRAM" thin missing.pbm lines.pbm
 expect_text err 'no such file or folder'
