@@ -1,4 +1,5 @@
 // These tests run the real main on a simulated machine.
+import file_details
 import server/scenarios {
   CommandResult, check_all_or_nothing, main_host, power_loss, read_file, read_file_bytes,
   run_command, write_file,
@@ -237,6 +238,27 @@ test "a raw scan that's rewritten while several cores read it is refused" with s
       1m,
       () => run_command("thin scan.pbm lines.pbm"),
       _ => write_file("scan.pbm", rescanned),
+    )
+
+    expect run == refusal(2, "\"scan.pbm\": it's busy")
+    expect_to_keep("earlier")
+  })
+}
+
+// Rewrites the scan in place, and puts its time back, as `cp -p` can.
+fn rewrite_keeping_time(contents: [u8]) {
+  before = io.stat("scan.pbm") else panic("the scan is there")
+  write_file("scan.pbm", contents)
+  file_details.set_times("scan.pbm", before.modified, before.modified)
+}
+
+test "a raw scan that's rewritten with the same size and time is refused" with scenarios {
+  with_large_scan(() => {
+    (run, _) = sim.pause_at_file_operation(
+      50,
+      1m,
+      () => run_command("thin scan.pbm lines.pbm"),
+      _ => rewrite_keeping_time(large_lines),
     )
 
     expect run == refusal(2, "\"scan.pbm\": it's busy")
