@@ -5,7 +5,7 @@ import server/scenarios {
   run_command, write_file,
 }
 import sim
-import ./pictures { blots }
+import ./pictures { blots, painted_where }
 
 const bar = "P1 8 3 11111111 11111111 11111111"
 const bar_lines = "P4\n8 3\n\0\u{7c}\0"
@@ -263,5 +263,30 @@ test "a raw scan that's rewritten with the same size and time is refused" with s
 
     expect run == refusal(2, "\"scan.pbm\": it's busy")
     expect_to_keep("earlier")
+  })
+}
+
+// Three bands, with a speck in the first and in the last. It's its own center lines.
+fn specks(column: Size) -> List<u8> {
+  pbm.encode(painted_where(8, 70, (x, y) => x == column and y is 0 | 69))
+}
+
+test "whenever a scan is rewritten, the lines are of one scan or aren't written" with scenarios {
+  with_tool(() => {
+    write_file("scan.pbm", specks(0))
+    (version, operation) = (each("", "--plain"), each(1..=30))
+    (run, rewrite) = sim.pause_at_file_operation(
+      operation,
+      1m,
+      () => run_command("thin scan.pbm lines.pbm {version}"),
+      _ => rewrite_keeping_time(specks(7)),
+    )
+
+    if operation == 30 { expect rewrite is none }  // So no operation was left out.
+    if read_file_bytes("lines.pbm") is some(lines) {
+      expect run == CommandResult {} and (lines == specks(0) or lines == specks(7))
+    } else {
+      expect rewrite is not none and run == refusal(2, "\"scan.pbm\": it's busy")
+    }
   })
 }
