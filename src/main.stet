@@ -1,7 +1,8 @@
 // The command line. Only this module and draft.stet read or write anything.
 import cli
+import file_details
 import io
-import system { Disk }
+import system { Disk, FileTime }
 import unix { Stderr }
 import ./bitmap { Bitmap }
 import ./draft
@@ -50,11 +51,26 @@ fn refuse_to_overwrite(scan: io.Stat?, lines_path: Path?) {
 
 // A raw file is read as it's needed. Any other scan is read whole.
 type Scan = on_disk(RawFile) | in_memory(Bitmap)
-type RawFile { file: io.File, header: pbm.Header, as_opened: io.Stat }
+type RawFile { file: io.File, header: pbm.Header, as_opened: Version }
+
+// A writer can put `modified` back, as `cp -p` does, but only the system sets `changed`.
+data Version { size: Int, modified: FileTime, changed: FileTime }
+
+fn Version.of(file: io.File) -> Version {
+  details = file_details.metadata_of(file)
+  Version { size: details.size, modified: details.modified, changed: details.changed }
+}
 
 // What's read from a file as it's being rewritten may be parts of two scans.
-fn RawFile.refuse_if_changed(self) {
-  if @file.stat() != @as_opened { fail @file.error(:busy) }
+fn refuse_if_changed(file: io.File, as_opened: Version) {
+  if Version.of(file) != as_opened { fail file.error(:busy) }
+}
+
+fn read_whole(file: io.File) -> Bitmap {
+  as_opened = Version.of(file)
+  bytes = file.read_all()
+  refuse_if_changed(file, as_opened)
+  pbm.decode(bytes)
 }
 
 // A file with a longer header than this, or more after its pixels, is read whole.
@@ -108,12 +124,12 @@ fn open_scan(scan_path: Path?, lines_path: Path?) -> Scan {
   if scan_path is some(path) {
     if stat?.kind == :file {
       file = io.open(path)
-      as_opened = file.stat()
+      as_opened = Version.of(file)
       if sound_raw_header(file) is some(header) {
         return :on_disk(RawFile { file, header, as_opened })
       }
 
-      return :in_memory(pbm.decode(file.read_all()))  // If it changes meanwhile, it's read again.
+      return :in_memory(read_whole(file))
     }
 
     return :in_memory(pbm.decode(io.reader(path).read_all()))
@@ -121,7 +137,7 @@ fn open_scan(scan_path: Path?, lines_path: Path?) -> Scan {
 
   redirected = io.open_stdin() else return :in_memory(pbm.decode(io.read_stdin()))
   refuse_to_overwrite(redirected.stat(), lines_path)  // A system may have no /dev/stdin.
-  :in_memory(pbm.decode(redirected.read_all()))
+  :in_memory(read_whole(redirected))
 }
 
 fn Scan.into_image(take self) -> Bitmap {
@@ -130,7 +146,7 @@ fn Scan.into_image(take self) -> Bitmap {
       header = raw.header
       end = header.size + header.height * bitmap.row_bytes(header.width)
       rows = read_part(raw.file, header.size, end)
-      raw.refuse_if_changed()
+      refuse_if_changed(raw.file, raw.as_opened)
       Bitmap.of_rows(header.width, header.height, rows)
     }
     :in_memory(image) => image
@@ -172,7 +188,7 @@ fn try_streaming(scan: RawFile, path: Path) -> Bool {
     any thinning.stream returned losses { warn_of(losses) returned _ }
   }
 
-  claim before draft.Draft.commit(_) { RawFile.refuse_if_changed returned _ }
+  claim before draft.Draft.commit(_) { refuse_if_changed(_, scan.as_opened) returned _ }
   claim if succeeds and result { draft.Draft.commit returned _ }
 
   lines = draft.begin(path) else return false
@@ -188,7 +204,7 @@ fn try_streaming(scan: RawFile, path: Path) -> Bool {
       sync: () => lines.sync_so_far(),
     )
 
-    scan.refuse_if_changed()
+    refuse_if_changed(scan.file, scan.as_opened)
     found
   } catch _ {
     lines.abandon()

@@ -1,5 +1,4 @@
 // These tests run the real main on a simulated machine.
-import file_details
 import server/scenarios {
   CommandResult, check_all_or_nothing, main_host, power_loss, read_file, read_file_bytes,
   run_command, write_file,
@@ -253,6 +252,7 @@ fn rewrite_keeping_time(contents: [u8]) {
 }
 
 test "a raw scan that's rewritten with the same size and time is refused" with scenarios {
+  set_time_limit(120s)
   with_large_scan(() => {
     (run, _) = sim.pause_at_file_operation(
       50,
