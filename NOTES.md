@@ -7,6 +7,8 @@
 - Where does a tapered end become a corner? A point whose edges meet at more than about 50 degrees
   counts as a corner, so its line can stop well short of the tip with no warning: by 36 pixels, in a
   flick 40 long that swells from 2 to 38 thick. Warning of all points would warn of square ends too.
+- Should a small ball end get a warning sooner? It takes 8 diagonal steps, so a ball about 20 pixels
+  across can lose nearly all of its line with none. A lower limit would give more needless warnings.
 
 ## Rules that must always hold
 1. Thinning never puts ink where my scan had none.
@@ -42,5 +44,6 @@
   are if a pipe's reader has just stopped, as `head` does.
 - Naming the scan as the output is refused with exit code 2, even through a link, `< scan` or
   `>> scan`. So is giving the trial one file for both images, once the sheet has been saved there. Any
-  other output file is replaced, whole or not at all.
+  other output file is replaced, whole or not at all. That includes a scan that comes through a pipe,
+  as in `cat scan | centerline thin - scan`, since a pipe doesn't say where it's from.
 - The trial draws the same sheet every time, and reports on standard error.

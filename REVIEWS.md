@@ -13,6 +13,8 @@
   and a scan that's rewritten during a run.
 
 ### Bugs, worst first
+All five have since been fixed.
+
 1. **A stroke's ball end is lost with no warning.** On a sheet 120 square, let u = 60 - x and
    v = y - 60. Ink a ball where u(u + 1) + v² < 400, a neck where -2 ≤ u - v < 2 and 0 ≤ v ≤ 22, and a
    hairline where 21 ≤ v ≤ 23 and 22 ≤ u < 55. The ball and its neck get no line, which is 21 diagonal
@@ -28,3 +30,15 @@
 5. **Two scans can be engraved as one,** as NOTES.md admitted. A scan was rewritten during a run, with
    the same size and its time put back. The lines had the top of one and the bottom of the other, and the
    exit code was 0. By rule 5 it should be refused.
+
+### For the owner to decide
+- **Smaller losses get no warning.** Of 45,000 shapes, 81 still had ink 13 or more pixels beyond what
+  their lines account for, with no warning, down from 335. They're corners, blunt points, and ball ends
+  that lose fewer than 8 diagonal steps. NOTES.md asks about both kinds.
+- **`cat scan | centerline thin - scan` replaces the scan.** The alternative is to refuse any output
+  that already exists when the scan is piped in.
+- **`trial --sheet x --lines x` is refused only after x has been replaced** by the sheet.
+- **Ctrl-C can leave a hidden draft** beside the output. The next run with that output removes it.
+- **A raw header that ends in CR LF** has its LF read as pixels, as the format says. The file is then a
+  byte too long and is refused, unless its last byte looks like whitespace, when it's engraved 8 pixels
+  out of place. Refusing every such header would refuse a few valid files too.
