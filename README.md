@@ -55,24 +55,24 @@ and in good time, is only tested.
 ### Proved
 - The center lines have no ink where the scan had none, and thinning them again changes nothing.
 - The plain version gives exactly the center lines.
-- So does the fast one, `thinning.stream`, on one core. It writes the header and then every byte of
-  the rows, each at its own offset, and nothing else. That covers cutting the scan into tiles, fetching
-  each pixel's neighbors, the margins, leaving a tile asleep, stopping, and pasting the tiles together.
-  So a blank result wouldn't pass, the two versions agree, and the file has no new ink.
+- So does the fast one, on one core. It writes the header and every byte of the center lines, each in
+  its place, and nothing else (`thinning.stream`). So the two versions agree.
 - The same holds for several workers that take turns at the jobs, in any order (src/turns.stet).
 - A raw file is refused unless it has all the pixels that its header calls for, and only whitespace
   after them.
-- A streamed result only replaces the output once it's complete, the scan has been checked for a
-  change, and its warnings have been printed.
-- `thin` writes nothing until a scan that you name has been compared with the output's path.
+- A streamed result only replaces the output once it's complete.
+- A warning that fails to print is never ignored, unless it went to a pipe whose reader had stopped.
 
 ### Where those proofs stop
-- **Several cores.** Real cores run the same agenda and workers through a lock, which a proof can't see
-  through. That this comes to taking turns (`thinning.work`) is only tested, in simulated orders and on
-  real cores.
-- **The files.** Parsing and wording a header, plain PBM, and passing the reads and writes on to the
-  files are only tested. The proof supposes that the scan doesn't change while it's read. A change to
-  its size or its time is checked for on every call.
+- **Several cores,** which a scan of about 1,300 pixels square or more gets by default. They share their
+  work through a lock, which a proof can't see through. That this comes to taking turns is only tested,
+  in simulated orders and on real cores.
+- **The files.** Parsing and wording a header, plain PBM, accepting a sound file, and passing the reads
+  and writes on to the files are only tested.
+- **The safety checks.** It's proved that `thin` checks that the output isn't the scan before it writes
+  anything. So is that it checks for a changed scan, and passes on its warnings, before a streamed result
+  replaces the output. That those checks catch what they should is only tested, and the other proofs
+  suppose that the scan doesn't change.
 - **An image in memory,** as in the trial or a pipe, goes through the same `stream`, but collecting its
   rows is only tested. That the result has the scan's size and no new ink is checked on every call.
 - **Clusters.** That each has all the ink that touches it, with its tiles linked to their neighbors, is
@@ -80,17 +80,17 @@ and in good time, is only tested.
   leave the output as it was.
 
 ### The warnings
-They're only tested, against a plain search of the whole image.
+Finding and wording them is only tested, against a plain search of the whole image.
 - A cluster is only searched for erased marks if its Euler number, its marks less its holes, has
   changed. So the warnings rest on that number. It's proved that a sheet's number falls whenever a mark
   is erased, whatever else thinning does, and that the bit logic gives each pixel its share of it.
   Adding those up over a cluster's tiles is only tested, as with a dot at every position in a tile.
-- Those for diagonals are an estimate. In tests on straight, curved and tapered strokes, each line that
-  came out 12 or more pixels short got one. That leaves out points blunter than 50 degrees (NOTES.md).
-  Each threshold is tested from both sides.
+- Those for diagonals are an estimate. In tests on straight, curved and tapered strokes, arms and ball
+  ends, each line that came out 12 or more pixels short got one. Points blunter than 50 degrees and small
+  ball ends can lose more with no warning (NOTES.md). Each threshold is tested from both sides.
 
 ### Also only tested
-- Refusing other damage, and telling that two names are the same file.
+- Refusing other damage.
 - Replacing the output whole or not at all. That includes a scan that's cut short or rewritten, and
   syncs that fail, while several cores are at work.
 - The machine code. test/vectors.sh runs an AVX-512 build and an AVX2 build against the plain version,
