@@ -32,8 +32,8 @@ All five have since been fixed.
    exit code was 0. By rule 5 it should be refused.
 
 ### For the owner to decide
-- **Smaller losses get no warning.** Of 45,000 shapes, 81 still had ink 13 or more pixels beyond what
-  their lines account for, with no warning, down from 335. They're corners, blunt points, and ball ends
+- **Smaller losses get no warning.** Of 45,000 shapes, 82 still had ink 13 or more pixels beyond what
+  their lines account for, with no warning, down from 336. They're corners, blunt points, and ball ends
   that lose fewer than 8 diagonal steps. NOTES.md asks about both kinds.
 - **`cat scan | centerline thin - scan` replaces the scan.** The alternative is to refuse any output
   that already exists when the scan is piped in.
