@@ -1,14 +1,7 @@
 # Notes
 
 ## Open questions
-- Zhang-Suen thinning erases some dots and diagonal strokes. SPEC.md asks for that method and for a
-  warning, so the program says what was lost and doesn't put it back. Would the engraver rather have
-  it put back? The result would then no longer be Zhang-Suen's.
-- Where does a tapered end become a corner? A point whose edges meet at more than about 50 degrees
-  counts as a corner, so its line can stop well short of the tip with no warning: by 36 pixels, in a
-  flick 40 long that swells from 2 to 38 thick. Warning of all points would warn of square ends too.
-- Should a small ball end get a warning sooner? It takes 8 diagonal steps, so a ball about 20 pixels
-  across can lose nearly all of its line with none. A lower limit would give more needless warnings.
+None.
 
 ## Rules that must always hold
 1. Thinning never puts ink where my scan had none.
@@ -16,7 +9,12 @@
 3. The result is, pixel for pixel, what a plain version gives that tests each pixel separately.
 4. No dot, and no noticeable length of a diagonal stroke, is lost without my being told where it was.
 5. My scan is never overwritten, and a damaged file is refused instead of being engraved in part.
-6. A sheet about four thousand pixels square is thinned in seconds.
+6. A sheet about four thousand pixels square is thinned in seconds. It's traced in seconds too, even
+   with 100,000 specks of dust.
+7. The tool never cuts where my scan had no ink, at any tolerance.
+8. Nothing is left out of a drawing: every patch of ink gets a cut, and every pixel of the center lines
+   is within the tolerance of a cut.
+9. At tolerance 0, every link is cut exactly once.
 
 ## Other rules that a user would notice
 - Every patch of ink that vanishes gets a warning of its own, even a speck of dust. A dot that shrinks
@@ -46,4 +44,10 @@
   `>> scan`. So is giving the trial one file for both images, once the sheet has been saved there. Any
   other output file is replaced, whole or not at all. That includes a scan that comes through a pipe,
   as in `cat scan | centerline thin - scan`, since a pipe doesn't say where it's from.
+- Ctrl-C can leave a hidden draft beside the output. The next run with that output removes it.
+- A raw header that ends in CR LF has its LF read as pixels, as the format says. The file is then a byte
+  too long and is refused, unless its last byte looks like whitespace, when it comes out 8 pixels out of
+  place.
+- `trace` can't tell dust from lettering, so every speck is cut.
+- Above tolerance 0, both sides of a narrow loop can straighten to the same piece, which is then cut twice.
 - The trial draws the same sheet every time, and reports on standard error.

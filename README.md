@@ -43,6 +43,12 @@ pixels from 0 at the top left:
     centerline: warning: a dot or stroke was erased completely, at x 1 to 2, y 0 to 1
     centerline: warning: the line of a diagonal stroke wore away, at x 0 to 3, y 0 to 3
 
+`thin` puts nothing back. Two kinds of loss are below the limits for a warning:
+- **Blunt points.** A point whose edges meet at more than about 50 degrees counts as a corner, so its
+  line can stop well short of the tip: by 36 pixels, in a flick 40 long that swells from 2 to 38 thick.
+- **Small ball ends.** A warning takes 8 diagonal steps, so a ball about 20 pixels across can lose nearly
+  all of its line.
+
 The exit code is 0 even with warnings, 1 for a damaged image, 2 for a wrong command line or a scan
 that can't be read, and 3 if an image or a warning can't be written.
 
@@ -87,7 +93,7 @@ Finding and wording them is only tested, against a plain search of the whole ima
   Adding those up over a cluster's tiles is only tested, as with a dot at every position in a tile.
 - Those for diagonals are an estimate. In tests on straight, curved and tapered strokes, arms and ball
   ends, each line that came out 12 or more pixels short got one. Points blunter than 50 degrees and small
-  ball ends can lose more with no warning (NOTES.md). Each threshold is tested from both sides.
+  ball ends can lose more with no warning, as above. Each threshold is tested from both sides.
 
 ### Also only tested
 - Refusing other damage.

@@ -32,9 +32,11 @@ All five have since been fixed.
    exit code was 0. By rule 5 it should be refused.
 
 ### For the owner to decide
+The owner has since accepted all of these as they stand.
+
 - **Smaller losses get no warning.** Of 45,000 shapes, 82 still had ink 13 or more pixels beyond what
   their lines account for, with no warning, down from 336. They're corners, blunt points, and ball ends
-  that lose fewer than 8 diagonal steps. NOTES.md asks about both kinds.
+  that lose fewer than 8 diagonal steps. README.md gives the limits for both kinds.
 - **`cat scan | centerline thin - scan` replaces the scan.** The alternative is to refuse any output
   that already exists when the scan is piped in.
 - **`trial --sheet x --lines x` is refused only after x has been replaced** by the sheet.
