@@ -1,6 +1,7 @@
 // Helpers that make images for the other tests.
 import random
 import ./bitmap { Bitmap }
+import ./pixel { Pixel }
 
 // Makes an image from rows of text, in which # is ink.
 pub fn picture(rows: [Str]) -> Bitmap {
@@ -61,4 +62,12 @@ pub fn scattered(seed: Int) -> Bitmap {
   (left, right, dust) =
     (blots(100, 200, 25, seed), blots(100, 200, 75, seed + 1), noise(100, 200, 0.001, seed))
   painted_where(100, 200, (x, y) => left.has_ink(x, y) or right.has_ink(x, y) or dust.has_ink(x, y))
+}
+
+// Reads pixels such as "2,2 8,2".
+pub fn pixels(text: Str) -> List<Pixel> {
+  text.words().map(word => {
+    [some(x), some(y)] = word.split(',').map(part => part.to_int()) else panic("a pixel is x,y")
+    Pixel { x, y }
+  })
 }
