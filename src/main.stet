@@ -9,9 +9,12 @@ import ./draft
 import ./lettering
 import ./losses { Loss }
 import ./pbm
+import ./piece { Tolerance }
 import ./plain
 import ./plain_losses
+import ./svg { Dpi }
 import ./thinning { Outcome }
+import ./tracing
 import ./transfers
 
 // The claims about what `thinning.stream` writes only see `send`, so no write may go round that.
@@ -20,10 +23,16 @@ claim before io.File.write_at(_, _, _) inside transfers.send { true }
 // Thins thick lettering down to center lines for engraving. Images are PBM files.
 type Command =
   | thin(scan: cli.FileOrDash, lines: cli.FileOrDash, ThinOptions)  // thin SCAN, and write LINES
+  | trace(scan: cli.FileOrDash, drawing: cli.FileOrDash, TraceOptions)  // write cuts as SVG
   | trial(TrialOptions)  // draw a sheet of lettering, and time its thinning
 
 data ThinOptions {
   plain: Bool,  // test each pixel separately, which gives the same lines slowly
+}
+
+data TraceOptions {
+  dpi: Dpi,                  // the scan's pixels per inch
+  tolerance: Tolerance = 1,  // how many pixels a cut may stray from the center lines
 }
 
 data TrialOptions {
@@ -32,6 +41,7 @@ data TrialOptions {
 }
 
 Command is cli.Cli
+TraceOptions is cli.Cli { dpi as "--dpi N", tolerance as "--tolerance T" }
 
 type WouldOverwrite {}
 type WriteFailed { cause: io.Error }
@@ -163,6 +173,10 @@ fn write_image(path: Path?, image: Bitmap) {
   }
 }
 
+fn write_drawing(path: Path?, drawing: Str) {
+  io.save_or_print(path, add => add(drawing)) catch cause { fail WriteFailed { cause } }
+}
+
 fn warn_of(losses: [Loss]) {
   // No warning is dropped, unless its reader has had enough, as `head` does.
   claim if succeeds {
@@ -244,6 +258,14 @@ fn thin_file(scan_path: Path?, lines_path: Path?, options: ThinOptions) {
   write_image(lines_path, thinned.lines)
 }
 
+fn trace_file(scan_path: Path?, drawing_path: Path?, options: TraceOptions) {
+  scan = open_scan(scan_path, drawing_path).into_image()
+  thinned = thinning.thin(scan)
+  warn_of(thinned.losses)
+  cuts = tracing.cuts(scan, thinned.lines, options.tolerance)
+  write_drawing(drawing_path, svg.drawing(cuts, scan.width, scan.height, options.dpi))
+}
+
 fn run_trial(sheet_path: Path?, lines_path: Path?) {
   sheet = lettering.sheet()
   if sheet_path is some(path) {
@@ -265,6 +287,7 @@ fn run_trial(sheet_path: Path?, lines_path: Path?) {
 fn run(command: Command) {
   match command {
     :thin(scan, lines, options) => thin_file(scan.path(), lines.path(), options)
+    :trace(scan, drawing, options) => trace_file(scan.path(), drawing.path(), options)
     :trial(options) => run_trial(options.sheet?.path(), options.lines?.path())
   }
 }

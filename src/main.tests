@@ -290,3 +290,113 @@ test "whenever a scan is rewritten, the lines are of one scan or aren't written"
     }
   })
 }
+
+fn svg_text(width: Str, height: Str, pixels: Str, polylines: [Str]) -> Text {
+  "<svg xmlns=\"http://www.w3.org/2000/svg\" width=\"{width}mm\" height=\"{height}mm\" "
+    + "viewBox=\"-0.5 -0.5 {pixels}\" fill=\"none\" stroke=\"black\" stroke-linecap=\"round\">\n"
+    + polylines.map(points => "<polyline points=\"{points}\"/>\n").join("")
+    + "</svg>\n"
+}
+
+fn expect_traced(options: Str, scan: Str, drawing: Str, warnings: Str = "") {
+  with_tool(() => {
+    expect run_command("trace {options} - -", input: scan)
+      == CommandResult { stdout: drawing, stderr: warnings }
+
+    write_file("scan.pbm", each(copy scan.bytes, pbm.encode(pbm.decode(scan))))
+    expect run_command("trace {options} scan.pbm -")
+      == CommandResult { stdout: drawing, stderr: warnings }
+    expect run_command("trace {options} scan.pbm out.svg") == CommandResult { stderr: warnings }
+    expect read_file("out.svg") == drawing
+  })
+}
+
+test "traces a thick bar as one cut, at true size" with scenarios {
+  scan = "P1 12 5 000000000000 011111111110 011111111110 011111111110 000000000000"
+  expect_traced("--dpi 300", scan, svg_text("1.016", "0.423", "12 5", ["2,2 8,2"]))
+}
+
+test "traces a junction and a ring at tolerance 0" with scenarios {
+  scan = "P1 15 5 111111100001110 000100000010001 000100000010001 000100000010001 000100000001110"
+  cuts = ["0,0 3,0 6,0", "3,0 3,4", "11,0 13,0 14,1 14,3 13,4 11,4 10,3 10,1 11,0"]
+  expect_traced("--dpi 400 --tolerance 0", scan, svg_text("0.953", "0.318", "15 5", cuts))
+}
+
+test "traces an erased patch as a dot, and still warns of it" with scenarios {
+  expect_traced(
+    "--dpi 254",
+    "P1 10 6 0000000010 0110000000 0110000000 0000000000 0000000000 0100011110",
+    svg_text("1.000", "0.600", "10 6", ["1,1 1,1", "1,5 1,5", "5,5 8,5", "8,0 8,0"]),
+    "centerline: warning: a dot or stroke was erased completely, at x 1 to 2, y 1 to 2\n",
+  )
+}
+
+test "traces an arch, at tolerance 1 by default" with scenarios {
+  scan = """
+    P1 20 11
+    00000000000000000000
+    00000001111110000000
+    00000111111111100000
+    00001111111111110000
+    00011111000011111000
+    00111100000000111100
+    00111000000000011100
+    01111000000000011110
+    01110000000000001110
+    01110000000000001110
+    00000000000000000000
+    """
+  expect_traced("--dpi 600", scan, svg_text("0.847", "0.466", "20 11", ["2,8 3,5 7,2 14,3 16,7"]))
+}
+
+test "traces only over ink at the largest tolerance" with scenarios {
+  scan = "P1 14 5 11000000010000 00110000010000 00000000010000 11000000010000 00100000001111"
+  cuts = ["0,0 3,1", "2,4 1,3 0,3", "9,0 9,3 10,4 13,4"]
+  expect_traced("--dpi 100 --tolerance 100", scan, svg_text("3.556", "1.270", "14 5", cuts))
+}
+
+test "traces a loop and its tail without lifting the tool" with scenarios {
+  scan = "P1 5 8 01110 10001 10001 10001 01110 00100 00100 00100"
+  cuts = ["2,4 1,4 0,3 0,1 1,0 3,0 4,1 4,3 3,4 2,4 2,7"]
+  expect_traced("--dpi 300", scan, svg_text("0.423", "0.677", "5 8", cuts))
+}
+
+test "traces a blank scan, and a dot where the tool starts" with scenarios {
+  expect_traced("--dpi 1", "P1 1 1 0", svg_text("25.400", "25.400", "1 1", []))
+  expect_traced("--dpi 9600", "P1 1 1 1", svg_text("0.003", "0.003", "1 1", ["0,0 0,0"]))
+}
+
+test "trace refuses a wrong option, and names it" with scenarios {
+  with_tool(() => {
+    (options, name) = each(
+      ("", "--dpi"),
+      ("--dpi {each("0", "9601", "-300", "300.5", "x")}", "--dpi"),
+      ("--dpi 300 --tolerance {each("-1", "101", "0.5")}", "--tolerance"),
+      ("--dpi 300 --plain", "--plain"),
+    )
+
+    run = run_command("trace {options} bar.pbm -")
+    expect run.exit_code == 2 and run.stdout == "" and run.stderr.contains(name)
+  })
+}
+
+test "trace refuses what thin does, and leaves the files alone" with scenarios {
+  with_tool(() => {
+    write_file("out.svg", "earlier")
+    expect run_command("trace --dpi 300 bar.pbm {each("bar.pbm", "./bar.pbm")}")
+      == refusal(2, "the lines would overwrite the original")
+    expect run_command("trace --dpi 300 - out.svg", input: "P1 8 3 1111")
+      == refusal(1, "the file ends before the image does")
+    expect run_command("trace --dpi 300 x out.svg") == refusal(2, "\"x\": no such file or folder")
+    expect run_command("trace --dpi 300 bar.pbm x/out.svg")
+      == refusal(3, "couldn't write the image: \"x/out.svg\": no such file or folder")
+    expect read_file("bar.pbm") == bar and read_file("out.svg") == "earlier"
+  })
+}
+
+test "whatever fails in a trace, the drawing is the old one or the new one" with scenarios {
+  with_tool(() => {
+    write_file("out.svg", "earlier")
+    check_all_or_nothing("trace --dpi 300 bar.pbm out.svg")
+  })
+}

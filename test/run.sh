@@ -52,8 +52,8 @@ test ! -e folder
 
 # If a dot's warning can't be written, the earlier lines stay.
 printf 'P4\n8 2\n\300\300' > dot.pbm
-for version in '' --plain; do
-  expect_exit 3 sh -c '"$PROGRAM" thin $1 dot.pbm lines.pbm 2> /dev/full' sh "$version"
+for command in thin 'thin --plain' 'trace --dpi 300'; do
+  expect_exit 3 sh -c '"$PROGRAM" $1 dot.pbm lines.pbm 2> /dev/full' sh "$command"
   cmp expected.pbm lines.pbm
   if ls -A | grep '^\.'; then exit 1; fi  # No draft is left.
 done
