@@ -1,4 +1,6 @@
+import random
 import ./pictures { painted_where, pixels }
+import ./slow_tracing
 
 fn solid() -> Bitmap { painted_where(9, 9, (_, _) => true) }
 
@@ -27,4 +29,17 @@ test "a ring is split, however small it is" {
 test "a tie goes to the first pixel on the sheet, whichever way the path runs" {
   expect_points("0,0 1,1 2,2 3,2 4,1 5,0", solid(), 1, "0,0 2,2 5,0")
   expect_points("5,0 4,1 3,2 2,2 1,1 0,0", solid(), 1, "5,0 2,2 0,0")
+}
+
+test "a long, wavering line is straightened as the slow version does it" (seed: u32) {
+  var rng = random.new(seed), y = 3
+  path = List.filled_by(200, x => {
+    y = (y + rng.below(3) - 1).clamp(0, 6)
+    Pixel { x, y }
+  })
+
+  scan = painted_where(200, 7, (x, row) => path[x].y == row or rng.chance(0.98))
+  for tolerance in [0, 1, 3, 100] {
+    expect straighten(path, scan, tolerance) == slow_tracing.straightened(path, scan, tolerance)
+  }
 }
