@@ -39,15 +39,19 @@ pub fn cutting_order(all: [PixelPath], width: Size, height: Size) -> List<Approa
   for end in ends { starts.add(end.start) }
 
   var order = List<Approach>(), is_cut = List.filled(all.size, false), tool = Pixel { x: 0, y: 0 }
+
+  // The next path often starts right at the tool, so that's tried before any search.
+  var start = tool
   while order.size < all.size {
-    start = starts.nearest(tool) else panic("an uncut path's ends are still in the tree")
     if first_uncut(ends, start, is_cut) is some(next) {
       order.push(next)
       is_cut[next.path] = true
       path = all[next.path]
       tool = path[if next.is_reversed { 0 } else { path.size - 1 }]
+      start = tool
     } else {
       starts.remove(start)
+      start = starts.nearest(tool) else panic("an uncut path's ends are still in the tree")
     }
   }
 

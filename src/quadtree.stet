@@ -19,6 +19,7 @@ pub fn Quadtree.add(edit self, member: Pixel) {
   for level in 0..@levels.size { @levels[level].paint(member.x >> level, member.y >> level) }
 }
 
+// Removing a pixel that isn't a member changes nothing.
 pub fn Quadtree.remove(edit self, member: Pixel) {
   var x = member.x, y = member.y
   for edit level in @levels {
