@@ -259,6 +259,19 @@ fn thin_file(scan_path: Path?, lines_path: Path?, options: ThinOptions) {
 }
 
 fn trace_file(scan_path: Path?, drawing_path: Path?, options: TraceOptions) {
+  // Nothing is written until the scan has been checked, and then only to the path that it was
+  // compared with.
+  claim before write_drawing(path, _) {
+    open_scan(scan_path, drawing_path) returned _ and drawing_path == path
+  }
+
+  // The losses have been reported by then.
+  claim before write_drawing(_, _) {
+    any thinning.thin returned outcome { warn_of(outcome.losses) returned _ }
+  }
+
+  claim never uses files except [files.read, write_drawing]
+
   scan = open_scan(scan_path, drawing_path).into_image()
   thinned = thinning.thin(scan)
   warn_of(thinned.losses)

@@ -2,10 +2,41 @@
 import ./bitmap { Bitmap }
 import ./pixel { Pixel }
 
+part proofs/piece
+
 pub data Piece { from: Pixel, to: Pixel }
 
 // How far a cut may stray from the center lines, in pixels.
 pub type Tolerance = Int where 0 <= it <= 100
+
+// The point that's `taken` of `steps` equal steps along a piece.
+pub spec data Point { taken: Int, steps: Int }
+
+pub spec fn Point.is_between_ends(self) -> Bool { 0 <= @taken <= @steps and @steps > 0 }
+
+// How far the point is past a pixel's center along one axis, times its `steps`.
+pub spec fn Point.offset(self, from: Int, to: Int, center: Int) -> Int {
+  (from - center) * @steps + (to - from) * @taken
+}
+
+// Whether one of its points is inside a pixel's square, and not just on the outline.
+pub spec fn Piece.passes_through(self, x: Int, y: Int) -> Bool {
+  opaque
+
+  any point: Point {
+    point.is_between_ends()
+      and 2 * point.offset(@from.x, @to.x, x).abs() < point.steps
+      and 2 * point.offset(@from.y, @to.y, y).abs() < point.steps
+  }
+}
+
+pub spec fn Piece.cuts_only_ink(self, scan: Bitmap) -> Bool {
+  opaque
+
+  every x: Int, y: Int {
+    if @passes_through(x, y) { scan.is_inked(x, y) }
+  }
+}
 
 // A squared distance from a piece is a fraction with this denominator.
 fn Piece.scale(self) -> i128 { max(@from.squared_distance(@to), 1) }
@@ -27,12 +58,17 @@ pub fn Piece.is_near(self, at: Pixel, tolerance: Tolerance) -> Bool {
 
 // Whether every pixel that it passes through is ink. Touching only a corner doesn't count.
 pub fn Piece.is_on_ink(self, scan: Bitmap) -> Bool {
+  claim if result { @cuts_only_ink(scan) }
+
   (across, down) = (@to.x - @from.x, @to.y - @from.y)
   var x: Int = @from.x, y: Int = @from.y
 
   // This is positive if the piece gets to the next column before the next row, and 0 at a corner.
   var lead = across.abs() - down.abs()
   while scan.has_ink(x, y) {
+    invariant @is_walked_to(scan, x, y, lead)
+
+    proof walks_on(self, scan, x, y, lead)
     if x == @to.x and y == @to.y { return true }
     (changes_column, changes_row) = (lead >= 0, lead <= 0)
     if changes_column { (x, lead) = (x + across.sign(), lead - 2 * down.abs()) }

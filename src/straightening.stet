@@ -10,9 +10,14 @@ fn can_replace(piece: Piece, part: [Pixel], scan: Bitmap, tolerance: Tolerance) 
 
 // Returns the pieces from the path's start to its end. The path has to be on the scan's ink.
 pub fn straighten(path: [Pixel], scan: Bitmap, tolerance: Tolerance) -> List<Piece> {
-  require path.size > 0, scan.has_ink(path[0].x, path[0].y)
+  require path.size > 0
+  claim every cut in result { cut.cuts_only_ink(scan) }
 
-  if path is [dot] { return [Piece { from: dot, to: dot }] }
+  if path.size == 1 {
+    dot = Piece { from: path[0], to: path[0] }
+    if not dot.is_on_ink(scan) { panic("a path is on ink") }
+    return [dot]
+  }
 
   hulls = Hulls.of(path)
 

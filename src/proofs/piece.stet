@@ -1,0 +1,156 @@
+// The walk along a piece misses no pixel that the piece passes through.
+part of piece
+
+// How far a coordinate is from `from`, in the direction of `to`.
+spec fn progress(from: Int, to: Int, at: Int) -> Int {
+  if to >= from { at - from } else { from - at }
+}
+
+// Whether a piece from 0,0 to `across`,`down` can pass through a pixel.
+spec fn is_in_band(across: Int, down: Int, x: Int, y: Int) -> Bool {
+  0 <= x <= across
+    and 0 <= y <= down
+    and (across + down == 0 or -(across + down) < 2 * (y * across - x * down) < across + down)
+}
+
+proof fn scales(factor: Int, low: Int, high: Int) {
+  require factor >= 0
+  claim if low <= high { factor * low <= factor * high }
+}
+
+proof fn point_is_in_band(across: Int, down: Int, x: Int, y: Int, taken: Int, steps: Int) {
+  require across >= 0, down >= 0, 0 <= taken <= steps
+  require -steps < 2 * (across * taken - x * steps) < steps
+  require -steps < 2 * (down * taken - y * steps) < steps
+  claim is_in_band(across, down, x, y)
+
+  scales(across, taken, steps)
+  scales(down, taken, steps)
+  scales(steps, x, -1)
+  scales(steps, y, -1)
+  scales(steps, across + 1, x)
+  scales(steps, down + 1, y)
+  prove 0 <= x <= across and 0 <= y <= down
+  scales(down, 2 * (across * taken - x * steps), steps - 1)
+  scales(down, 1 - steps, 2 * (across * taken - x * steps))
+  scales(across, 2 * (down * taken - y * steps), steps - 1)
+  scales(across, 1 - steps, 2 * (down * taken - y * steps))
+  scales(steps, across + down, 2 * (y * across - x * down))
+  scales(steps, 2 * (y * across - x * down), -(across + down))
+}
+
+spec fn Piece.has_in_band(self, x: Int, y: Int) -> Bool {
+  opaque
+
+  is_in_band(
+    (@to.x - @from.x).abs(),
+    (@to.y - @from.y).abs(),
+    progress(@from.x, @to.x, x),
+    progress(@from.y, @to.y, y),
+  )
+}
+
+proof fn stays_in_band(piece: Piece, x: Int, y: Int) {
+  claim if piece.passes_through(x, y) { piece.has_in_band(x, y) }
+
+  (from, to) = (piece.from, piece.to)
+  prove every point: Point {
+    if point.is_between_ends()
+        and 2 * point.offset(from.x, to.x, x).abs() < point.steps
+        and 2 * point.offset(from.y, to.y, y).abs() < point.steps {
+      piece.has_in_band(x, y)
+    }
+  } by {
+    point_is_in_band(
+      (to.x - from.x).abs(),
+      (to.y - from.y).abs(),
+      progress(from.x, to.x, x),
+      progress(from.y, to.y, y),
+      point.taken,
+      point.steps,
+    )
+  }
+}
+
+spec fn lead_at(across: Int, down: Int, x: Int, y: Int) -> Int {
+  across - down + 2 * (y * across - x * down)
+}
+
+// A step from x,y brings no other pixel of the band behind the walk than the one that it leads to.
+proof fn step_skips_nothing(across: Int, down: Int, x: Int, y: Int, u: Int, v: Int) {
+  require is_in_band(across, down, x, y), is_in_band(across, down, u, v), u > x or v > y
+  claim u >= x + Int(lead_at(across, down, x, y) >= 0)
+  claim v >= y + Int(lead_at(across, down, x, y) <= 0)
+
+  scales(down, u, x)
+  scales(down, u, x - 1)
+  scales(down, x + 1, u)
+  scales(across, v, y)
+  scales(across, v, y - 1)
+  scales(across, y + 1, v)
+}
+
+spec fn Piece.is_beyond(self, u: Int, v: Int, x: Int, y: Int) -> Bool {
+  progress(@from.x, @to.x, u) > progress(@from.x, @to.x, x)
+    or progress(@from.y, @to.y, v) > progress(@from.y, @to.y, y)
+}
+
+spec fn Piece.lead(self, x: Int, y: Int) -> Int {
+  opaque
+
+  lead_at(
+    (@to.x - @from.x).abs(),
+    (@to.y - @from.y).abs(),
+    progress(@from.x, @to.x, x),
+    progress(@from.y, @to.y, y),
+  )
+}
+
+spec fn Piece.is_walked_to(self, scan: Bitmap, x: Int, y: Int, lead: Int) -> Bool {
+  opaque
+
+  @has_in_band(x, y) and lead == @lead(x, y) and every u: Int, v: Int {
+    if @has_in_band(u, v) {
+      scan.is_inked(u, v) or (u == x and v == y) or @is_beyond(u, v, x, y)
+    }
+  }
+}
+
+proof fn walks_on(piece: Piece, scan: Bitmap, x: Int, y: Int, lead: Int) {
+  require piece.is_walked_to(scan, x, y, lead), scan.is_inked(x, y)
+
+  spec (from, to) = (piece.from, piece.to)
+  spec (across, down) = ((to.x - from.x).abs(), (to.y - from.y).abs())
+  spec next_x = if lead >= 0 { x + (to.x - from.x).sign() } else { x }
+  spec next_y = if lead <= 0 { y + (to.y - from.y).sign() } else { y }
+  spec next_lead =
+    lead - (if lead >= 0 { 2 * down } else { 0 }) + (if lead <= 0 { 2 * across } else { 0 })
+  claim if x == to.x and y == to.y {
+    piece.cuts_only_ink(scan)
+  } else {
+    piece.is_walked_to(scan, next_x, next_y, next_lead)
+  }
+
+  (i, j) = (progress(from.x, to.x, x), progress(from.y, to.y, y))
+  if x == to.x and y == to.y {
+    prove every u: Int, v: Int {
+      if piece.passes_through(u, v) { scan.is_inked(u, v) }
+    } by {
+      stays_in_band(piece, u, v)
+    }
+  } else {
+    prove lead == lead_at(across, down, i, j) and is_in_band(across, down, i, j)
+    step_skips_nothing(across, down, i, j, across, down)
+    prove progress(from.x, to.x, next_x) == i + Int(lead >= 0)
+    prove progress(from.y, to.y, next_y) == j + Int(lead <= 0)
+    prove piece.has_in_band(next_x, next_y)
+    prove next_lead == piece.lead(next_x, next_y)
+    prove every u: Int, v: Int {
+      if piece.has_in_band(u, v) and piece.is_beyond(u, v, x, y) {
+        (u == next_x and v == next_y) or piece.is_beyond(u, v, next_x, next_y)
+      }
+    } by {
+      step_skips_nothing(across, down, i, j, progress(from.x, to.x, u), progress(from.y, to.y, v))
+    }
+  }
+}
