@@ -74,13 +74,26 @@ pub fn Bitmap.erase(edit self, x: Size, y: Size) {
   @rows[@byte_index(x, y)] &= ~pixel_bit(x)
 }
 
+proof fn skipped_bit_is_blank(byte: u8, from: Int, bit: Int) {
+  require 0 <= from <= bit < 8
+  claim if bit - from < (byte <<% from).leading_zeros() { ((byte >> (7 - bit)) & 1) == 0 } by bits
+}
+
 // Returns the first column in `from..to` that has ink in this row. It passes over a byte at a time.
 pub fn Bitmap.find_ink(self, from: Size, to: Size, y: Size) -> Size? {
   require to <= @width, y < @height
+  claim every u in from..(result else to) { not @is_inked(u, y) }
 
   var x = from
   while x < to {
+    invariant every u in from..x { not @is_inked(u, y) }
+
     ahead = @rows[@byte_index(x, y)] <<% (x % 8)
+    prove every u in x..min(x + ahead.leading_zeros(), x + 8 - x % 8) { not @is_inked(u, y) } by {
+      prove u / 8 == x / 8
+      skipped_bit_is_blank(@rows[@byte_index(x, y)], x % 8, u % 8)
+    }
+
     if ahead != 0 {
       found = x + ahead.leading_zeros()
       return if found < to { found } else { none }

@@ -24,6 +24,8 @@ fn sorted_ends(all: [PixelPath]) -> List<End> {
 }
 
 fn first_uncut(ends: [End], start: Pixel, is_cut: [Bool]) -> Approach? {
+  claim if result is some(next) { is_cut.get(next.path) == false }
+
   for end in ends[ends.partition_point(end => end.start < start)..] {
     if end.start != start { break }
     if not is_cut[end.approach.path] { return end.approach }
@@ -34,6 +36,12 @@ fn first_uncut(ends: [End], start: Pixel, is_cut: [Bool]) -> Approach? {
 
 // The tool starts at 0,0 on a sheet of this size, and always goes to the nearest uncut end.
 pub fn cutting_order(all: [PixelPath], width: Size, height: Size) -> List<Approach> {
+  // Each path is cut once.
+  claim result.size == all.size
+  claim every i in 0..all.size {
+    any approach in result { approach.path == i }
+  }
+
   ends = sorted_ends(all)
   var starts = Quadtree(width, height)
   for end in ends { starts.add(end.start) }
@@ -43,6 +51,13 @@ pub fn cutting_order(all: [PixelPath], width: Size, height: Size) -> List<Approa
   // The next path often starts right at the tool, so that's tried before any search.
   var start = tool
   while order.size < all.size {
+    invariant is_cut.size == all.size and order.size == is_cut.count(it => it)
+    invariant every i in 0..all.size {
+      if is_cut[i] {
+        any approach in order { approach.path == i }
+      }
+    }
+
     if first_uncut(ends, start, is_cut) is some(next) {
       order.push(next)
       is_cut[next.path] = true

@@ -38,6 +38,19 @@ pub spec fn Piece.cuts_only_ink(self, scan: Bitmap) -> Bool {
   }
 }
 
+pub spec fn Piece.is_within_at(self, point: Point, distance: Int, x: Int, y: Int) -> Bool {
+  (across, down) = (point.offset(@from.x, @to.x, x), point.offset(@from.y, @to.y, y))
+  point.is_between_ends()
+    and across * across + down * down <= distance * distance * point.steps * point.steps
+}
+
+// Whether one of its points is at most this far from a pixel's center.
+pub spec fn Piece.comes_within(self, distance: Int, x: Int, y: Int) -> Bool {
+  opaque
+
+  any point: Point { @is_within_at(point, distance, x, y) }
+}
+
 // A squared distance from a piece is a fraction with this denominator.
 fn Piece.scale(self) -> i128 { max(@from.squared_distance(@to), 1) }
 
@@ -53,6 +66,9 @@ pub fn Piece.scaled_distance(self, at: Pixel) -> i128 {
 }
 
 pub fn Piece.is_near(self, at: Pixel, tolerance: Tolerance) -> Bool {
+  claim if result { @comes_within(tolerance, at.x, at.y) }
+
+  proof has_nearest_point(self, at, tolerance)
   @scaled_distance(at) <= tolerance * tolerance * @scale()
 }
 

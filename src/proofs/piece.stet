@@ -1,4 +1,5 @@
-// The walk along a piece misses no pixel that the piece passes through.
+// The walk along a piece misses no pixel that the piece passes through, and a distance is always
+// that of a point on the piece.
 part of piece
 
 // How far a coordinate is from `from`, in the direction of `to`.
@@ -152,5 +153,47 @@ proof fn walks_on(piece: Piece, scan: Bitmap, x: Int, y: Int, lead: Int) {
     } by {
       step_skips_nothing(across, down, i, j, progress(from.x, to.x, u), progress(from.y, to.y, v))
     }
+  }
+}
+
+// The foot of the perpendicular from x,y is `along` of `scale` steps along the piece.
+proof fn foot_is_within(across: Int, down: Int, x: Int, y: Int, distance: Int) {
+  spec (scale, along, aside) =
+    (across * across + down * down, x * across + y * down, x * down - y * across)
+  spec (u, v) = (across * along - x * scale, down * along - y * scale)
+  claim if aside * aside <= distance * distance * scale {
+    u * u + v * v <= distance * distance * scale * scale
+  }
+
+  prove u * u + v * v == scale * aside * aside
+  scales(scale, aside * aside, distance * distance * scale)
+}
+
+proof fn has_nearest_point(piece: Piece, at: Pixel, distance: Int) {
+  spec (across, down) = (piece.to.x - piece.from.x, piece.to.y - piece.from.y)
+  spec (x, y) = (at.x - piece.from.x, at.y - piece.from.y)
+  spec (u, v) = (at.x - piece.to.x, at.y - piece.to.y)
+  spec (scale, along, aside) =
+    (max(across * across + down * down, 1), x * across + y * down, x * down - y * across)
+  spec (limit, is_near) = (distance * distance * scale, piece.comes_within(distance, at.x, at.y))
+  claim if (x * x + y * y) * scale <= limit { is_near } by {
+    scales(scale, distance * distance + 1, x * x + y * y)
+    prove piece.is_within_at(Point { taken: 0, steps: 1 }, distance, at.x, at.y)
+  }
+
+  claim if (u * u + v * v) * scale <= limit { is_near } by {
+    scales(scale, distance * distance + 1, u * u + v * v)
+    prove piece.is_within_at(Point { taken: 1, steps: 1 }, distance, at.x, at.y)
+  }
+
+  claim if 0 < along < scale and aside * aside <= limit { is_near } by {
+    prove scale == across * across + down * down
+    foot_is_within(across, down, x, y, distance)
+    prove piece.is_within_at(
+      Point { taken: along, steps: across * across + down * down },
+      distance,
+      at.x,
+      at.y,
+    )
   }
 }
