@@ -90,7 +90,6 @@ pub fn Bitmap.find_ink(self, from: Size, to: Size, y: Size) -> Size? {
 
     ahead = @rows[@byte_index(x, y)] <<% (x % 8)
     prove every u in x..min(x + ahead.leading_zeros(), x + 8 - x % 8) { not @is_inked(u, y) } by {
-      prove u / 8 == x / 8
       skipped_bit_is_blank(@rows[@byte_index(x, y)], x % 8, u % 8)
     }
 

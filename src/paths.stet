@@ -69,15 +69,7 @@ fn Search.add(edit self, take path: PixelPath) {
     if (old self).accounts_for(x, y) { @accounts_for(x, y) }
   }
 
-  for at in path {
-    invariant every x: Int, y: Int {
-      if (old self).unvisited.is_inked(x, y) {
-        @unvisited.is_inked(x, y) or any on in path { on.x == x and on.y == y }
-      }
-    }
-
-    @unvisited.erase(at.x, at.y)
-  }
+  for at in path { @unvisited.erase(at.x, at.y) }
 
   @found.push(path)
 }

@@ -82,6 +82,7 @@ pub fn Piece.is_on_ink(self, scan: Bitmap) -> Bool {
   // This is positive if the piece gets to the next column before the next row, and 0 at a corner.
   var lead = across.abs() - down.abs()
   while scan.has_ink(x, y) {
+    // Each pixel that the piece passes through before this one is ink.
     invariant @is_walked_to(scan, x, y, lead)
 
     proof walks_on(self, scan, x, y, lead)

@@ -14,30 +14,11 @@ spec fn is_in_band(across: Int, down: Int, x: Int, y: Int) -> Bool {
     and (across + down == 0 or -(across + down) < 2 * (y * across - x * down) < across + down)
 }
 
-proof fn scales(factor: Int, low: Int, high: Int) {
-  require factor >= 0
-  claim if low <= high { factor * low <= factor * high }
-}
-
 proof fn point_is_in_band(across: Int, down: Int, x: Int, y: Int, taken: Int, steps: Int) {
   require across >= 0, down >= 0, 0 <= taken <= steps
   require -steps < 2 * (across * taken - x * steps) < steps
   require -steps < 2 * (down * taken - y * steps) < steps
   claim is_in_band(across, down, x, y)
-
-  scales(across, taken, steps)
-  scales(down, taken, steps)
-  scales(steps, x, -1)
-  scales(steps, y, -1)
-  scales(steps, across + 1, x)
-  scales(steps, down + 1, y)
-  prove 0 <= x <= across and 0 <= y <= down
-  scales(down, 2 * (across * taken - x * steps), steps - 1)
-  scales(down, 1 - steps, 2 * (across * taken - x * steps))
-  scales(across, 2 * (down * taken - y * steps), steps - 1)
-  scales(across, 1 - steps, 2 * (down * taken - y * steps))
-  scales(steps, across + down, 2 * (y * across - x * down))
-  scales(steps, 2 * (y * across - x * down), -(across + down))
 }
 
 spec fn Piece.has_in_band(self, x: Int, y: Int) -> Bool {
@@ -82,13 +63,6 @@ proof fn step_skips_nothing(across: Int, down: Int, x: Int, y: Int, u: Int, v: I
   require is_in_band(across, down, x, y), is_in_band(across, down, u, v), u > x or v > y
   claim u >= x + Int(lead_at(across, down, x, y) >= 0)
   claim v >= y + Int(lead_at(across, down, x, y) <= 0)
-
-  scales(down, u, x)
-  scales(down, u, x - 1)
-  scales(down, x + 1, u)
-  scales(across, v, y)
-  scales(across, v, y - 1)
-  scales(across, y + 1, v)
 }
 
 spec fn Piece.is_beyond(self, u: Int, v: Int, x: Int, y: Int) -> Bool {
@@ -142,9 +116,6 @@ proof fn walks_on(piece: Piece, scan: Bitmap, x: Int, y: Int, lead: Int) {
   } else {
     prove lead == lead_at(across, down, i, j) and is_in_band(across, down, i, j)
     step_skips_nothing(across, down, i, j, across, down)
-    prove progress(from.x, to.x, next_x) == i + Int(lead >= 0)
-    prove progress(from.y, to.y, next_y) == j + Int(lead <= 0)
-    prove piece.has_in_band(next_x, next_y)
     prove next_lead == piece.lead(next_x, next_y)
     prove every u: Int, v: Int {
       if piece.has_in_band(u, v) and piece.is_beyond(u, v, x, y) {
@@ -164,9 +135,6 @@ proof fn foot_is_within(across: Int, down: Int, x: Int, y: Int, distance: Int) {
   claim if aside * aside <= distance * distance * scale {
     u * u + v * v <= distance * distance * scale * scale
   }
-
-  prove u * u + v * v == scale * aside * aside
-  scales(scale, aside * aside, distance * distance * scale)
 }
 
 proof fn has_nearest_point(piece: Piece, at: Pixel, distance: Int) {
@@ -177,12 +145,10 @@ proof fn has_nearest_point(piece: Piece, at: Pixel, distance: Int) {
     (max(across * across + down * down, 1), x * across + y * down, x * down - y * across)
   spec (limit, is_near) = (distance * distance * scale, piece.comes_within(distance, at.x, at.y))
   claim if (x * x + y * y) * scale <= limit { is_near } by {
-    scales(scale, distance * distance + 1, x * x + y * y)
     prove piece.is_within_at(Point { taken: 0, steps: 1 }, distance, at.x, at.y)
   }
 
   claim if (u * u + v * v) * scale <= limit { is_near } by {
-    scales(scale, distance * distance + 1, u * u + v * v)
     prove piece.is_within_at(Point { taken: 1, steps: 1 }, distance, at.x, at.y)
   }
 
