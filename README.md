@@ -1,16 +1,37 @@
 # centerline
 
 Thins a scan of thick lettering down to center lines that an engraver can follow. It uses Zhang-Suen
-thinning on rows packed into bits, and settles hundreds of pixels at a time with AVX-512 or AVX2.
+thinning on rows packed into bits, and settles hundreds of pixels at a time with AVX-512 or AVX2. It
+can also trace those lines as paths for an engraving machine.
 
     stet build -o tmp/centerline
     tmp/centerline trial --sheet tmp/sheet.pbm --lines tmp/lines.pbm
     tmp/centerline thin tmp/sheet.pbm tmp/lines.pbm
     tmp/centerline thin --plain - - < tmp/sheet.pbm | cmp - tmp/lines.pbm
+    tmp/centerline trace --dpi 300 tmp/sheet.pbm tmp/drawing.svg
 
 `trial` draws a sheet of brush lettering, 4,096 pixels square, and times its thinning. It saves only
 what you ask for. `thin SCAN LINES` thins your own scan, and either name may be `-` for standard input
 or output. `--plain` tests each pixel separately, and gives the same result.
+
+## Tracing
+`trace --dpi N [--tolerance T] SCAN DRAWING` thins a scan, and writes an SVG drawing at true size. N is
+the scan's pixels per inch, from 1 to 9600. T is in whole pixels, from 0 to 100, and defaults to 1.
+Reading, `-`, warnings, refusals, exit codes and replacing the output are as for `thin`. In these rules,
+a tie goes to the *first* pixel, which is the topmost and then the leftmost.
+
+- **Paths** (src/paths.stet). Two line pixels are linked by a side, or by a corner if neither pixel
+  beside both is on a line. A path runs between stops, which are pixels that haven't exactly two links.
+  A ring with no stop starts at its first pixel, and a pixel with no links is a dot.
+- **Erased patches** (src/dots.stet) each come back as a dot, on their ink pixel nearest the middle of
+  their bounding box. They still get their warnings.
+- **Straightening** (src/straightening.stet). A path becomes one straight piece if its ends differ, all
+  its pixels are within T of the piece, and the piece passes through no paper. Touching a corner is
+  allowed. Otherwise it's split at its farthest pixel, and both parts are treated alike.
+- **Order** (src/ordering.stet). The tool starts at 0,0, and always goes to the nearest end of an uncut
+  path. Of several there, it takes the one whose second pixel is first.
+- **The drawing** (src/svg.stet) has a polyline for each cut that's made without lifting the tool, in
+  cutting order. Its points are in the pixels that warnings use, and a dot gives its point twice.
 
 ## Speed
 On four cores of a Xeon, from file to file, with the warnings and the sync to disk:
@@ -30,6 +51,15 @@ cluster, which is usually a letter. Each is thinned by itself on whichever core 
 (src/workbench.stet), and rows are written as soon as they're finished (src/agenda.stet). Ink that's all
 connected, as on ruled paper, is one cluster, so it gets one core and more memory. Both images are held
 whole if the scan is plain PBM, if either is a standard stream or a pipe, or if the output is a link.
+
+`trace` holds both images and every path in memory, and uses one core once the scan is thinned:
+
+| Scan | Time | Memory |
+|-|-|-|
+| The trial's sheet | 0.1 s | 13 MB |
+| The same, with 100,000 specks of dust | 0.6 s | 35 MB |
+| Pure noise, 4,000 square | 17 s | 1.1 GB |
+| A checkerboard of single pixels, 4,000 square, which has 16 million paths | 30 s | 4.3 GB |
 
 ## Images and borders
 It reads PBM, raw (P4) or plain (P1), and writes raw PBM of the same size. Black is ink. Everything
@@ -68,6 +98,9 @@ and in good time, is only tested.
   after them.
 - A streamed result only replaces the output once it's complete.
 - A warning that fails to print is never ignored, unless it went to a pipe whose reader had stopped.
+- No cut that `trace` works out passes through a pixel that's paper in the scan, at any tolerance
+  (`tracing.cuts`). For a dot, that's checked on every call.
+- Every pixel of the lines that it traces is within the tolerance of one of those cuts.
 
 ### Where those proofs stop
 - **Several cores,** which a scan of about 1,300 pixels square or more gets by default. They share their
@@ -77,13 +110,19 @@ and in good time, is only tested.
   and writes on to the files are only tested.
 - **The safety checks.** It's proved that `thin` checks that the output isn't the scan before it writes
   anything. So is that it checks for a changed scan, and passes on its warnings, before a streamed result
-  replaces the output. That those checks catch what they should is only tested, and the other proofs
-  suppose that the scan doesn't change.
-- **An image in memory,** as in the trial or a pipe, goes through the same `stream`, but collecting its
-  rows is only tested. That the result has the scan's size and no new ink is checked on every call.
+  replaces the output. `trace` is proved to make the first check, and pass on its warnings, before it
+  writes. That those checks catch what they should is only tested, and the other proofs suppose that the
+  scan doesn't change.
+- **An image in memory,** as in `trace`, the trial or a pipe, goes through the same `stream`, but
+  collecting its rows is only tested. That the result has the scan's size and no new ink is checked on
+  every call.
 - **Clusters.** That each has all the ink that touches it, with its tiles linked to their neighbors, is
   checked on every call. So is that every band was written. A slip there would stop the program, and
   leave the output as it was.
+- **Tracing.** That every patch of ink gets a cut, and that each link is cut exactly once at tolerance 0,
+  are only tested: on random scans, on every picture of 4 by 3, and on a full sheet with its dust
+  (test/traced_sheet.py). The exact paths, dots, splits and order are tested against a slow version
+  (src/slow_tracing.tests). Writing the cuts as SVG is only tested too.
 
 ### The warnings
 Finding and wording them is only tested, against a plain search of the whole image.
