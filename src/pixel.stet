@@ -6,8 +6,8 @@ pub data Pixel { y: Size, x: Size }
 
 pub Pixel is Ordered
 
-pub fn Pixel.squared_distance(self, other: Pixel) -> Int {
-  (across, down) = (other.x - @x, other.y - @y)
+pub fn Pixel.squared_distance(self, other: Pixel) -> i128 {
+  (across, down) = (i128(other.x - @x), i128(other.y - @y))
   across * across + down * down
 }
 

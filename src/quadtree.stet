@@ -30,7 +30,7 @@ pub fn Quadtree.remove(edit self, member: Pixel) {
 }
 
 // A squared distance from the target, and the pixel that's at it. The least is the best.
-type Candidate = (Int, Pixel)
+type Candidate = (i128, Pixel)
 
 fn Quadtree.search(self, level: Size, x: Size, y: Size, target: Pixel, edit best: Candidate?) {
   if not @levels[level].has_ink(x, y) { return }
