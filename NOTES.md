@@ -1,7 +1,11 @@
 # Notes
 
 ## Open questions
-None.
+- **May the tool cut across a pinhole?** The pinholes ticket gives a stroke the center line that it would
+  have had without them, and that line can run right through one. Rule 7 forbids cutting there, and the
+  ticket doesn't lift it. So the line keeps its course, with no loop, but has a gap at that pinhole. If
+  you'd rather have it unbroken, rule 7 needs an exception for pinholes, and the gaps and their warnings
+  can go.
 
 ## Rules that must always hold
 1. Thinning never puts ink where my scan had none.
@@ -10,11 +14,13 @@ None.
 4. No dot, and no noticeable length of a diagonal stroke, is lost without my being told where it was.
 5. My scan is never overwritten, and a damaged file is refused instead of being engraved in part.
 6. A sheet about four thousand pixels square is thinned in seconds. It's traced in seconds too, even
-   with 100,000 specks of dust.
+   with 100,000 specks of dust or 100,000 pinholes.
 7. The tool never cuts where my scan had no ink, at any tolerance.
 8. Nothing is left out of a drawing: every patch of ink gets a cut, and every pixel of the center lines
    is within the tolerance of a cut.
 9. At tolerance 0, every link is cut exactly once.
+10. Without `--pinholes`, or with 0, nothing is filled, so no drawing or warning changes.
+11. A hole of more than P pixels, such as the eye of an e, is never filled.
 
 ## Other rules that a user would notice
 - Every patch of ink that vanishes gets a warning of its own, even a speck of dust. A dot that shrinks
@@ -49,5 +55,10 @@ None.
   too long and is refused, unless its last byte looks like whitespace, when it comes out 8 pixels out of
   place.
 - `trace` can't tell dust from lettering, so every speck is cut.
+- A pinhole still counts as paper for rule 7, and a speck of ink inside one is still a patch for rule 8.
+  The drawing is exactly that of the filled scan, unless that would break one of those rules. Then the
+  center lines leave out every pixel that's in a pinhole, and are traced over the scan as it was.
+- A gap that this leaves gets a warning if it spans 8 pixels or more, across or down, to keep rule 4.
+  Those come after the warnings for thinning. A patch that's left with no line gets a dot.
 - Above tolerance 0, both sides of a narrow loop can straighten to the same piece, which is then cut twice.
 - The trial draws the same sheet every time, and reports on standard error.
