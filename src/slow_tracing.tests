@@ -1,6 +1,7 @@
 // Tracing as the owner worded it, with no care for speed. This is what the real code is checked
 // against, so the two must not share any of their logic.
 import ./bitmap { Bitmap }
+import ./pictures { painted_where }
 import ./piece { Piece }
 import ./pixel { Pixel }
 
@@ -130,4 +131,25 @@ pub fn cuts(scan: Bitmap, lines: Bitmap, tolerance: Int) -> List<Piece> {
   }
 
   pieces
+}
+
+pub fn filled(scan: Bitmap, largest: Int) -> Bitmap {
+  paper = painted_where(scan.width, scan.height, (x, y) => not scan.has_ink(x, y))
+  var image = copy scan, seen = Set<Pixel>()
+  for first in ink_of(paper) {
+    var patch = List<Pixel>(), waiting: List<Pixel> = [first]
+    while waiting.pop() is some(p) {
+      if seen.has(p) { continue }
+      seen.add(p)
+      patch.push(p)
+      waiting.append(ink_around(paper, p).filter(q => q.x == p.x or q.y == p.y))
+    }
+
+    is_open =
+      patch.any(p => p.x == 0 or p.y == 0 or p.x == scan.width - 1 or p.y == scan.height - 1)
+    if is_open or patch.size > largest { continue }
+    for p in patch { image.paint(p.x, p.y) }
+  }
+
+  image
 }
