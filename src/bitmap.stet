@@ -123,6 +123,14 @@ pub simd fn Bitmap.is_within(self, other: Bitmap) -> Bool {
   extra == 0
 }
 
+// This image, with paper wherever the other has ink.
+pub fn Bitmap.without(self, other: Bitmap) -> Bitmap {
+  require @width == other.width, @height == other.height
+
+  rows = List.filled_by(@rows.size, i => @rows[i] & ~other.rows[i])
+  Bitmap { width: @width, height: @height, rows }
+}
+
 pub fn Bitmap.ink_count(self) -> Int { @rows.sum(byte => byte.count_ones()) }
 
 // Fills a buffer from this offset in the rows.

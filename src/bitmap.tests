@@ -32,3 +32,8 @@ test "an image is within another only if it has no ink of its own" {
   expect not image.is_within(picture(["#........#", ".#........"]))
   expect not Bitmap.blank(9, 2).is_within(image)
 }
+
+test "an image without another keeps just the ink that's its own" {
+  expect picture(["##.......#", ".#......##"]).without(picture(["#.#......#", "........#."]))
+    == picture([".#........", ".#.......#"])
+}

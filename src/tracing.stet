@@ -1,6 +1,7 @@
 // Turns center lines into the cuts that the machine makes.
 import ./bitmap { Bitmap }
 import ./dots
+import ./marks
 import ./ordering
 import ./paths
 import ./piece { Piece, Tolerance }
@@ -33,4 +34,30 @@ pub fn cuts(scan: Bitmap, lines: Bitmap, tolerance: Tolerance) -> List<Piece> {
   }
 
   pieces
+}
+
+// Whether the cuts stay on the scan's ink, and each of its patches gets one.
+fn suits_scan(pieces: [Piece], scan: Bitmap) -> Bool {
+  if not pieces.all(cut => cut.is_on_ink(scan)) { return false }
+  var starts = Bitmap.blank(scan.width, scan.height)
+  for cut in pieces { starts.paint(cut.from.x, cut.from.y) }
+  marks.untouched_by(scan, starts).ink_count() == 0
+}
+
+// Like `cuts`, but `lines` is thinned from `filled`, which is the scan with its pinholes filled.
+// The tool still mustn't cut in a pinhole, so a line that runs through one may get a gap there.
+pub fn cuts_sparing_pinholes(
+  scan: Bitmap,
+  filled: Bitmap,
+  lines: Bitmap,
+  tolerance: Tolerance,
+) -> List<Piece> {
+  if lines.is_within(scan) { return cuts(scan, lines, tolerance) }
+
+  // Straightening may take the cuts clear of the pinholes, and then no gap is needed.
+  unbroken = cuts(filled, lines, tolerance)
+  if suits_scan(unbroken, scan) { return unbroken }
+
+  gaps = lines.without(scan)
+  cuts(scan, lines.without(gaps), tolerance)
 }

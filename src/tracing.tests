@@ -1,4 +1,5 @@
-import ./pictures { blots, noise, painted_where }
+import ./pictures { blots, noise, painted_where, picture, pixels }
+import ./pinholes { PinholeSize }
 import ./pixel { Pixel }
 import ./plain
 import ./slow_tracing { crosses_paper, ink_of, is_within, linked_to, patches_of }
@@ -50,4 +51,68 @@ test "every picture of 4 by 3 is traced by the rules, as lines and as erased pat
     for tolerance in [0, 1] { expect_sound(scan, scan, tolerance) }
     expect_sound(scan, Bitmap.blank(4, 3), 0)
   }
+}
+
+// The ends of each cut, in order.
+fn ends_of_cuts(scan: Bitmap, largest: PinholeSize, tolerance: Tolerance) -> List<Pixel> {
+  filled = pinholes.fill(scan, largest)
+  cuts_sparing_pinholes(scan, filled, plain.thin(filled).lines, tolerance)
+    .flat_map(cut => [cut.from, cut.to])
+}
+
+test "a line that runs through a pinhole keeps its course, with a gap there" {
+  scan = painted_where(24, 9, (x, y) => 1 <= x <= 22 and 1 <= y <= 7 and (x, y) != (11, 4))
+  expect ends_of_cuts(scan, 1, each(0, 1, 100)) == pixels("4,4 10,4 12,4 18,4")
+}
+
+test "a patch whose whole line is in a pinhole gets a dot on its ink" {
+  expect ends_of_cuts(picture(["###", "#.#", "###"]), 1, 1) == pixels("1,0 1,0")
+}
+
+test "a speck inside a pinhole still gets a cut" {
+  scan = painted_where(30, 13, (x, y) => not (14 <= x <= 16 and 1 <= y <= 3) or (x, y) == (15, 2))
+  expect ends_of_cuts(scan, 8, 1) == pixels("6,6 22,6 15,2 15,2")
+}
+
+test "there's no gap if the cut misses the pinhole, unless that leaves out a speck inside it" {
+  lines = picture(["....#....", "...#.#...", "..#...#..", "##.....##"])
+  filled = painted_where(9, 4, (_, _) => true)
+  scan = picture(["#########", "###.#.###", "#########", "#########"])
+  expect cuts_sparing_pinholes(scan, filled, lines, 3) == cuts(filled, lines, 3)
+
+  with_speck = picture(["###.#.###", "###...###", "#########", "#########"])
+  expect cuts_sparing_pinholes(with_speck, filled, lines, 3).flat_map(cut => [cut.from, cut.to])
+    == pixels("2,2 0,3 4,0 4,0 6,2 8,3")
+}
+
+// The drawing is that of the filled scan wherever the rules allow, and they hold either way.
+fn expect_sound_with_pinholes(scan: Bitmap, largest: PinholeSize, tolerance: Tolerance) {
+  filled = slow_tracing.filled(scan, largest)
+  lines = plain.thin(filled).lines
+  pieces = cuts_sparing_pinholes(scan, filled, lines, tolerance)
+  unbroken = slow_tracing.cuts(filled, lines, tolerance)
+  is_allowed = not unbroken.any(cut => crosses_paper(cut.from, cut.to, scan))
+    and patches_of(scan).all(patch => unbroken.any(cut => patch.has(cut.from)))
+
+  if is_allowed {
+    expect pieces == unbroken
+  } else {
+    on_ink = painted_where(scan.width, scan.height, (x, y) => {
+      lines.has_ink(x, y) and scan.has_ink(x, y)
+    })
+
+    expect pieces == cuts(scan, on_ink, tolerance)
+    expect_sound(scan, on_ink, tolerance)
+  }
+}
+
+test "noise is traced by the rules when pinholes are filled" (width: Side, density: u8, seed: u32) {
+  scan = noise(width, 12, F64(45 + density % 50) / 100.0, seed)
+  expect_sound_with_pinholes(scan, each(1, 4, 1000), each(0, 1, 100))
+}
+
+test "thick strokes are traced by the rules when pinholes are filled" (seed: u32) {
+  (strokes, flaws) = (blots(50, 50, 25, seed), noise(50, 50, 0.02, seed))
+  scan = painted_where(50, 50, (x, y) => strokes.has_ink(x, y) != flaws.has_ink(x, y))
+  for tolerance in [0, 1, 100] { expect_sound_with_pinholes(scan, 2, tolerance) }
 }
