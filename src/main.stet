@@ -10,6 +10,7 @@ import ./lettering
 import ./losses { Loss }
 import ./pbm
 import ./piece { Tolerance }
+import ./pinholes { PinholeSize }
 import ./plain
 import ./plain_losses
 import ./svg { Dpi }
@@ -31,8 +32,9 @@ data ThinOptions {
 }
 
 data TraceOptions {
-  dpi: Dpi,                  // the scan's pixels per inch
-  tolerance: Tolerance = 1,  // how many pixels a cut may stray from the center lines
+  dpi: Dpi,                   // the scan's pixels per inch
+  tolerance: Tolerance = 1,   // how many pixels a cut may stray from the center lines
+  pinholes: PinholeSize = 0,  // fill each hole of at most P pixels before thinning
 }
 
 data TrialOptions {
@@ -41,7 +43,10 @@ data TrialOptions {
 }
 
 Command is cli.Cli
-TraceOptions is cli.Cli { dpi as "--dpi N", tolerance as "--tolerance T" }
+
+TraceOptions is cli.Cli {
+  dpi as "--dpi N", tolerance as "--tolerance T", pinholes as "--pinholes P"
+}
 
 type WouldOverwrite {}
 type WriteFailed { cause: io.Error }
@@ -273,9 +278,10 @@ fn trace_file(scan_path: Path?, drawing_path: Path?, options: TraceOptions) {
   claim never uses files except [files.read, write_drawing]
 
   scan = open_scan(scan_path, drawing_path).into_image()
-  thinned = thinning.thin(scan)
+  filled = pinholes.fill(scan, options.pinholes)
+  thinned = thinning.thin(filled)
   warn_of(thinned.losses)
-  cuts = tracing.cuts(scan, thinned.lines, options.tolerance)
+  cuts = tracing.cuts_sparing_pinholes(scan, filled, thinned.lines, options.tolerance)
   write_drawing(drawing_path, svg.drawing(cuts, scan.width, scan.height, options.dpi))
 }
 

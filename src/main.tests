@@ -4,7 +4,7 @@ import server/scenarios {
   run_command, write_file,
 }
 import sim
-import ./pictures { blots, painted_where }
+import ./pictures { blots, painted_where, pixels }
 
 const bar = "P1 8 3 11111111 11111111 11111111"
 const bar_lines = "P4\n8 3\n\0\u{7c}\0"
@@ -366,12 +366,93 @@ test "traces a blank scan, and a dot where the tool starts" with scenarios {
   expect_traced("--dpi 9600", "P1 1 1 1", svg_text("0.003", "0.003", "1 1", ["0,0 0,0"]))
 }
 
+// A bar with a margin of one pixel, and paper at each of `specks`.
+fn speckled_bar(width: Size, height: Size, specks: Str) -> Text {
+  paper = pixels(specks)
+  var text = "P1\n{width} {height}\n"
+  for y in 0..height {
+    for x in 0..width {
+      is_in_bar = 0 < x < width - 1 and 0 < y < height - 1
+      text.add(if is_in_bar and not paper.any(at => (at.x, at.y) == (x, y)) { "1" } else { "0" })
+    }
+
+    text.add("\n")
+  }
+
+  text
+}
+
+test "a pinhole gets a loop unless it's filled" with scenarios {
+  scan = speckled_bar(24, 9, "11,2")
+  (options, cuts) = each(
+    ("--pinholes 1", ["4,4 18,4"][..]),
+    (each("", "--pinholes 0"), ["4,4 10,3 10,1 12,1 12,3 10,3", "12,3 18,4"][..]),
+  )
+
+  expect_traced("--dpi 300 {options}", scan, svg_text("2.032", "0.762", "24 9", cuts))
+}
+
+test "a hole that's larger than a pinhole keeps its loop" with scenarios {
+  scan = speckled_bar(32, 11, "9,2 10,2 19,8 20,8 21,8")
+  cuts = ["5,5 15,5 25,4 25,6 22,9 18,9 15,5"]
+  expect_traced("--dpi 300 --pinholes 2", scan, svg_text("2.709", "0.931", "32 11", cuts))
+}
+
+test "holes that share only a corner are separate pinholes" with scenarios {
+  scan = speckled_bar(32, 11, "9,2 10,3 20,8 21,9")
+  drawing = svg_text("2.709", "0.931", "32 11", ["5,5 25,5"])
+  expect_traced("--dpi 300 --tolerance 0 --pinholes 1", scan, drawing)
+}
+
+test "a notch at the scan's edge isn't a pinhole" with scenarios {
+  scan = """
+    P1 24 8
+    011111110111111111111110
+    011111110111111111111110
+    011111111111111111111110
+    011111111111111111111110
+    011111111111111111111110
+    011111111111111011111110
+    011111111111111111111110
+    000000000000000000000000
+    """
+  expect_traced("--dpi 300 --pinholes 1000", scan, svg_text("2.032", "0.677", "24 8", ["4,3 18,3"]))
+}
+
+test "a letter's eye is kept when its pinholes are filled" with scenarios {
+  scan = speckled_bar(19, 19, "9,2 16,12 8,8 9,8 10,8 8,9 9,9 10,9 8,10 9,10 10,10")
+  cuts = ["4,4 14,4 14,13 4,14 4,4"]
+  expect_traced("--dpi 300 --pinholes 8", scan, svg_text("1.609", "1.609", "19 19", cuts))
+}
+
+test "the tool lifts over a pinhole that's on the center line" with scenarios {
+  drawing = svg_text("2.032", "0.762", "24 9", ["4,4 10,4", "12,4 18,4"])
+  expect_traced("--dpi 300 --pinholes 1", speckled_bar(24, 9, "11,4"), drawing)
+}
+
+test "the warnings are for thinning the filled scan" with scenarios {
+  expect_traced(
+    "--dpi 254 --pinholes 4",
+    "P1 6 6 000000 001100 010010 010010 001100 000000",
+    svg_text("0.600", "0.600", "6 6", ["2,1 2,1"]),
+    "centerline: warning: a dot or stroke was erased completely, at x 1 to 4, y 1 to 4\n",
+  )
+}
+
+test "only trace takes --pinholes" with scenarios {
+  with_tool(() => {
+    run = run_command(each("thin --pinholes 1 bar.pbm -", "trial --pinholes 1"))
+    expect run.exit_code == 2 and run.stdout == "" and run.stderr.contains("--pinholes")
+  })
+}
+
 test "trace refuses a wrong option, and names it" with scenarios {
   with_tool(() => {
     (options, name) = each(
       ("", "--dpi"),
       ("--dpi {each("0", "9601", "-300", "300.5", "x")}", "--dpi"),
       ("--dpi 300 --tolerance {each("-1", "101", "0.5")}", "--tolerance"),
+      ("--dpi 300 --pinholes {each("-1", "1001", "0.5", "x")}", "--pinholes"),
       ("--dpi 300 --plain", "--plain"),
     )
 
