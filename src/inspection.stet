@@ -15,6 +15,7 @@ pub fn in_order(take findings: List<Finding>) -> List<Loss> {
   findings.sort_by(finding => match finding.loss {
     :erased_mark(bounds) => (0, bounds.top, finding.first_column)
     :worn_diagonal(bounds) => (1, bounds.top, finding.first_column)
+    :long_gap(_) => panic("only tracing leaves gaps")
   })
 
   findings.map(finding => finding.loss)

@@ -139,7 +139,7 @@ fn Flick.path(self, offset: F64) -> List<Point> {
 
 fn is_near(point: Point, loss: Loss) -> Bool {
   bounds = match loss {
-    :erased_mark(bounds) | :worn_diagonal(bounds) => bounds
+    :erased_mark(bounds) | :worn_diagonal(bounds) | :long_gap(bounds) => bounds
   }
 
   F64(bounds.left - 2) <= point.x <= F64(bounds.right + 2)

@@ -275,14 +275,19 @@ fn trace_file(scan_path: Path?, drawing_path: Path?, options: TraceOptions) {
     any thinning.thin returned outcome { warn_of(outcome.losses) returned _ }
   }
 
+  claim before write_drawing(_, _) {
+    any tracing.sparing_pinholes returned found { warn_of(found.losses) returned _ }
+  }
+
   claim never uses files except [files.read, write_drawing]
 
   scan = open_scan(scan_path, drawing_path).into_image()
   filled = pinholes.fill(scan, options.pinholes)
   thinned = thinning.thin(filled)
   warn_of(thinned.losses)
-  cuts = tracing.cuts_sparing_pinholes(scan, filled, thinned.lines, options.tolerance)
-  write_drawing(drawing_path, svg.drawing(cuts, scan.width, scan.height, options.dpi))
+  traced = tracing.sparing_pinholes(scan, filled, thinned.lines, options.tolerance)
+  warn_of(traced.losses)
+  write_drawing(drawing_path, svg.drawing(traced.cuts, scan.width, scan.height, options.dpi))
 }
 
 fn run_trial(sheet_path: Path?, lines_path: Path?) {

@@ -430,6 +430,15 @@ test "the tool lifts over a pinhole that's on the center line" with scenarios {
   expect_traced("--dpi 300 --pinholes 1", speckled_bar(24, 9, "11,4"), drawing)
 }
 
+test "a long gap in a line gets a warning" with scenarios {
+  expect_traced(
+    "--dpi 300 --pinholes 8",
+    speckled_bar(24, 9, "8,4 9,4 10,4 11,4 12,4 13,4 14,4 15,4"),
+    svg_text("2.032", "0.762", "24 9", ["4,4 7,4", "16,4 18,4"]),
+    "centerline: warning: a line has a gap where the scan has no ink, at x 8 to 15, y 4 to 4\n",
+  )
+}
+
 test "the warnings are for thinning the filled scan" with scenarios {
   expect_traced(
     "--dpi 254 --pinholes 4",

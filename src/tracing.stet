@@ -1,6 +1,7 @@
 // Turns center lines into the cuts that the machine makes.
 import ./bitmap { Bitmap }
 import ./dots
+import ./losses { Loss }
 import ./marks
 import ./ordering
 import ./paths
@@ -44,20 +45,35 @@ fn suits_scan(pieces: [Piece], scan: Bitmap) -> Bool {
   marks.untouched_by(scan, starts).ink_count() == 0
 }
 
+// As for a diagonal that wears away, the engraver would notice the loss of this many steps.
+const noticeable_gap = 8
+
+fn long_gaps(gaps: Bitmap) -> List<Loss> {
+  var found = List<Loss>()
+  marks.for_each(gaps, gap => {
+    bounds = marks.bounds_of(gap)
+    if max(bounds.width(), bounds.height()) >= noticeable_gap { found.push(:long_gap(bounds)) }
+  })
+
+  found
+}
+
+pub data Traced { cuts: List<Piece>, losses: List<Loss> = [] }
+
 // Like `cuts`, but `lines` is thinned from `filled`, which is the scan with its pinholes filled.
 // The tool still mustn't cut in a pinhole, so a line that runs through one may get a gap there.
-pub fn cuts_sparing_pinholes(
+pub fn sparing_pinholes(
   scan: Bitmap,
   filled: Bitmap,
   lines: Bitmap,
   tolerance: Tolerance,
-) -> List<Piece> {
-  if lines.is_within(scan) { return cuts(scan, lines, tolerance) }
+) -> Traced {
+  if lines.is_within(scan) { return Traced { cuts: cuts(scan, lines, tolerance) } }
 
   // Straightening may take the cuts clear of the pinholes, and then no gap is needed.
   unbroken = cuts(filled, lines, tolerance)
-  if suits_scan(unbroken, scan) { return unbroken }
+  if suits_scan(unbroken, scan) { return Traced { cuts: unbroken } }
 
   gaps = lines.without(scan)
-  cuts(scan, lines.without(gaps), tolerance)
+  Traced { cuts: cuts(scan, lines.without(gaps), tolerance), losses: long_gaps(gaps) }
 }

@@ -56,7 +56,7 @@ test "every picture of 4 by 3 is traced by the rules, as lines and as erased pat
 // The ends of each cut, in order.
 fn ends_of_cuts(scan: Bitmap, largest: PinholeSize, tolerance: Tolerance) -> List<Pixel> {
   filled = pinholes.fill(scan, largest)
-  cuts_sparing_pinholes(scan, filled, plain.thin(filled).lines, tolerance)
+  sparing_pinholes(scan, filled, plain.thin(filled).lines, tolerance).cuts
     .flat_map(cut => [cut.from, cut.to])
 }
 
@@ -78,18 +78,29 @@ test "there's no gap if the cut misses the pinhole, unless that leaves out a spe
   lines = picture(["....#....", "...#.#...", "..#...#..", "##.....##"])
   filled = painted_where(9, 4, (_, _) => true)
   scan = picture(["#########", "###.#.###", "#########", "#########"])
-  expect cuts_sparing_pinholes(scan, filled, lines, 3) == cuts(filled, lines, 3)
+  expect sparing_pinholes(scan, filled, lines, 3).cuts == cuts(filled, lines, 3)
 
   with_speck = picture(["###.#.###", "###...###", "#########", "#########"])
-  expect cuts_sparing_pinholes(with_speck, filled, lines, 3).flat_map(cut => [cut.from, cut.to])
+  expect sparing_pinholes(with_speck, filled, lines, 3).cuts.flat_map(cut => [cut.from, cut.to])
     == pixels("2,2 0,3 4,0 4,0 6,2 8,3")
+}
+
+test "a gap is reported if it spans 8 pixels, in any direction" {
+  (across, down) = each((1, 0), (0, 1), (1, 1))
+  length = each(7, 8)
+  filled = painted_where(12, 12, (_, _) => true)
+  lines = painted_where(12, 12, (x, y) => x * down == y * across)
+  scan = painted_where(12, 12, (x, y) => not (lines.has_ink(x, y) and 1 <= max(x, y) <= length))
+  gap = marks.Bounds { left: across, top: down, right: 8 * across, bottom: 8 * down }
+  losses = sparing_pinholes(scan, filled, lines, 1).losses
+  if length == 8 { expect losses == [:long_gap(gap)] } else { expect losses.is_empty() }
 }
 
 // The drawing is that of the filled scan wherever the rules allow, and they hold either way.
 fn expect_sound_with_pinholes(scan: Bitmap, largest: PinholeSize, tolerance: Tolerance) {
   filled = slow_tracing.filled(scan, largest)
   lines = plain.thin(filled).lines
-  pieces = cuts_sparing_pinholes(scan, filled, lines, tolerance)
+  pieces = sparing_pinholes(scan, filled, lines, tolerance).cuts
   unbroken = slow_tracing.cuts(filled, lines, tolerance)
   is_allowed = not unbroken.any(cut => crosses_paper(cut.from, cut.to, scan))
     and patches_of(scan).all(patch => unbroken.any(cut => patch.has(cut.from)))
