@@ -32,9 +32,10 @@ def save_scan(width, height, ink):
     Path("scan.pbm").write_bytes(b"P4\n%d %d\n" % (width, height) + rows)
 
 
-def trace(tolerance):
+def trace(tolerance, *options):
     """Returns the two ends of each piece."""
-    drawing = run("trace", "--dpi", "300", "--tolerance", str(tolerance), "scan.pbm", "-").decode()
+    command = ["trace", "--dpi", "300", "--tolerance", str(tolerance), *options]
+    drawing = run(*command, "scan.pbm", "-").decode()
     pieces = []
     for polyline in re.findall('<polyline points="(.*)"/>', drawing):
         points = [tuple(map(int, point.split(","))) for point in polyline.split(" ")]
@@ -87,6 +88,22 @@ def links_cut_by(pieces):
         yield from map(sorted, zip(pixels, pixels[1:]))
 
 
+def check_rules(ink, patches, lines, *options):
+    for tolerance in [0, 1, 100]:
+        pieces = trace(tolerance, *options)
+        cut = {pixel for piece in pieces for pixel in pixels_under(*piece)}
+        assert cut <= ink
+        assert not any(cut.isdisjoint(patch) for patch in patches)
+        if tolerance == 0:
+            assert lines <= cut and sorted(links_cut_by(pieces)) == sorted(links_of(lines))
+        if tolerance == 1:
+            missed = lines - cut
+            for piece in pieces:
+                nearby = {near for pixel in pixels_under(*piece) for near in around(*pixel)}
+                missed -= {pixel for pixel in nearby & missed if is_within(*piece, pixel, 1)}
+            assert not missed
+
+
 # The trial's lettering, with 100,000 specks of dust. Thinning erases those that are 2 by 2.
 run("trial", "--sheet", "sheet.pbm")
 ink, rng = ink_of(Path("sheet.pbm").read_bytes()), random.Random(1)
@@ -96,20 +113,23 @@ for _ in range(100_000):
 save_scan(4096, 4096, ink)
 lines, patches = ink_of(run("thin", "scan.pbm", "-")), list(patches_of(ink))
 assert sum(lines.isdisjoint(patch) for patch in patches) > 10_000
+check_rules(ink, patches, lines)
 
-for tolerance in [0, 1, 100]:
-    pieces = trace(tolerance)
-    cut = {pixel for piece in pieces for pixel in pixels_under(*piece)}
-    assert cut <= ink
-    assert not any(cut.isdisjoint(patch) for patch in patches)
-    if tolerance == 0:
-        assert lines <= cut and sorted(links_cut_by(pieces)) == sorted(links_of(lines))
-    if tolerance == 1:
-        missed = lines - cut
-        for piece in pieces:
-            nearby = {near for pixel in pixels_under(*piece) for near in around(*pixel)}
-            missed -= {pixel for pixel in nearby & missed if is_within(*piece, pixel, 1)}
-        assert not missed
+# With 100,000 pinholes, the lettering keeps a clean sheet's lines wherever there's still ink. The
+# trial's sheet isn't quite clean, since it has holes of one pixel where some strokes meet.
+ink = ink_of(Path("sheet.pbm").read_bytes())
+ink |= {(595, 407), (1201, 1737), (2632, 2310), (1501, 2937), (1019, 3078)}
+save_scan(4096, 4096, ink)
+lines, places, pinholes = ink_of(run("thin", "scan.pbm", "-")), list(ink), 0
+while pinholes < 100_000:
+    x, y = rng.choice(places)
+    hole = rng.choice([[(x, y)], [(x, y), (x + 1, y)], [(x, y), (x, y + 1)]])
+    if all(ink.issuperset(around(*pixel)) for pixel in hole):
+        ink.difference_update(hole)
+        pinholes += 1
+save_scan(4096, 4096, ink)
+assert len(lines - ink) > 1000
+check_rules(ink, list(patches_of(ink)), lines & ink, "--pinholes", "2")
 
 # A zigzag is split one bend at a time, which mustn't take quadratic time or run out of stack.
 zigzag = [(x, x % 2) for x in range(200_000)]
