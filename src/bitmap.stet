@@ -126,6 +126,10 @@ pub simd fn Bitmap.is_within(self, other: Bitmap) -> Bool {
 // This image, with paper wherever the other has ink.
 pub fn Bitmap.without(self, other: Bitmap) -> Bitmap {
   require @width == other.width, @height == other.height
+  claim result.width == @width and result.height == @height
+  claim every x in 0..@width, y in 0..@height {
+    result.is_inked(x, y) == (@is_inked(x, y) and not other.is_inked(x, y))
+  }
 
   rows = List.filled_by(@rows.size, i => @rows[i] & ~other.rows[i])
   Bitmap { width: @width, height: @height, rows }

@@ -279,6 +279,9 @@ fn trace_file(scan_path: Path?, drawing_path: Path?, options: TraceOptions) {
     any tracing.sparing_pinholes returned found { warn_of(found.losses) returned _ }
   }
 
+  // The cuts are kept to the ink of the scan as it was read, with its pinholes.
+  claim before tracing.sparing_pinholes(original, _, _, _) { Scan.into_image returned original }
+
   claim never uses files except [files.read, write_drawing]
 
   scan = open_scan(scan_path, drawing_path).into_image()

@@ -39,6 +39,10 @@ pub fn cuts(scan: Bitmap, lines: Bitmap, tolerance: Tolerance) -> List<Piece> {
 
 // Whether the cuts stay on the scan's ink, and each of its patches gets one.
 fn suits_scan(pieces: [Piece], scan: Bitmap) -> Bool {
+  claim if result {
+    every cut in pieces { cut.cuts_only_ink(scan) }
+  }
+
   if not pieces.all(cut => cut.is_on_ink(scan)) { return false }
   var starts = Bitmap.blank(scan.width, scan.height)
   for cut in pieces { starts.paint(cut.from.x, cut.from.y) }
@@ -68,6 +72,16 @@ pub fn sparing_pinholes(
   lines: Bitmap,
   tolerance: Tolerance,
 ) -> Traced {
+  // The tool never cuts where the scan had no ink, even in a pinhole.
+  claim every cut in result.cuts { cut.cuts_only_ink(scan) }
+
+  // Every pixel of the center lines that's ink in the scan is within the tolerance of a cut.
+  claim every x: Int, y: Int {
+    if lines.is_inked(x, y) and scan.is_inked(x, y) {
+      any cut in result.cuts { cut.comes_within(tolerance, x, y) }
+    }
+  }
+
   if lines.is_within(scan) { return Traced { cuts: cuts(scan, lines, tolerance) } }
 
   // Straightening may take the cuts clear of the pinholes, and then no gap is needed.
