@@ -60,6 +60,10 @@ pub fn Bitmap.has_ink(self, x: Int, y: Int) -> Bool {
 
 pub fn Bitmap.paint(edit self, x: Size, y: Size) {
   require x < @width, y < @height
+  claim @width == old @width and @height == old @height
+  claim every u in 0..@width, v in 0..@height {
+    @is_inked(u, v) == ((old self).is_inked(u, v) or (u == x and v == y))
+  }
 
   @rows[@byte_index(x, y)] |= pixel_bit(x)
 }
