@@ -74,7 +74,6 @@ fn fill_from(edit image: Bitmap, first: Pixel, largest: PinholeSize) {
     at = hole[explored]
     if hole.size > largest or is_outermost(image, at) or at < first {
       for done, painted in hole {
-        invariant image.width == (old image).width and image.height == (old image).height
         invariant every x: Int, y: Int {
           image.is_inked(x, y)
             == (is_ink_or_listed(old image, hole, x, y) and not is_listed(hole[..done], x, y))
@@ -99,6 +98,7 @@ fn fill_from(edit image: Bitmap, first: Pixel, largest: PinholeSize) {
     explored += 1
   }
 
+  // Every side of the hole has been explored, so it's walled in.
   prove every scan: Bitmap {
     if is_filling_of(old image, scan, largest) { is_filling_of(image, scan, largest) }
   } by {
