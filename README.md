@@ -9,14 +9,16 @@ can also trace those lines as paths for an engraving machine.
     tmp/centerline thin tmp/sheet.pbm tmp/lines.pbm
     tmp/centerline thin --plain - - < tmp/sheet.pbm | cmp - tmp/lines.pbm
     tmp/centerline trace --dpi 300 tmp/sheet.pbm tmp/drawing.svg
+    tmp/centerline trace --dpi 300 --pinholes 9 tmp/sheet.pbm tmp/drawing.svg
 
 `trial` draws a sheet of brush lettering, 4,096 pixels square, and times its thinning. It saves only
 what you ask for. `thin SCAN LINES` thins your own scan, and either name may be `-` for standard input
 or output. `--plain` tests each pixel separately, and gives the same result.
 
 ## Tracing
-`trace --dpi N [--tolerance T] SCAN DRAWING` thins a scan, and writes an SVG drawing at true size. N is
-the scan's pixels per inch, from 1 to 9600. T is in whole pixels, from 0 to 100, and defaults to 1.
+`trace --dpi N [--tolerance T] [--pinholes P] SCAN DRAWING` thins a scan, and writes an SVG drawing at
+true size. N is the scan's pixels per inch, from 1 to 9600. T is in whole pixels, from 0 to 100, and
+defaults to 1.
 Reading, `-`, warnings, refusals, exit codes and replacing the output are as for `thin`. In these rules,
 a tie goes to the *first* pixel, which is the topmost and then the leftmost.
 
@@ -32,6 +34,24 @@ a tie goes to the *first* pixel, which is the topmost and then the leftmost.
   path. Of several there, it takes the one whose second pixel is first.
 - **The drawing** (src/svg.stet) has a polyline for each cut that's made without lifting the tool, in
   cutting order. Its points are in the pixels that warnings use, and a dot gives its point twice.
+
+### Pinholes
+A dry brush or rough paper leaves white specks in a stroke, and each gets a loop. `--pinholes P` fills
+every hole of at most P pixels before thinning (src/pinholes.stet), so the stroke gets the line that it
+would have had without them. P is from 0 to 1000, and defaults to 0, which fills nothing. A hole is a
+patch of paper whose pixels are joined by their sides, with none in the scan's outermost rows or columns.
+The warnings are for thinning the filled scan.
+
+**To choose P,** count the pixels in your largest speck, and stay well below the smallest hole that you
+want to keep, such as the eye of an e. P is an area, so a speck 3 pixels across has up to 9, and twice the
+dpi needs four times the P. At 300 dpi, 9 covers specks up to a quarter of a millimeter across. Start
+there, and double it while stray loops remain. If a letter loses its eye, it's too large.
+
+**The tool still never cuts where the scan had no ink.** So where a line runs right through a pinhole,
+it keeps its course but has a gap, and the tool lifts over it. NOTES.md has the exact rule. A gap of 8
+pixels or more gets a warning:
+
+    centerline: warning: a line has a gap where the scan has no ink, at x 8 to 15, y 4 to 4
 
 ## Speed
 On four cores of a Xeon, from file to file, with the warnings and the sync to disk:
@@ -58,6 +78,7 @@ whole if the scan is plain PBM, if either is a standard stream or a pipe, or if 
 |-|-|-|
 | The trial's sheet | 0.1 s | 13 MB |
 | The same, with 100,000 specks of dust | 0.6 s | 35 MB |
+| The trial's sheet, with 100,000 pinholes and `--pinholes 4` | 0.2 s | 17 MB |
 | Pure noise, 4,000 square | 17 s | 1.1 GB |
 | A checkerboard of single pixels, 4,000 square, which has 16 million paths | 30 s | 4.3 GB |
 
@@ -99,8 +120,12 @@ and in good time, is only tested.
 - A streamed result only replaces the output once it's complete.
 - A warning that fails to print is never ignored, unless it went to a pipe whose reader had stopped.
 - No cut that `trace` works out passes through a pixel that's paper in the scan, at any tolerance
-  (`tracing.cuts`). For a dot, that's checked on every call.
-- Every pixel of the lines that it traces is within the tolerance of one of those cuts.
+  (`tracing.sparing_pinholes`). That includes a pinhole that was filled. For a dot, it's checked on
+  every call.
+- Every pixel of the lines that it traces is within the tolerance of one of those cuts, unless that
+  pixel is in a pinhole.
+- Filling removes no ink, and never fills a hole of more than P pixels, or paper that reaches the scan's
+  edge. With a P of 0, it changes nothing (`pinholes.fill`).
 
 ### Where those proofs stop
 - **Several cores,** which a scan of about 1,300 pixels square or more gets by default. They share their
@@ -123,6 +148,9 @@ and in good time, is only tested.
   are only tested: on random scans, on every picture of 4 by 3, and on a full sheet with its dust
   (test/traced_sheet.py). The exact paths, dots, splits and order are tested against a slow version
   (src/slow_tracing.tests). Writing the cuts as SVG is only tested too.
+- **Pinholes.** That every pinhole does get filled is only tested, against a slow version and on a full
+  sheet with 100,000 of them. So are that the filled scan is the one that's thinned, that a line only gets
+  a gap when the drawing needs one, and that a long gap gets its warning.
 
 ### The warnings
 Finding and wording them is only tested, against a plain search of the whole image.
