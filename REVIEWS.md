@@ -1,5 +1,50 @@
 # Reviews
 
+## 2027-01-07, of commit 7ac1564
+
+### What was tried
+- 20,000 random scans, of noise and of strokes with pinholes, streaks and specks, at tolerances from 0 to
+  100 and P from 0 to 1000. Every drawing and gap warning matched a Python version written from the
+  tickets and NOTES.md. The other warnings matched `thin --plain` on the filled scan.
+- 75,000 drawn shapes, mostly diagonal: crossings, joins, broad nibs and blots. Each was searched for a
+  part with no line and no warning. That found the bug below.
+- 28 patterns 4,000 square, such as spirals, hatching, slits and noise, and scans up to 3 million long
+  or 30,000 square. None panicked. The slowest was noise with 75% ink, at 26 s and 2.5 GB.
+- `trace` with odd options, links, pipes, redirections, full and closed streams, signals, eight runs with
+  one output, and a scan that's rewritten, replaced or cut short during a run.
+
+### Bugs, worst first
+1. **Where two thick diagonals cross, a short arm is lost with no warning.** On a sheet 200 square, ink
+   every pixel within 24 of the segment from 83,83 to 155,155, or of the one from 45,155 to 155,45.
+   That's an x in a round brush 48 thick, whose upper left arm sticks out 24 pixels.
+   - **What's right:** a warning for that arm, from about 83,83 to 100,100, by rule 4. NOTES.md says that
+     a loss of 8 steps is always reported if it gains less than 2 pixels of depth in 3 steps, and that an
+     arm is reported however thick its stroke is. This loses 17 steps and gains 10. It's neither a blunt
+     point nor a small ball end, which are the two exceptions in README.md.
+   - **What it did:** `thin`, `thin --plain` and `trace --dpi 300` exited with 0 and said nothing. The
+     arm has no line, and the cuts stop at 101,101.
+   - **To compare:** starting the segment at 82,82 gives the arm a line 18 steps long. The same crossing,
+     turned upright, gives it one of 17 pixels.
+   - **It grows with the brush:** 11 steps are lost at 30 thick, and 21 at 60. With all four arms that
+     short (83,83 to 117,117 and 83,117 to 117,83), the whole x is traced as one dot, with no warning.
+
+### For the owner to decide
+The first three come from NOTES.md's open question, and would go if the tool could cut across a pinhole.
+
+- **A pinhole on a line breaks it.** Take the ticket's bar, from 1,1 to 22,7, with its white pixel at
+  11,4. `--pinholes 1` gives `4,4 10,4` and `12,4 18,4`, where the ticket promises the clean bar's line.
+  Rule 8 gives way to rule 7 there: with a hole of 3 by 3, the line's pixel 11,4 is 2 from any cut.
+- **Short gaps get no warning, however many there are.** On a sheet 120 square, ink |x - y| ≤ 6 where
+  20 ≤ x + y ≤ 220. Clear i,i for i from 16 to 103, unless i mod 8 is 7. With `--pinholes 1`, 77 of the
+  line's 95 pixels aren't cut, which leaves ten dots and two stubs, and nothing is said.
+- **One stroke's pinhole can break another stroke's line.** On a sheet 24 by 21, ink 1,1 to 22,7 and 6,8
+  to 17,9, and clear 11,5. With `--pinholes 1` that's one cut, `4,4 18,4`, which misses the pinhole. Add
+  a separate bar from 1,13 to 22,19, with 11,16 clear. The first stroke now becomes `4,4 10,5` and
+  `12,5 18,4`, though rule 7 doesn't need that gap.
+- **A thin o whose eye counts as a pinhole becomes one dot on its rim,** with no warning. That was a
+  ring from radius 17 to 19, with `--pinholes 1000`. README.md does say to keep P below an eye's size.
+- **`2>> scan` adds the warnings to the scan,** and the exit code is 0. `>> scan` is refused.
+
 ## 2027-01-06, of commit c25a59e
 
 ### What was tried
