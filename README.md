@@ -117,15 +117,15 @@ and in good time, is only tested.
 - The same holds for several workers that take turns at the jobs, in any order (src/turns.stet).
 - A raw file is refused unless it has all the pixels that its header calls for, and only whitespace
   after them.
-- A streamed result only replaces the output once it's complete.
-- A warning that fails to print is never ignored, unless it went to a pipe whose reader had stopped.
-- No cut that `trace` works out passes through a pixel that's paper in the scan, at any tolerance
-  (`tracing.sparing_pinholes`). That includes a pinhole that was filled. For a dot, it's checked on
-  every call.
+- When `thin` streams a raw file to another file, the result only replaces the output once it's complete.
+- If a warning fails to print, the output isn't written, unless the warning went to a pipe whose reader
+  had stopped. That's proved for `trace`, and for `thin` when it streams. For other runs it's only tested.
+- No cut that `trace` works out passes through paper, even in a pinhole, at any tolerance
+  (`tracing.sparing_pinholes`). For a dot, or a step to the next pixel, that's checked on every call.
 - Every pixel of the lines that it traces is within the tolerance of one of those cuts, unless that
   pixel is in a pinhole.
-- Filling removes no ink, and never fills a hole of more than P pixels, or paper that reaches the scan's
-  edge. With a P of 0, it changes nothing (`pinholes.fill`).
+- Filling pinholes removes no ink, and never fills a hole of more than P pixels, or paper that reaches
+  the scan's edge. With a P of 0, it changes nothing (`pinholes.fill`).
 
 ### Where those proofs stop
 - **Several cores,** which a scan of about 1,300 pixels square or more gets by default. They share their
@@ -133,34 +133,36 @@ and in good time, is only tested.
   in simulated orders and on real cores.
 - **The files.** Parsing and wording a header, plain PBM, accepting a sound file, and passing the reads
   and writes on to the files are only tested.
-- **The safety checks.** It's proved that `thin` checks that the output isn't the scan before it writes
-  anything. So is that it checks for a changed scan, and passes on its warnings, before a streamed result
-  replaces the output. `trace` is proved to make the first check, and pass on its warnings, before it
-  writes. That those checks catch what they should is only tested, and the other proofs suppose that the
-  scan doesn't change.
-- **An image in memory,** as in `trace`, the trial or a pipe, goes through the same `stream`, but
-  collecting its rows is only tested. That the result has the scan's size and no new ink is checked on
-  every call.
+- **The safety checks.** `thin` and `trace` are proved to check that the output isn't the scan before they
+  write anything. When `thin` streams, it's also proved to check that the scan hasn't changed. That those
+  checks catch what they should is only tested, and the other proofs suppose that the scan doesn't change.
+- **An image in memory,** as in `trace`, the trial, a pipe or plain PBM, is thinned by the same proved
+  code, but collecting the result's rows is only tested. That the result has the scan's size and no new
+  ink is checked on every call.
 - **Clusters.** That each has all the ink that touches it, with its tiles linked to their neighbors, is
   checked on every call. So is that every band was written. A slip there would stop the program, and
   leave the output as it was.
+- **The steps of `trace`.** Filling, thinning and tracing are each proved by themselves. That each step
+  is given your P and T, and the result of the step before, is only tested.
 - **Tracing.** That every patch of ink gets a cut, and that each link is cut exactly once at tolerance 0,
   are only tested: on random scans, on every picture of 4 by 3, and on a full sheet with its dust
   (test/traced_sheet.py). The exact paths, dots, splits and order are tested against a slow version
   (src/slow_tracing.tests). Writing the cuts as SVG is only tested too.
 - **Pinholes.** That every pinhole does get filled is only tested, against a slow version and on a full
-  sheet with 100,000 of them. So are that the filled scan is the one that's thinned, that a line only gets
-  a gap when the drawing needs one, and that a long gap gets its warning.
+  sheet with 100,000 of them. Where the gaps go is only tested too. They're decided for the whole sheet:
+  if one line needs a gap, every line that runs through a pinhole gets one.
 
 ### The warnings
-Finding and wording them is only tested, against a plain search of the whole image.
+That a loss or a long gap gets its warning is only tested, from finding it to printing it. The losses
+are compared with a plain search of the whole image.
 - A cluster is only searched for erased marks if its Euler number, its marks less its holes, has
   changed. So the warnings rest on that number. It's proved that a sheet's number falls whenever a mark
   is erased, whatever else thinning does, and that the bit logic gives each pixel its share of it.
   Adding those up over a cluster's tiles is only tested, as with a dot at every position in a tile.
 - Those for diagonals are an estimate. In tests on straight, curved and tapered strokes, arms and ball
   ends, each line that came out 12 or more pixels short got one. Points blunter than 50 degrees and small
-  ball ends can lose more with no warning, as above. Each threshold is tested from both sides.
+  ball ends can lose more with no warning, as above. So can a short arm where two thick diagonals cross,
+  which is a bug (REVIEWS.md). Each threshold is tested from both sides.
 
 ### Also only tested
 - Refusing other damage.
