@@ -1,5 +1,48 @@
 # Reviews
 
+## 2027-01-07, a second review, of commit 604e81e
+
+The code is as it was for the review below, so that one's bug is still there. This one looked elsewhere.
+
+### What was tried
+- 42,000 letters and signs in 22 DejaVu typefaces, upright and turned. Also about 39,000 drawn shapes:
+  beaded, wavy and enlarged diagonals, joined blobs, and strokes that run off the sheet. Each was searched
+  for a part with no line and no warning. The worst were only corners and small bumps.
+- 24 sheets of overlapping type and dust, about 2,000 square. On 1, 4 and 16 cores, the lines and the
+  warnings matched `--plain`, and the drawings matched each other.
+- 20,000 files with odd headers, long comments, odd endings or damage, from a file and from a pipe. Each
+  was accepted or refused just as a separate reader did it, and no refusal touched the output.
+- Dithered scans, negatives, black borders and large ragged blots, up to 10,000 by 14,000. None panicked.
+- Outputs named by a descriptor or a roundabout path, and low limits on file size, open files and stack.
+- A scan rewritten in three ways during a run, and given in three ways. That found the bug below.
+
+### Bugs, worst first
+1. **A scan that's rewritten during a run isn't refused if standard input is open for writing too.** That's
+   `- <> scan` in a shell, or a caller that passes a file opened with `r+`. It's a rare way to give a scan,
+   but test/overwrite.sh counts it as one. Make two raw scans, 10,000 by 14,000: A with ink only in column
+   0, and B only in column 4. Run `centerline trace --dpi 300 - out.svg <> scan` on a copy of A. Pause it
+   with SIGSTOP after 3 ms, while it's reading, copy B over the scan in place, and let it go on.
+   - **What's right:** exit code 2 and no drawing. NOTES.md says that a scan that's rewritten while it's
+     being read is refused as busy, and rule 5 forbids engraving a part of one.
+   - **What it did:** it exited with 0, said nothing, and drew the top of A and the bottom of B:
+     `0,0 0,2516` and `4,2517 4,13999`. `thin` mixed them too. Each did so in 20 runs of 20, and in about
+     half of the runs with no pause.
+   - **To compare:** with `< scan`, all 40 of the same paused runs were refused.
+
+### For the owner to decide
+- **Two other kinds of rewrite can be missed, even when the scan is named.** NOTES.md says that the check
+  goes by the file's size and times, but only admits to missing a rewrite within one tick of the clock.
+  With A and B as above, on ext4, `thin scan lines` mixed the two and exited with 0:
+  - in 5 runs of 40, when the writer had the file mapped in memory, and had written to it before the run;
+  - in 4 runs of 40, when B was written by a single call at about the time that the run started.
+- **A dithered scan can take `trace` more time and memory than README.md's worst case,** of 30 s and
+  4.3 GB. It says nothing while it works, and the drawing is of no use. You may want it refused, or a warning.
+  - The trial's lettering as a negative, 4,000 square, dithered to 90% ink, took 52 s and 5.9 GB, and the
+    drawing was 366 MB. With `--pinholes 1000 --tolerance 100` it took 1 s.
+  - At 10,000 by 14,000, with the strokes and a black border dithered to 90% and the paper to 3%, it took
+    92 s and 12 GB.
+  - A simpler case is 4,000 square, with ink wherever x + 3y isn't a multiple of 10: 41 s and 6.8 GB.
+
 ## 2027-01-07, of commit 7ac1564
 
 ### What was tried
