@@ -4,7 +4,7 @@ import server/scenarios {
   run_command, write_file,
 }
 import sim
-import ./pictures { blots, painted_where, pixels }
+import ./pictures { blots, is_brushed, painted_where, pixels }
 
 const bar = "P1 8 3 11111111 11111111 11111111"
 const bar_lines = "P4\n8 3\n\0\u{7c}\0"
@@ -364,6 +364,30 @@ test "traces a loop and its tail without lifting the tool" with scenarios {
 test "traces a blank scan, and a dot where the tool starts" with scenarios {
   expect_traced("--dpi 1", "P1 1 1 0", svg_text("25.400", "25.400", "1 1", []))
   expect_traced("--dpi 9600", "P1 1 1 1", svg_text("0.003", "0.003", "1 1", ["0,0 0,0"]))
+}
+
+// An x in a brush 48 thick. Its upper left arm is short, and the others reach this far from 60,60.
+fn thick_x(reach: Int) -> List<u8> {
+  (near, far) = (60 - reach, 60 + reach)
+  pbm.encode(painted_where(120, 120, (x, y) => {
+    is_brushed(x, y, (43, 43), (far, far), 24) or is_brushed(x, y, (near, far), (far, near), 24)
+  }))
+}
+
+test "each short arm that's lost where thick diagonals cross gets a warning" with scenarios {
+  with_tool(() => {
+    (reach, lost_arms, cuts) = each(
+      (32, 1, ["61,61 61,59 92,28", "61,61 59,61 28,92", "61,61 92,92"][..]),
+      (17, 4, ["60,60 60,60"][..]),
+    )
+
+    write_file("x.pbm", thick_x(reach))
+    traced = run_command("trace --dpi 300 x.pbm -")
+    expect traced.exit_code == 0 and traced.stdout == svg_text("10.160", "10.160", "120 120", cuts)
+    expect traced.stderr.count("wore away") == lost_arms == traced.stderr.lines().size
+    expect run_command("thin x.pbm lines.pbm {each("", "--plain")}")
+      == CommandResult { stderr: traced.stderr }
+  })
 }
 
 // A bar with a margin of one pixel, and paper at each of `specks`.

@@ -71,3 +71,12 @@ pub fn pixels(text: Str) -> List<Pixel> {
     Pixel { x, y }
   })
 }
+
+// Whether a pixel is within `radius` of the segment from a to b, as a round brush would ink it.
+pub fn is_brushed(x: Int, y: Int, a: (Int, Int), b: (Int, Int), radius: Int) -> Bool {
+  (across, down) = (b.0 - a.0, b.1 - a.1)
+  whole = max(across * across + down * down, 1)
+  share = ((x - a.0) * across + (y - a.1) * down).clamp(0, whole)
+  (u, v) = ((x - a.0) * whole - across * share, (y - a.1) * whole - down * share)
+  u * u + v * v <= (radius * whole).pow(2)
+}
