@@ -1,6 +1,6 @@
 import ./bitmap { Bitmap }
 import ./brush { Point }
-import ./pictures { painted_where, picture }
+import ./pictures { is_brushed, painted_where, picture }
 import ./plain
 import ./plain_losses
 import ./thinning
@@ -300,4 +300,91 @@ test "a ball end gets a warning if its line comes out 12 pixels short, whatever 
   }
 
   expect short_ends > 0
+}
+
+// The distance from a pixel to the nearest one that's sought, up to `limit`.
+fn distance_to(x: Int, y: Int, limit: Int, is_sought: fn(Int, Int) -> Bool) -> F64 {
+  var least = limit * limit
+  for down in -limit..=limit {
+    for across in -limit..=limit {
+      if is_sought(x + across, y + down) { least = min(least, across * across + down * down) }
+    }
+  }
+
+  F64(least).sqrt()
+}
+
+// An arm runs along the diagonal from `end` to `joint`. If NOTES.md promises it a warning, this
+// expects one, and returns true. That's judged from the scan and its lines alone, and not from how
+// thinning went. If the arm has its line, this expects no warning.
+fn check_arm(scan: Bitmap, end: (Int, Int), joint: (Int, Int), radius: Int) -> Bool {
+  thinned = thinning.thin(scan)
+  (across, down) = ((joint.0 - end.0).sign(), (joint.1 - end.1).sign())
+  steps = (joint.0 - end.0).abs()
+  gap = distance_to(end.0, end.1, 2 * steps, (x, y) => thinned.lines.has_ink(x, y))
+  warnings = thinned.losses.count(loss => is_near(Point { x: F64(end.0), y: F64(end.1) }, loss))
+  if gap < 2.0 { expect warnings == 0 }
+
+  depths = List.filled_by(min((gap / 1.41).to_int_clamped(0, steps), 20) + 1, step => {
+    at = (end.0 + across * step, end.1 + down * step)
+    distance_to(at.0, at.1, radius + 2 * step + 2, (x, y) => not scan.has_ink(x, y))
+  })
+
+  for lost in 8..depths.size {
+    if 3.0 * (depths[lost] - depths[0]) < 2.0 * F64(lost) {
+      expect warnings > 0
+      return true
+    }
+  }
+
+  false
+}
+
+// What an arm is joined to.
+type Joint = long_arms | short_opposite_arm | short_arms | side_of_stroke | side_of_thicker_stroke
+
+test "a thick arm gets the warning that's promised, whatever its thickness, length and joint" {
+  set_time_limit(120s)
+  joint = each(Joint.all)
+  var promised = 0
+  for radius in [12, 13, 15, 18, 24, 25, 30, 41, 60] {
+    // The longest of these keep their lines, and the shortest are only bumps.
+    for steps in radius / 2..radius * 5 / 7 + 3 {
+      body = if joint is :side_of_thicker_stroke { 2 * radius } else { radius }
+      arm = steps + (body - radius) * 5 / 7
+      (opposite, sideways) = match joint {
+        :long_arms => (2 * body, 2 * body)
+        :short_opposite_arm => (arm, 2 * body)
+        :short_arms => (arm, arm)
+        :side_of_stroke | :side_of_thicker_stroke => (0, 2 * body)
+      }
+
+      // It's mirrored, and lies differently among the tiles, from one length to the next.
+      (across, down) = [(1, 1), (1, -1), (-1, 1), (-1, -1)][steps % 4]
+      (middle_x, middle_y) = (3 * body + steps % 3, 3 * body)
+      scan = painted_where(6 * body + 3, 6 * body + 1, (x, y) => {
+        (u, v) = (across * (x - middle_x), down * (y - middle_y))
+        is_brushed(u, v, (-arm, -arm), (opposite, opposite), radius)
+          or is_brushed(u, v, (-sideways, sideways), (sideways, -sideways), body)
+      })
+
+      if radius <= 18 { _ = losses_of(scan) }
+      end = (middle_x - across * arm, middle_y - down * arm)
+      promised += Int(check_arm(scan, end, (middle_x, middle_y), radius))
+    }
+  }
+
+  expect promised >= 10
+}
+
+test "a square corner gets no warning, even where it sticks out of a diagonal stroke" {
+  (half_side, shift) = (each(12, 20, 31, 45), each(0, 1))
+  for stroke in [half_side / 2, half_side, 3 * half_side / 2] {
+    scan = painted_where(200, 200, (x, y) => {
+      (u, v) = (x - 100 - shift, y - 100)
+      max(u.abs(), v.abs()) <= half_side or (u + v).abs() <= stroke
+    })
+
+    expect losses_of(scan) == []
+  }
 }
