@@ -36,6 +36,8 @@
   stroke is that it's joined to.
 - A loss of 8 steps is also reported if the line is left only at its shallower end, as when a ball end
   wears away through its neck.
+- Those rules also hold for a short, thick arm that never gets a line at all, as where two diagonals
+  cross. Its loss is counted from the center of its end, and it has a warning of its own.
 - A stroke that wears away and then vanishes can get both warnings. Erased patches are listed first.
 - A file with anything but whitespace after its image, such as a second page, is refused. A plain PBM
   may also end with comments. A width or a height of 0 is refused.

@@ -88,8 +88,8 @@ outside the image counts as paper, so a stroke that touches the border is thinne
 
 ## Warnings
 Zhang-Suen thinning can erase a dot of any size, and can eat a stroke that runs at close to 45 degrees
-from its end. The lines are written all the same, and standard error says where to touch them up, in
-pixels from 0 at the top left:
+from its end. Where thick diagonals cross or join, it can also give a short arm no line. The lines are
+written all the same, and standard error says where to touch them up, in pixels from 0 at the top left:
 
     centerline: warning: a dot or stroke was erased completely, at x 1 to 2, y 0 to 1
     centerline: warning: the line of a diagonal stroke wore away, at x 0 to 3, y 0 to 3
@@ -161,8 +161,10 @@ are compared with a plain search of the whole image.
   Adding those up over a cluster's tiles is only tested, as with a dot at every position in a tile.
 - Those for diagonals are an estimate. In tests on straight, curved and tapered strokes, arms and ball
   ends, each line that came out 12 or more pixels short got one. Points blunter than 50 degrees and small
-  ball ends can lose more with no warning, as above. So can a short arm where two thick diagonals cross,
-  which is a bug (REVIEWS.md). Each threshold is tested from both sides.
+  ball ends can lose more with no warning, as above. Each threshold is tested from both sides.
+- A short, thick arm is found by its shape (src/plain_arms.stet). It's tested on crossings and joins at 45
+  degrees, from 24 to 120 pixels thick, against measurements of what each arm lost. Close to the limits
+  it can be a step out either way, most often if the arm is skewed or ragged.
 
 ### Also only tested
 - Refusing other damage.

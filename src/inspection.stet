@@ -1,13 +1,15 @@
 // Finds what thinning one patch erased that the engraver would miss. plain_losses.stet has the same
 // rules in a simpler form, and the reasons for them.
 import cpu/simd512
+import ./arms
 import ./losses { Loss }
 import ./marks { Bounds }
-import ./patch { Link, Patch }
+import ./patch { Patch }
+import ./probe { Scan, is_beside }
 import ./runs { Run, Spot }
-import ./tile { Tile, core_side, margin }
+import ./tile { Tile }
 
-// A loss, and the column of the first pixel in its top row.
+// A loss, and the column of the first pixel in its top row. For a lost arm, that's its left edge.
 pub data Finding { loss: Loss, first_column: Size }
 
 // Lists the erased marks and then the worn diagonals, each in the order of their first pixels.
@@ -132,35 +134,16 @@ pub simd fn trail_runs(edit patch: Patch, edit tips: [Tile]) -> List<Run> {
   found
 }
 
-data Scan { tiles: [Tile], links: [Link] }
-
-// The number of steps from an ink pixel to paper in one direction, or `limit` if that's less.
-inline fn steps_to_paper(scan: Scan, from: Spot, step_x: Int, step_y: Int, limit: Int) -> Int {
-  var at = from.tile, x: Int = from.x, y: Int = from.y
-  for steps in 1..limit {
-    (x, y) = (x + step_x, y + step_y)
-    if ((scan.tiles[at].row(y) <<% x) >> 31) == 0 { return steps }
-
-    // Ink in the margin is in a neighbor's core.
-    if x < margin { (at, x) = (at - 1, x + core_side) }
-    if x >= margin + core_side { (at, x) = (at + 1, x - core_side) }
-    if y < margin { (at, y) = (scan.links[at].above, y + core_side) }
-    if y >= margin + core_side { (at, y) = (scan.links[at].below, y - core_side) }
-  }
-
-  limit
-}
-
 // The smallest radius at which one of eight points around a pixel is paper. As the radius grows,
 // each point walks away from the pixel, and the diagonal ones take five steps in seven.
 fn depth(scan: Scan, from: Spot) -> Int {
   var radius = 1 << 56  // more than any image's side
   for (x, y) in [(0, -1), (0, 1), (-1, 0), (1, 0)] {
-    radius = steps_to_paper(scan, from, x, y, radius)
+    radius = scan.steps_to_paper(from, x, y, radius)
   }
 
   for (x, y) in [(-1, -1), (1, 1), (-1, 1), (1, -1)] {
-    radius = min(radius, (7 * steps_to_paper(scan, from, x, y, radius)).ceil_div(5))
+    radius = min(radius, (7 * scan.steps_to_paper(from, x, y, radius)).ceil_div(5))
   }
 
   radius
@@ -170,13 +153,6 @@ fn is_long_enough(width: Int, height: Int, shallowest: Int, deepest: Int) -> Boo
   (diagonal_steps, length, gain) = (min(width, height), max(width, height), deepest - shallowest)
   min(diagonal_steps, length - gain) >= min(deepest + 2, 8)
     or (diagonal_steps >= 8 and 3 * gain < 2 * length)
-}
-
-// Whether a line comes within two pixels of one in a tile's core. The margin reaches that far.
-fn is_beside(lines: [Tile], spot: Spot) -> Bool {
-  var columns: u32 = 0
-  for y in spot.y - 2..=spot.y + 2 { columns |= lines[spot.tile].row(y) }
-  ((columns <<% (spot.x - 2)) >> (tile.side - 5)) != 0
 }
 
 fn is_notable(scan: Scan, lines: [Tile], trail: [Run], bounds: Bounds) -> Bool {
@@ -214,10 +190,16 @@ pub fn find_worn(
   take trails: List<Run>,
   edit findings: List<Finding>,
 ) {
+  var reported = List<Run>()
   runs.for_each_mark(trails, trail => {
     bounds = bounds_of(trail)
     if is_notable(Scan { tiles: scan, links: patch.links }, lines, trail, bounds) {
       findings.push(Finding { loss: :worn_diagonal(bounds), first_column: trail[0].left })
+      reported.extend(trail)
     }
   })
+
+  for bounds in arms.find(patch, scan, lines, reported) {
+    findings.push(Finding { loss: :worn_diagonal(bounds), first_column: bounds.left })
+  }
 }

@@ -1,6 +1,7 @@
+import random
 import ./bitmap { Bitmap }
 import ./brush { Point }
-import ./pictures { is_brushed, painted_where, picture }
+import ./pictures { is_brushed, noise, painted_where, picture }
 import ./plain
 import ./plain_losses
 import ./thinning
@@ -387,4 +388,25 @@ test "a square corner gets no warning, even where it sticks out of a diagonal st
 
     expect losses_of(scan) == []
   }
+}
+
+test "both versions find the same arms in a skewed or ragged crossing" (seed: u32) {
+  var rng = random.new(seed)
+  radius = rng.between(11, 20)
+  (arm, middle_x, middle_y) = (radius * 5 / 7, rng.between(40, 68), rng.between(40, 68))
+  a = (-arm - rng.below(2), rng.below(4) - arm)
+  b = (rng.between(arm, 25), -rng.between(arm, 25))
+  flaws = noise(108, 108, [0.0, 0.02, 0.2][rng.below(3)], seed)
+  _ = losses_of(painted_where(108, 108, (x, y) => {
+    (u, v, reach) = (x - middle_x, y - middle_y, radius - Int(flaws.has_ink(x, y)))
+    is_brushed(u, v, a, (arm, arm), reach) or is_brushed(u, v, b, (-b.0, -b.1), reach)
+  }))
+}
+
+test "a lost arm's warning runs from the center of its end to the crossing" {
+  scan = painted_where(120, 120, (x, y) => {
+    is_brushed(x, y, (43, 43), (92, 92), 24) or is_brushed(x, y, (28, 92), (92, 28), 24)
+  })
+
+  expect losses_of(scan) == [:worn_diagonal(Bounds { left: 43, top: 43, right: 61, bottom: 61 })]
 }

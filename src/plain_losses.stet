@@ -2,8 +2,9 @@
 // against, so the two must not share any of their logic.
 import ./bitmap { Bitmap }
 import ./losses { Loss }
-import ./marks { Run }
+import ./marks { Bounds, Run }
 import ./plain { Thinned }
+import ./plain_arms
 
 // Nearly every stroke loses a few pixels at its ends. This is how many it takes to be worth a
 // warning, in a stroke whose middle is this far from paper.
@@ -76,11 +77,18 @@ pub fn find(scan: Bitmap, thinned: Thinned) -> List<Loss> {
     losses.push(:erased_mark(marks.bounds_of(mark)))
   })
 
+  // Each diagonal comes with the column that it's listed by.
+  var worn = List<(Bounds, Size)>(), reported = Bitmap.blank(scan.width, scan.height)
   marks.for_each(thinned.tips, trail => {
-    if is_notable(scan, thinned.lines, trail) {
-      losses.push(:worn_diagonal(marks.bounds_of(trail)))
+    if not is_notable(scan, thinned.lines, trail) { return }
+    worn.push((marks.bounds_of(trail), trail[0].left))
+    for run in trail {
+      for x in run.left..=run.right { reported.paint(x, run.y) }
     }
   })
 
+  plain_arms.for_each(scan, thinned.lines, reported, arm => worn.push((arm, arm.left)))
+  worn.sort_by(((bounds, column)) => (bounds.top, column))
+  for (bounds, _) in worn { losses.push(:worn_diagonal(bounds)) }
   losses
 }

@@ -31,6 +31,7 @@ fn core_lanes() -> Lanes {
 }
 
 pub const blank = Tile { even: [0; 16], odd: [0; 16] }
+pub const solid = Tile { even: [0xffff_ffff; 16], odd: [0xffff_ffff; 16] }
 
 pub inline fn Tile.row(self, y: Line) -> u32 {
   if y % 2 == 0 { @even[y / 2] } else { @odd[y / 2] }

@@ -43,7 +43,7 @@ pub fn Workbench.thin(edit self, edit cluster: Cluster, edit findings: List<Find
 
   trails = inspection.trail_runs(edit @patch, edit @spare)
   has_erased = euler_number(@lines) != euler_before
-  if has_erased or not trails.is_empty() { gather(cluster, edit @spare) }
+  gather(cluster, edit @spare)
   scatter(@lines, edit cluster)
   proof returns_the_lines(start.shape, @lines, spans, cluster.spans)
   inspection.find_worn(@patch, @spare, @lines, trails, edit findings)
