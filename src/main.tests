@@ -463,6 +463,58 @@ test "a long gap in a line gets a warning" with scenarios {
   )
 }
 
+// The pixels from `first` to `last` in row 4, for `speckled_bar`.
+fn streak(first: Int, last: Int) -> Text {
+  List.filled_by(last - first + 1, i => "{first + i},4 ").join("")
+}
+
+fn gap_warning(place: Str) -> Text {
+  "centerline: warning: a line has a gap where the scan has no ink, at {place}\n"
+}
+
+test "short gaps that take most of a line get one warning between them" with scenarios {
+  expect_traced(
+    "--dpi 300 --pinholes 30",
+    speckled_bar(24, 9, streak(3, 10) + streak(12, 20)),
+    svg_text("2.032", "0.762", "24 9", ["11,4 11,4"]),
+    gap_warning("x 4 to 18, y 4 to 4"),
+  )
+}
+
+test "gaps are grouped if they're 8 apart" with scenarios {
+  expect_traced(
+    "--dpi 300 --pinholes 4",
+    speckled_bar(36, 9, streak(8, 11) + streak(19, 22)),
+    svg_text("3.048", "0.762", "36 9", ["4,4 7,4", "12,4 18,4", "23,4 30,4"]),
+    gap_warning("x 8 to 22, y 4 to 4"),
+  )
+}
+
+test "gaps aren't grouped if they're 9 apart" with scenarios {
+  expect_traced(
+    "--dpi 300 --pinholes 8",
+    speckled_bar(36, 9, streak(8, 15) + "24,4"),
+    svg_text("3.048", "0.762", "36 9", ["4,4 7,4", "16,4 23,4", "25,4 30,4"]),
+    gap_warning("x 8 to 15, y 4 to 4"),
+  )
+}
+
+test "a chain of gaps along a diagonal is one group" with scenarios {
+  scan = painted_where(64, 64, (x, y) => {
+    is_pinhole = x == y and 10 <= x <= 54 and x % 8 != 1
+    (x - y).abs() <= 4 and 2 <= min(x, y) and max(x, y) <= 61 and not is_pinhole
+  })
+
+  dots = [17, 25, 33, 41, 49].map(i => "{i},{i} {i},{i}").join(";")
+  with_tool(() => {
+    write_file("scan.pbm", pbm.encode(scan))
+    expect run_command("trace --dpi 300 --pinholes 1 scan.pbm -") == CommandResult {
+      stdout: svg_text("5.419", "5.419", "64 64", "4,4 9,9;{dots};55,55 58,58".split(';').list()),
+      stderr: gap_warning("x 10 to 54, y 10 to 54"),
+    }
+  })
+}
+
 test "the warnings are for thinning the filled scan" with scenarios {
   expect_traced(
     "--dpi 254 --pinholes 4",
