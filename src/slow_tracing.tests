@@ -1,6 +1,7 @@
 // Tracing as the owner worded it, with no care for speed. This is what the real code is checked
 // against, so the two must not share any of their logic.
 import ./bitmap { Bitmap }
+import ./marks { Bounds }
 import ./pictures { painted_where }
 import ./piece { Piece }
 import ./pixel { Pixel }
@@ -152,4 +153,29 @@ pub fn filled(scan: Bitmap, largest: Int) -> Bitmap {
   }
 
   image
+}
+
+pub fn bounds_of(pixels: [Pixel]) -> Bounds {
+  Bounds {
+    left: least(pixels, p => p.x).x,
+    top: least(pixels, p => p.y).y,
+    right: least(pixels, p => -p.x).x,
+    bottom: least(pixels, p => -p.y).y,
+  }
+}
+
+fn are_near(gap: [Pixel], other: [Pixel]) -> Bool {
+  gap.any(p => other.any(q => (p.x - q.x).abs() <= 8 and (p.y - q.y).abs() <= 8))
+}
+
+// The bounds of each group of gaps that gets a warning, in order.
+pub fn noticeable_groups(gaps: Bitmap) -> List<Bounds> {
+  var groups = List<List<Pixel>>()
+  for gap in patches_of(gaps) {
+    joined = gap + groups.filter(group => are_near(group, gap)).flat_map(group => copy group)
+    groups.retain(group => not are_near(group, gap))
+    groups.push(joined.sorted())
+  }
+
+  groups.sorted_by(group => group[0]).filter(group => group.size >= 8).map(group => bounds_of(group))
 }

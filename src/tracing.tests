@@ -96,23 +96,35 @@ test "a gap is reported if it spans 8 pixels, in any direction" {
   if length == 8 { expect losses == [:long_gap(gap)] } else { expect losses.is_empty() }
 }
 
+fn gap_warnings(gaps: Bitmap) -> List<Loss> {
+  slow_tracing.noticeable_groups(gaps).map(bounds => Loss.long_gap(bounds))
+}
+
+test "scattered gaps are reported in groups" (density: u8, seed: u32) {
+  lines = noise(90, 70, F64(density) / 15_000.0, seed)
+  filled = painted_where(90, 70, (_, _) => true)
+  expect sparing_pinholes(filled.without(lines), filled, lines, 1).losses == gap_warnings(lines)
+}
+
 // The drawing is that of the filled scan wherever the rules allow, and they hold either way.
 fn expect_sound_with_pinholes(scan: Bitmap, largest: PinholeSize, tolerance: Tolerance) {
   filled = slow_tracing.filled(scan, largest)
   lines = plain.thin(filled).lines
-  pieces = sparing_pinholes(scan, filled, lines, tolerance).cuts
+  traced = sparing_pinholes(scan, filled, lines, tolerance)
+  pieces = traced.cuts
   unbroken = slow_tracing.cuts(filled, lines, tolerance)
   is_allowed = not unbroken.any(cut => crosses_paper(cut.from, cut.to, scan))
     and patches_of(scan).all(patch => unbroken.any(cut => patch.has(cut.from)))
 
   if is_allowed {
-    expect pieces == unbroken
+    expect pieces == unbroken and traced.losses.is_empty()
   } else {
     on_ink = painted_where(scan.width, scan.height, (x, y) => {
       lines.has_ink(x, y) and scan.has_ink(x, y)
     })
 
     expect pieces == cuts(scan, on_ink, tolerance)
+    expect traced.losses == gap_warnings(lines.without(scan))
     expect_sound(scan, on_ink, tolerance)
   }
 }
