@@ -48,8 +48,11 @@ dpi needs four times the P. At 300 dpi, 9 covers specks up to a quarter of a mil
 there, and double it while stray loops remain. If a letter loses its eye, it's too large.
 
 **The tool still never cuts where the scan had no ink.** So where a line runs right through a pinhole,
-it keeps its course but has a gap, and the tool lifts over it. NOTES.md has the exact rule. A gap of 8
-pixels or more gets a warning:
+it keeps its course but has a gap, and the tool lifts over it. NOTES.md has the exact rule.
+
+Two gaps are in one group if a pixel of one is at most 8 from a pixel of the other, both across and down,
+and so on in a chain. A group with 8 or more pixels in all gets one warning, with its bounding box, and
+**a smaller group gets none.** Groups are listed by their first pixels.
 
     centerline: warning: a line has a gap where the scan has no ink, at x 8 to 15, y 4 to 4
 
@@ -153,8 +156,8 @@ and in good time, is only tested.
   if one line needs a gap, every line that runs through a pinhole gets one.
 
 ### The warnings
-That a loss or a long gap gets its warning is only tested, from finding it to printing it. The losses
-are compared with a plain search of the whole image.
+That a loss or a group of gaps gets its warning is only tested, from finding it to printing it. The
+losses are compared with a plain search of the whole image, and the groups with a slow version.
 - A cluster is only searched for erased marks if its Euler number, its marks less its holes, has
   changed. So the warnings rest on that number. It's proved that a sheet's number falls whenever a mark
   is erased, whatever else thinning does, and that the bit logic gives each pixel its share of it.

@@ -31,15 +31,16 @@ fn erase_run(edit image: Bitmap, x: Size, y: Size) -> Run {
   Run { left, right, y }
 }
 
-// Erases the mark that this pixel is part of, and returns its runs.
-fn erase_mark(edit image: Bitmap, x: Size, y: Size) -> List<Run> {
+// Erases the ink that this pixel leads to, by hops of at most `reach` both across and down, and
+// returns its runs. With a reach of 1, that's its mark.
+inline fn erase_group(edit image: Bitmap, x: Size, y: Size, reach: Size) -> List<Run> {
   var runs: List<Run> = [erase_run(edit image, x, y)], explored = 0
   while explored < runs.size {
     run = runs[explored]
-    for row in [run.y - 1, run.y + 1] {
-      if not (0 <= row < image.height) { continue }
-      var from: Size = max(run.left - 1, 0)
-      while image.find_ink(from, min(run.right + 2, image.width), row) is some(column) {
+    for row in max(run.y - reach, 0)..min(run.y + reach + 1, image.height) {
+      if reach == 1 and row == run.y { continue }  // A run has paper at both ends.
+      var from: Size = max(run.left - reach, 0)
+      while image.find_ink(from, min(run.right + reach + 1, image.width), row) is some(column) {
         runs.push(erase_run(edit image, column, row))
         from = column
       }
@@ -52,11 +53,15 @@ fn erase_mark(edit image: Bitmap, x: Size, y: Size) -> List<Run> {
 }
 
 // Passes each mark's runs to `visit`, in the reading order of the marks' first pixels.
-pub fn for_each(take image: Bitmap, visit: fn([Run])) {
+pub fn for_each(take image: Bitmap, visit: fn([Run])) { for_each_group(image, 1, visit) }
+
+// The same for groups of marks. Two are in one group if a pixel of one is at most `reach` from a
+// pixel of the other, both across and down, and so on in a chain.
+pub fn for_each_group(take image: Bitmap, reach: Size, visit: fn([Run])) {
   for y in 0..image.height {
     var from: Size = 0
     while image.find_ink(from, image.width, y) is some(x) {
-      visit(erase_mark(edit image, x, y))
+      visit(erase_group(edit image, x, y, reach))
       from = x
     }
   }
@@ -67,7 +72,7 @@ pub fn untouched_by(take image: Bitmap, probe: Bitmap) -> Bitmap {
   for y in 0..probe.height {
     var from: Size = 0
     while probe.find_ink(from, probe.width, y) is some(x) {
-      if image.has_ink(x, y) { _ = erase_mark(edit image, x, y) }
+      if image.has_ink(x, y) { _ = erase_group(edit image, x, y, 1) }
       from = x + 1
     }
   }

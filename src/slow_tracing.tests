@@ -177,5 +177,8 @@ pub fn noticeable_groups(gaps: Bitmap) -> List<Bounds> {
     groups.push(joined.sorted())
   }
 
-  groups.sorted_by(group => group[0]).filter(group => group.size >= 8).map(group => bounds_of(group))
+  groups
+    .sorted_by(group => group[0])
+    .filter(group => group.size >= 8)
+    .map(group => bounds_of(group))
 }

@@ -49,14 +49,15 @@ fn suits_scan(pieces: [Piece], scan: Bitmap) -> Bool {
   marks.untouched_by(scan, starts).ink_count() == 0
 }
 
-// As for a diagonal that wears away, the engraver would notice the loss of this many steps.
-const noticeable_gap = 8
+// The engraver would notice the loss of this many pixels, in gaps that are at most this far apart.
+const noticeable_pixels = 8
+const group_reach = 8
 
 fn long_gaps(gaps: Bitmap) -> List<Loss> {
   var found = List<Loss>()
-  marks.for_each(gaps, gap => {
-    bounds = marks.bounds_of(gap)
-    if max(bounds.width(), bounds.height()) >= noticeable_gap { found.push(:long_gap(bounds)) }
+  marks.for_each_group(gaps, group_reach, group => {
+    pixels = group.sum(run => run.right - run.left + 1)
+    if pixels >= noticeable_pixels { found.push(:long_gap(marks.bounds_of(group))) }
   })
 
   found
