@@ -524,6 +524,30 @@ test "the warnings are for thinning the filled scan" with scenarios {
   )
 }
 
+fn erased_warning(place: Str) -> Text {
+  "centerline: warning: a dot or stroke was erased completely, at {place}\n"
+}
+
+test "an o whose whole line is in its filled eye is reported as erased" with scenarios {
+  ring = painted_where(44, 44, (x, y) => 17 * 17 <= (x - 22).pow(2) + (y - 22).pow(2) <= 19 * 19)
+  with_tool(() => {
+    write_file("scan.pbm", pbm.encode(ring))
+    expect run_command("trace --dpi 300 --pinholes 1000 scan.pbm -") == CommandResult {
+      stdout: svg_text("3.725", "3.725", "44 44", ["22,5 22,5"]),
+      stderr: erased_warning("x 3 to 41, y 3 to 41"),
+    }
+  })
+}
+
+test "a speck inside a pinhole is reported as erased" with scenarios {
+  expect_traced(
+    "--dpi 300 --pinholes 8",
+    speckled_bar(32, 15, "14,2 15,2 16,2 14,3 16,3 14,4 15,4 16,4"),
+    svg_text("2.709", "1.270", "32 15", ["7,7 23,7", "15,3 15,3"]),
+    erased_warning("x 15 to 15, y 3 to 3"),
+  )
+}
+
 test "only trace takes --pinholes" with scenarios {
   with_tool(() => {
     run = run_command(each("thin --pinholes 1 bar.pbm -", "trial --pinholes 1"))
