@@ -4,7 +4,8 @@ import server/scenarios {
   run_command, write_file,
 }
 import sim
-import ./pictures { blots, is_brushed, painted_where, pixels }
+import ./pictures { blots, is_brushed, noise, painted_where, pixels }
+import ./slow_tracing
 
 const bar = "P1 8 3 11111111 11111111 11111111"
 const bar_lines = "P4\n8 3\n\0\u{7c}\0"
@@ -546,6 +547,29 @@ test "a speck inside a pinhole is reported as erased" with scenarios {
     svg_text("2.709", "1.270", "32 15", ["7,7 23,7", "15,3 15,3"]),
     erased_warning("x 15 to 15, y 3 to 3"),
   )
+}
+
+test "trace warns once of each patch with no line, and of all that thinning the filled scan lost" (
+  density: u8,
+  seed: u32,
+) with scenarios {
+  scan = noise(24, 16, F64(30 + density % 50) / 100.0, seed)
+  largest = each(0, 4, 1000)
+  thinned = thin_plainly(slow_tracing.filled(scan, largest))
+  erased = slow_tracing.patches_of(scan)
+    .filter(patch => not patch.any(at => thinned.lines.has_ink(at.x, at.y)))
+    .map(patch => Loss.erased_mark(slow_tracing.bounds_of(patch)))
+  expected = erased + thinned.losses.filter(loss => loss is :worn_diagonal(_))
+  expect thinned.losses.all(loss => expected.has(loss))
+
+  with_tool(() => {
+    write_file("scan.pbm", pbm.encode(scan))
+    run = run_command("trace --dpi 300 --pinholes {largest} scan.pbm out.svg")
+    warnings = run.stderr.lines()
+    expect warnings.first_items(expected.size).join("\n")
+      == expected.map(loss => "centerline: warning: {loss.message()}").join("\n")
+    expect run.exit_code == 0 and warnings[expected.size..].all(line => line.contains("has a gap"))
+  })
 }
 
 test "only trace takes --pinholes" with scenarios {
