@@ -60,7 +60,6 @@
 - A pinhole still counts as paper for rule 7, and a speck of ink inside one is still a patch for rule 8.
   The drawing is exactly that of the filled scan, unless that would break one of those rules. Then the
   center lines leave out every pixel that's in a pinhole, and are traced over the scan as it was.
-- The warnings for the gaps that this leaves come after all the others. A patch that's left with no line
-  gets a dot.
+- The warnings for the gaps that this leaves come after all the others.
 - Above tolerance 0, both sides of a narrow loop can straighten to the same piece, which is then cut twice.
 - The trial draws the same sheet every time, and reports on standard error.

@@ -40,7 +40,9 @@ A dry brush or rough paper leaves white specks in a stroke, and each gets a loop
 every hole of at most P pixels before thinning (src/pinholes.stet), so the stroke gets the line that it
 would have had without them. P is from 0 to 1000, and defaults to 0, which fills nothing. A hole is a
 patch of paper whose pixels are joined by their sides, with none in the scan's outermost rows or columns.
-The warnings are for thinning the filled scan.
+The warnings for diagonals are for thinning the filled scan. But each patch of your own scan that's left
+with no line gets a dot, and one warning that it was erased completely. That includes a thin o whose eye
+was filled, and a speck inside a pinhole.
 
 **To choose P,** count the pixels in your largest speck, and stay well below the smallest hole that you
 want to keep, such as the eye of an e. P is an area, so a speck 3 pixels across has up to 9, and twice the

@@ -1,6 +1,6 @@
-// Brings back each mark that thinning erased completely, as a dot.
+// Brings back each mark that's left with no line, as a dot.
 import ./bitmap { Bitmap }
-import ./marks { Run }
+import ./marks { Bounds, Run }
 import ./pixel { Pixel }
 
 // A mark's own pixel that's nearest the middle of its bounds, or the first of several.
@@ -13,8 +13,14 @@ fn middle_pixel(mark: [Run]) -> Pixel {
     else panic("a mark has runs")
 }
 
-pub fn for_erased_marks(scan: Bitmap, lines: Bitmap) -> List<Pixel> {
-  var dots = List<Pixel>()
-  marks.for_each(marks.untouched_by(scan, lines), mark => dots.push(middle_pixel(mark)))
+pub data Dot { at: Pixel, mark: Bounds }
+
+// In the order of the marks' first pixels.
+pub fn for_erased_marks(scan: Bitmap, lines: Bitmap) -> List<Dot> {
+  var dots = List<Dot>()
+  marks.for_each(marks.untouched_by(scan, lines), mark => {
+    dots.push(Dot { at: middle_pixel(mark), mark: marks.bounds_of(mark) })
+  })
+
   dots
 }

@@ -1,12 +1,13 @@
 import ./pictures { picture, pixels }
 
 fn dots_if_erased(rows: [Str]) -> List<Pixel> {
-  for_erased_marks(picture(rows), Bitmap.blank(rows[0].size, rows.size))
+  for_erased_marks(picture(rows), Bitmap.blank(rows[0].size, rows.size)).map(dot => dot.at)
 }
 
 test "only a mark with no line gets a dot" {
   scan = picture(["###.###", "###.###", "###.###"])
-  expect for_erased_marks(scan, picture([".......", ".#.....", "......."])) == pixels("5,1")
+  expect for_erased_marks(scan, picture([".......", ".#.....", "......."])).map(dot => dot.at)
+    == pixels("5,1")
 }
 
 test "a tie goes to the topmost pixel, and then to the leftmost" {

@@ -270,13 +270,16 @@ fn trace_file(scan_path: Path?, drawing_path: Path?, options: TraceOptions) {
     open_scan(scan_path, drawing_path) returned _ and drawing_path == path
   }
 
-  // The losses have been reported by then.
+  // The losses have been reported by then. Tracing finds the erased patches, since thinning only
+  // sees those of the filled scan.
   claim before write_drawing(_, _) {
-    any thinning.thin returned outcome { warn_of(outcome.losses) returned _ }
+    any thinning.thin returned outcome { warn_of(outcome.worn_diagonals()) returned _ }
   }
 
   claim before write_drawing(_, _) {
-    any tracing.sparing_pinholes returned found { warn_of(found.losses) returned _ }
+    any tracing.sparing_pinholes returned found {
+      warn_of(found.erased) returned _ and warn_of(found.gaps) returned _
+    }
   }
 
   // The cuts are kept to the ink of the scan as it was read, with its pinholes.
@@ -287,9 +290,10 @@ fn trace_file(scan_path: Path?, drawing_path: Path?, options: TraceOptions) {
   scan = open_scan(scan_path, drawing_path).into_image()
   filled = pinholes.fill(scan, options.pinholes)
   thinned = thinning.thin(filled)
-  warn_of(thinned.losses)
   traced = tracing.sparing_pinholes(scan, filled, thinned.lines, options.tolerance)
-  warn_of(traced.losses)
+  warn_of(traced.erased)
+  warn_of(thinned.worn_diagonals())
+  warn_of(traced.gaps)
   write_drawing(drawing_path, svg.drawing(traced.cuts, scan.width, scan.height, options.dpi))
 }
 

@@ -8,20 +8,27 @@ import ./paths
 import ./piece { Piece, Tolerance }
 import ./straightening { straighten }
 
-// Returns the pieces in cutting order. `lines` is the scan, thinned.
-pub fn cuts(scan: Bitmap, lines: Bitmap, tolerance: Tolerance) -> List<Piece> {
+pub data Traced {
+  cuts: List<Piece>,   // in cutting order
+  erased: List<Loss>,  // each patch of the scan that has no line, and so is cut as a dot
+  gaps: List<Loss> = [],
+}
+
+// `lines` is the scan, thinned.
+pub fn along_lines(scan: Bitmap, lines: Bitmap, tolerance: Tolerance) -> Traced {
   // The tool never cuts where the scan had no ink.
-  claim every cut in result { cut.cuts_only_ink(scan) }
+  claim every cut in result.cuts { cut.cuts_only_ink(scan) }
 
   // Every pixel of the center lines is within the tolerance of a cut.
   claim every x: Int, y: Int {
     if lines.is_inked(x, y) {
-      any cut in result { cut.comes_within(tolerance, x, y) }
+      any cut in result.cuts { cut.comes_within(tolerance, x, y) }
     }
   }
 
   var all = paths.find(lines), pieces = List<Piece>()
-  for dot in dots.for_erased_marks(scan, lines) { all.push([dot]) }
+  erased = dots.for_erased_marks(scan, lines)
+  for dot in erased { all.push([dot.at]) }
   order = ordering.cutting_order(all, scan.width, scan.height)
   for done, approach in order {
     invariant every i in 0..done {
@@ -34,7 +41,7 @@ pub fn cuts(scan: Bitmap, lines: Bitmap, tolerance: Tolerance) -> List<Piece> {
     pieces.append(straighten(path, scan, tolerance))
   }
 
-  pieces
+  Traced { cuts: pieces, erased: erased.map(dot => Loss.erased_mark(dot.mark)) }
 }
 
 // Whether the cuts stay on the scan's ink, and each of its patches gets one.
@@ -63,10 +70,9 @@ fn long_gaps(gaps: Bitmap) -> List<Loss> {
   found
 }
 
-pub data Traced { cuts: List<Piece>, losses: List<Loss> = [] }
-
-// Like `cuts`, but `lines` is thinned from `filled`, which is the scan with its pinholes filled.
-// The tool still mustn't cut in a pinhole, so a line that runs through one may get a gap there.
+// Like `along_lines`, but `lines` is thinned from `filled`, which is the scan with its pinholes
+// filled. The tool still mustn't cut in a pinhole, so a line that runs through one may get a gap
+// there.
 pub fn sparing_pinholes(
   scan: Bitmap,
   filled: Bitmap,
@@ -83,12 +89,13 @@ pub fn sparing_pinholes(
     }
   }
 
-  if lines.is_within(scan) { return Traced { cuts: cuts(scan, lines, tolerance) } }
+  if lines.is_within(scan) { return along_lines(scan, lines, tolerance) }
 
-  // Straightening may take the cuts clear of the pinholes, and then no gap is needed.
-  unbroken = cuts(filled, lines, tolerance)
-  if suits_scan(unbroken, scan) { return Traced { cuts: unbroken } }
+  // Straightening may take the cuts clear of the pinholes, and then no gap is needed. If that
+  // suits the scan, each of its patches with no line has a dot, so it's erased from `filled` too.
+  unbroken = along_lines(filled, lines, tolerance)
+  if suits_scan(unbroken.cuts, scan) { return unbroken }
 
   gaps = lines.without(scan)
-  Traced { cuts: cuts(scan, lines.without(gaps), tolerance), losses: long_gaps(gaps) }
+  Traced { ..along_lines(scan, lines.without(gaps), tolerance), gaps: long_gaps(gaps) }
 }

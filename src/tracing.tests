@@ -20,7 +20,7 @@ fn links_along(piece: Piece) -> List<(Pixel, Pixel)> {
 
 // Compares with the slow version, and tries the rules that must hold without relying on it.
 fn expect_sound(scan: Bitmap, lines: Bitmap, tolerance: Tolerance) {
-  pieces = cuts(scan, lines, tolerance)
+  pieces = along_lines(scan, lines, tolerance).cuts
   expect pieces == slow_tracing.cuts(scan, lines, tolerance)
   expect not pieces.any(cut => crosses_paper(cut.from, cut.to, scan))
   expect patches_of(scan).all(patch => pieces.any(cut => patch.has(cut.from)))
@@ -78,7 +78,7 @@ test "there's no gap if the cut misses the pinhole, unless that leaves out a spe
   lines = picture(["....#....", "...#.#...", "..#...#..", "##.....##"])
   filled = painted_where(9, 4, (_, _) => true)
   scan = picture(["#########", "###.#.###", "#########", "#########"])
-  expect sparing_pinholes(scan, filled, lines, 3).cuts == cuts(filled, lines, 3)
+  expect sparing_pinholes(scan, filled, lines, 3).cuts == along_lines(filled, lines, 3).cuts
 
   with_speck = picture(["###.#.###", "###...###", "#########", "#########"])
   expect sparing_pinholes(with_speck, filled, lines, 3).cuts.flat_map(cut => [cut.from, cut.to])
@@ -92,7 +92,7 @@ test "a gap is reported if it spans 8 pixels, in any direction" {
   lines = painted_where(12, 12, (x, y) => x * down == y * across)
   scan = painted_where(12, 12, (x, y) => not (lines.has_ink(x, y) and 1 <= max(x, y) <= length))
   gap = marks.Bounds { left: across, top: down, right: 8 * across, bottom: 8 * down }
-  losses = sparing_pinholes(scan, filled, lines, 1).losses
+  losses = sparing_pinholes(scan, filled, lines, 1).gaps
   if length == 8 { expect losses == [:long_gap(gap)] } else { expect losses.is_empty() }
 }
 
@@ -103,7 +103,7 @@ fn gap_warnings(gaps: Bitmap) -> List<Loss> {
 test "scattered gaps are reported in groups" (density: u8, seed: u32) {
   lines = noise(90, 70, F64(density) / 15_000.0, seed)
   filled = painted_where(90, 70, (_, _) => true)
-  expect sparing_pinholes(filled.without(lines), filled, lines, 1).losses == gap_warnings(lines)
+  expect sparing_pinholes(filled.without(lines), filled, lines, 1).gaps == gap_warnings(lines)
 }
 
 // The drawing is that of the filled scan wherever the rules allow, and they hold either way.
@@ -116,15 +116,17 @@ fn expect_sound_with_pinholes(scan: Bitmap, largest: PinholeSize, tolerance: Tol
   is_allowed = not unbroken.any(cut => crosses_paper(cut.from, cut.to, scan))
     and patches_of(scan).all(patch => unbroken.any(cut => patch.has(cut.from)))
 
+  erased = patches_of(scan).filter(patch => not patch.any(at => lines.has_ink(at.x, at.y)))
+  expect traced.erased == erased.map(patch => Loss.erased_mark(slow_tracing.bounds_of(patch)))
   if is_allowed {
-    expect pieces == unbroken and traced.losses.is_empty()
+    expect pieces == unbroken and traced.gaps.is_empty()
   } else {
     on_ink = painted_where(scan.width, scan.height, (x, y) => {
       lines.has_ink(x, y) and scan.has_ink(x, y)
     })
 
-    expect pieces == cuts(scan, on_ink, tolerance)
-    expect traced.losses == gap_warnings(lines.without(scan))
+    expect pieces == along_lines(scan, on_ink, tolerance).cuts
+    expect traced.gaps == gap_warnings(lines.without(scan))
     expect_sound(scan, on_ink, tolerance)
   }
 }
