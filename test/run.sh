@@ -58,6 +58,14 @@ for command in thin 'thin --plain' 'trace --dpi 300'; do
   if ls -A | grep '^\.'; then exit 1; fi  # No draft is left.
 done
 
+# Neither a warning nor a refusal is written into the scan.
+for redirection in 'lines.pbm 2>> scan.pbm' 'lines.pbm 2<> scan.pbm' '- >> scan.pbm 2>&1'; do
+  cp dot.pbm scan.pbm
+  expect_exit 2 sh -c "\"\$PROGRAM\" thin scan.pbm $redirection"
+  cmp dot.pbm scan.pbm
+  cmp expected.pbm lines.pbm
+done
+
 # A reader that stops early doesn't stop the lines. These dots have more warnings than a pipe holds.
 { printf 'P4\n8 30000\n'; yes 00 | tr '\n' '\000' | head -c 30000; } > dots.pbm
 "$PROGRAM" thin dots.pbm blank.pbm 2>&1 | head -n 1 | grep -q 'erased completely'
