@@ -1,6 +1,7 @@
 #!/bin/sh
 # Tries each way to give a file as the scan with each way to give one as the output. If they're the
-# same file, that's refused and it stays as it was. Otherwise the lines are written.
+# same file, that's refused and it stays as it was. Otherwise the lines are written. Standard error
+# mustn't be the scan either.
 set -eu
 
 printf 'P4\n8 3\n\377\377\377' > raw.pbm
@@ -38,6 +39,37 @@ try_each_way() {
   done
 }
 
+# Whether the run would have warned, failed or said nothing, it exits with 2 and writes nowhere.
+try_each_log() {
+  command=$1
+  printf 'P4\n8 2\n\300\300' > dot.pbm
+  printf 'P4\n8 3\n\377' > damaged.pbm
+  for original in plain.pbm dot.pbm damaged.pbm; do
+    for input in scan scan.soft scan.hard '- < scan' '- <> scan' '/dev/stdin < scan'; do
+      for output in lines - scan missing/lines loop '- >> scan' '- > /dev/full'; do
+        for log in '2>> scan' '2<> scan' '2>> scan.hard'; do
+          rm -f scan* lines*
+          cp $original scan
+          ln scan scan.hard
+          ln -s scan scan.soft
+
+          code=0
+          eval "\"\$PROGRAM\" $command $input $output $log" > out || code=$?
+          [ $code = 2 ] && cmp -s $original scan && [ ! -s out ] && [ ! -e lines ] && continue
+          echo "$original: $command $input $output $log exited with $code"
+          failures=$((failures + 1))
+        done
+      done
+    done
+  done
+}
+
+ln -s loop loop  # Even looking at this output fails.
+try_each_log thin
+try_each_log 'trace --dpi 300'
 try_each_way thin expected.pbm
 try_each_way 'trace --dpi 300' expected.svg
+
+# A command line that can't be understood names no scan, so it's reported wherever that goes.
+"$PROGRAM" trace scan lines 2>> scan || grep -q -- --dpi scan
 test $failures = 0
