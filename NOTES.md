@@ -12,7 +12,8 @@
 2. Running the result through again changes nothing.
 3. The result is, pixel for pixel, what a plain version gives that tests each pixel separately.
 4. No dot, and no noticeable length of a diagonal stroke, is lost without my being told where it was.
-5. My scan is never overwritten, and a damaged file is refused instead of being engraved in part.
+5. No run that's given my scan changes a byte of it, and a damaged file is refused instead of being
+   engraved in part.
 6. A sheet about four thousand pixels square is thinned in seconds. It's traced in seconds too, even
    with 100,000 specks of dust or 100,000 pinholes.
 7. The tool never cuts where my scan had no ink, at any tolerance.
@@ -52,6 +53,7 @@
   `>> scan`. So is giving the trial one file for both images, once the sheet has been saved there. Any
   other output file is replaced, whole or not at all. That includes a scan that comes through a pipe,
   as in `cat scan | centerline thin - scan`, since a pipe doesn't say where it's from.
+- For the same reason, `cat scan | centerline thin - lines 2>> scan` does add its warnings to the scan.
 - Ctrl-C can leave a hidden draft beside the output. The next run with that output removes it.
 - A raw header that ends in CR LF has its LF read as pixels, as the format says. The file is then a byte
   too long and is refused, unless its last byte looks like whitespace, when it comes out 8 pixels out of

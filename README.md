@@ -108,6 +108,9 @@ written all the same, and standard error says where to touch them up, in pixels 
 The exit code is 0 even with warnings, 1 for a damaged image, 2 for a wrong command line or a scan
 that can't be read, and 3 if an image or a warning can't be written.
 
+If standard error is the scan's own file, as with `2>> scan`, `thin` and `trace` exit with 2 and write
+nothing anywhere, not even a message. A command line that can't be understood is still reported there.
+
 ## What's proved and what's tested
 The proofs call a pixel part of the *center lines* if no pass of Zhang-Suen's rule ever removes it
 (src/model.stet). They take that rule from `plain.is_removed`, which is tested on examples that were
@@ -138,9 +141,10 @@ and in good time, is only tested.
   in simulated orders and on real cores.
 - **The files.** Parsing and wording a header, plain PBM, accepting a sound file, and passing the reads
   and writes on to the files are only tested.
-- **The safety checks.** `thin` and `trace` are proved to check that the output isn't the scan before they
-  write anything. When `thin` streams, it's also proved to check that the scan hasn't changed. That those
-  checks catch what they should is only tested, and the other proofs suppose that the scan doesn't change.
+- **The safety checks.** `thin` and `trace` are proved to check that standard error isn't the scan before
+  they open it, and that the output isn't before they write that. When `thin` streams, it's also proved to
+  check that the scan hasn't changed. That those checks catch what they should is only tested, and the
+  other proofs suppose that the scan doesn't change.
 - **An image in memory,** as in `trace`, the trial, a pipe or plain PBM, is thinned by the same proved
   code, but collecting the result's rows is only tested. That the result has the scan's size and no new
   ink is checked on every call.

@@ -49,6 +49,7 @@ TraceOptions is cli.Cli {
 }
 
 type WouldOverwrite {}
+type WouldLogToScan {}
 type WriteFailed { cause: io.Error }
 type WarningsLost {}
 
@@ -62,6 +63,12 @@ fn stat_of(path: Path?, stream: Path) -> io.Stat? {
 fn refuse_to_overwrite(scan: io.Stat?, lines_path: Path?) {
   (some(original), some(target)) = (scan, stat_of(lines_path, "/dev/stdout")) else return
   if target.is_same_file(original) { fail WouldOverwrite {} }
+}
+
+fn refuse_to_log_to(scan_path: Path?) {
+  log = stat_of(none, "/dev/stderr") else return
+  scan = stat_of(scan_path, "/dev/stdin") else return
+  if log.is_same_file(scan) { fail WouldLogToScan {} }
 }
 
 // A raw file is read as it's needed. Any other scan is read whole.
@@ -316,9 +323,21 @@ fn run_trial(sheet_path: Path?, lines_path: Path?) {
 }
 
 fn run(command: Command) {
+  // Anything that's done with a scan can end in a message, so this is checked before all else.
+  claim before thin_file(scan, _, _) { refuse_to_log_to(scan) returned _ }
+  claim before trace_file(scan, _, _) { refuse_to_log_to(scan) returned _ }
+
   match command {
-    :thin(scan, lines, options) => thin_file(scan.path(), lines.path(), options)
-    :trace(scan, drawing, options) => trace_file(scan.path(), drawing.path(), options)
+    :thin(scan, lines, options) => {
+      scan_path = scan.path()
+      refuse_to_log_to(scan_path)
+      thin_file(scan_path, lines.path(), options)
+    }
+    :trace(scan, drawing, options) => {
+      scan_path = scan.path()
+      refuse_to_log_to(scan_path)
+      trace_file(scan_path, drawing.path(), options)
+    }
     :trial(options) => run_trial(options.sheet?.path(), options.lines?.path())
   }
 }
@@ -329,6 +348,7 @@ fn main() -> u8 {
     return match failure {
       pbm.Problem(problem) => io.report(1, "centerline: {problem.message}")
       WouldOverwrite(_) => io.report(2, "centerline: the lines would overwrite the original")
+      WouldLogToScan(_) => 2  // A message would land in the scan.
       io.Error(cause) => io.report(2, "centerline: {cause}")
       WriteFailed(write) => io.report(3, "centerline: couldn't write the image: {write.cause}")
       WarningsLost(_) => io.report(3, "centerline: couldn't write the warnings")
