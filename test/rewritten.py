@@ -14,34 +14,44 @@ def scan_inked_in(column):
 
 FIRST, SECOND = scan_inked_in(0), scan_inked_in(4)
 
+# Each way to give a file as the scan, and what's in the file before the image.
+WAYS = {
+    "exec {} scan out": b"",
+    "exec {} - out < scan": b"",
+    "exec {} - out <> scan": b"",
+    "exec {} /dev/stdin out <> scan": b"",
+    "exec {} /dev/fd/3 out 3< scan": b"",
+    "exec < scan; read label; exec {} - out": b"a label, which the caller reads first\n",
+}
+
 
 def start(command, way):
     Path("out").unlink(missing_ok=True)
-    line = f'exec "$PROGRAM" {command} {way} out'
+    line = way.format(f'"$PROGRAM" {command}')
     return subprocess.Popen(line, shell=True, stderr=subprocess.PIPE)
 
 
 def result_for(command, scan):
     Path("scan").write_bytes(scan)
-    run = start(command, "scan")
+    run = start(command, "exec {} scan out")
     assert run.communicate(timeout=60)[1] == b"" and run.returncode == 0
     return Path("out").read_bytes()
 
 
 def is_refused(command, way, delay, results):
     """Rewrites the scan this many seconds into a run."""
-    Path("scan").write_bytes(FIRST)
+    Path("scan").write_bytes(WAYS[way] + FIRST)
     time.sleep(0.02)  # A rewrite within one tick of the disk's clock can be missed.
     run = start(command, way)
     time.sleep(delay)
     os.kill(run.pid, signal.SIGSTOP)
     os.waitid(os.P_PID, run.pid, os.WSTOPPED | os.WEXITED | os.WNOWAIT)
     with open("scan", "r+b") as scan:
-        scan.write(SECOND)
+        scan.write(WAYS[way] + SECOND)
     os.kill(run.pid, signal.SIGCONT)
 
     message = run.communicate(timeout=60)[1]
-    what = f"{command} {way}, paused after {delay:.4f} s, exited with {run.returncode}: {message}"
+    what = f"{way.format(command)}, paused after {delay:.4f} s, exited with {run.returncode}: {message}"
     if run.returncode == 0:
         assert Path("out").read_bytes() in results, f"two scans were mixed: {what}"
         return False
@@ -52,7 +62,7 @@ def is_refused(command, way, delay, results):
 
 for command in ["thin", "trace --dpi 300"]:
     results = [result_for(command, scan) for scan in [FIRST, SECOND]]
-    for way in ["- <> scan"]:
+    for way in WAYS:
         # When a run is reading depends on the machine, so this pauses it later until it's caught.
         delays = [0.001 * 1.3**step for step in range(24)] * 10
         assert any(is_refused(command, way, delay, results) for delay in delays), (command, way)
