@@ -42,9 +42,10 @@
 - A stroke that wears away and then vanishes can get both warnings. Erased patches are listed first.
 - A file with anything but whitespace after its image, such as a second page, is refused. A plain PBM
   may also end with comments. A width or a height of 0 is refused.
-- A scan that's cut short or rewritten while it's being read is refused as busy, with exit code 2.
-  So is one that's moved, or given a new mode, just then. That goes by its size and its times, so a
-  rewrite within one tick of the disk's clock, which is 2 seconds on FAT, can be missed.
+- A scan that's cut short or rewritten while it's being read is refused as busy, with exit code 2,
+  whether it's named or is redirected to standard input. So is one that's moved, or given a new mode,
+  just then. That goes by its size and its times, so a rewrite within one tick of the disk's clock, which
+  is 2 seconds on FAT, can be missed.
 - If a write or a sync fails while a scan streams through, it's tried once more with both images in
   memory. Only a second failure is reported.
 - If a warning can't be written, as to a log on a full disk, the lines aren't written either. They still

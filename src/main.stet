@@ -3,7 +3,7 @@ import cli
 import file_details
 import io
 import system { Disk, FileTime }
-import unix { Stderr }
+import unix { Metadata, Stderr }
 import ./bitmap { Bitmap }
 import ./draft
 import ./lettering
@@ -78,9 +78,16 @@ type RawFile { file: io.File, header: pbm.Header, as_opened: Version }
 // A writer can put `modified` back, as `cp -p` does, but only the system sets `changed`.
 data Version { size: Int, modified: FileTime, changed: FileTime }
 
-fn Version.of(file: io.File) -> Version {
-  details = file_details.metadata_of(file)
+fn Version.given_by(details: Metadata) -> Version {
   Version { size: details.size, modified: details.modified, changed: details.changed }
+}
+
+fn Version.of(file: io.File) -> Version { Version.given_by(file_details.metadata_of(file)) }
+
+// None unless it's redirected from a file.
+fn Version.of_stdin() -> Version? {
+  details = try file_details.metadata("/dev/stdin", follow: true)
+  if details.kind == :file { Version.given_by(details) } else { none }
 }
 
 // What's read from a file as it's being rewritten may be parts of two scans.
@@ -92,6 +99,14 @@ fn read_whole(file: io.File) -> Bitmap {
   as_opened = Version.of(file)
   bytes = file.read_all()
   refuse_if_changed(file, as_opened)
+  pbm.decode(bytes)
+}
+
+// A file can only be read this way too, if it's open for writing or some of it has been read.
+fn read_stdin_as_stream() -> Bitmap {
+  as_opened = Version.of_stdin()
+  bytes = io.read_stdin()
+  if Version.of_stdin() != as_opened { fail io.Error { path: "standard input", reason: :busy } }
   pbm.decode(bytes)
 }
 
@@ -157,7 +172,7 @@ fn open_scan(scan_path: Path?, lines_path: Path?) -> Scan {
     return :in_memory(pbm.decode(io.reader(path).read_all()))
   }
 
-  redirected = io.open_stdin() else return :in_memory(pbm.decode(io.read_stdin()))
+  redirected = io.open_stdin() else return :in_memory(read_stdin_as_stream())
   refuse_to_overwrite(redirected.stat(), lines_path)  // A system may have no /dev/stdin.
   :in_memory(read_whole(redirected))
 }
