@@ -410,3 +410,12 @@ test "a lost arm's warning runs from the center of its end to the crossing" {
 
   expect losses_of(scan) == [:worn_diagonal(Bounds { left: 43, top: 43, right: 61, bottom: 61 })]
 }
+
+// The search for paper passes over whole tiles here.
+test "both versions find the four arms of a very thick x" {
+  scan = painted_where(260, 260, (x, y) => {
+    is_brushed(x, y, (81, 81), (179, 179), 70) or is_brushed(x, y, (81, 179), (179, 81), 70)
+  })
+
+  expect losses_of(scan).size == 4
+}
