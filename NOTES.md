@@ -1,24 +1,20 @@
 # Notes
 
 ## Open questions
-- **May the tool cut across a pinhole?** The pinholes ticket gives a stroke the center line that it would
-  have had without them, and that line can run right through one. Rule 7 forbids cutting there, and the
-  ticket doesn't lift it. So the line keeps its course, with no loop, but has a gap at that pinhole. If
-  you'd rather have it unbroken, rule 7 needs an exception for pinholes, and the gaps and their warnings
-  can go.
+None.
 
 ## Rules that must always hold
 1. Thinning never puts ink where my scan had none.
 2. Running the result through again changes nothing.
 3. The result is, pixel for pixel, what a plain version gives that tests each pixel separately.
 4. No dot, and no noticeable length of a diagonal stroke, is lost without my being told where it was.
-5. No run that's given my scan changes a byte of it, and a damaged file is refused instead of being
-   engraved in part.
+5. My scan is never overwritten: no run that's given it changes a byte of it. And a damaged file is
+   refused instead of being engraved in part.
 6. A sheet about four thousand pixels square is thinned in seconds. It's traced in seconds too, even
    with 100,000 specks of dust or 100,000 pinholes.
-7. The tool never cuts where my scan had no ink, at any tolerance.
+7. The tool never cuts where my scan had no ink, at any tolerance, not even across a pinhole.
 8. Nothing is left out of a drawing: every patch of ink gets a cut, and every pixel of the center lines
-   is within the tolerance of a cut.
+   is within the tolerance of a cut. But a center line's pixel in a pinhole may be left uncut.
 9. At tolerance 0, every link is cut exactly once.
 10. Without `--pinholes`, or with 0, nothing is filled, so no drawing or warning changes.
 11. A hole of more than P pixels, such as the eye of an e, is never filled.
@@ -37,8 +33,8 @@
   stroke is that it's joined to.
 - A loss of 8 steps is also reported if the line is left only at its shallower end, as when a ball end
   wears away through its neck.
-- Those rules also hold for a short, thick arm that never gets a line at all, as where two diagonals
-  cross. Its loss is counted from the center of its end, and it has a warning of its own.
+- A short, thick arm may get no line at all, as where two diagonals cross. Its loss is counted from the
+  center of its end, and judged by its length and depth as above. Each such arm has its own warning.
 - A stroke that wears away and then vanishes can get both warnings. Erased patches are listed first.
 - A file with anything but whitespace after its image, such as a second page, is refused. A plain PBM
   may also end with comments. A width or a height of 0 is refused.
@@ -62,7 +58,8 @@
 - `trace` can't tell dust from lettering, so every speck is cut.
 - A pinhole still counts as paper for rule 7, and a speck of ink inside one is still a patch for rule 8.
   The drawing is exactly that of the filled scan, unless that would break one of those rules. Then the
-  center lines leave out every pixel that's in a pinhole, and are traced over the scan as it was.
+  center lines leave out every pixel that's in a pinhole, and are traced over the scan as it was. That's
+  decided for the whole sheet, and not line by line.
 - The warnings for the gaps that this leaves come after all the others.
 - Above tolerance 0, both sides of a narrow loop can straighten to the same piece, which is then cut twice.
 - The trial draws the same sheet every time, and reports on standard error.

@@ -66,6 +66,7 @@ On four cores of a Xeon, from file to file, with the warnings and the sync to di
 | Lettering, 4,000 pixels square | 6 ms | 4 MB |
 | Lettering, 10,000 by 14,000 | 25 ms | 8 MB |
 | Solid ink, 4,096 square | 40 ms | 12 MB |
+| An x whose four short arms are 1,600 pixels thick, 4,000 square | 0.3 s | 7 MB |
 | The trial's sheet with `--plain` | 3 s | 11 MB |
 
 `STET_CORES=1` keeps it to one core, which takes about twice as long. bench/time.py says how to draw
@@ -90,6 +91,14 @@ whole if the scan is plain PBM, if either is a standard stream or a pipe, or if 
 ## Images and borders
 It reads PBM, raw (P4) or plain (P1), and writes raw PBM of the same size. Black is ink. Everything
 outside the image counts as paper, so a stroke that touches the border is thinned like any other.
+
+**Scan without dithering.** A dithered scan isn't refused, but each of its specks is traced, so the
+drawing is of no use, and `trace` says nothing while it works. It can cost more than anything in the table
+above: up to 52 s and 6.8 GB in tries at 4,000 square, and 92 s and 12 GB at 10,000 by 14,000.
+
+**Don't rewrite a scan during a run.** That's usually refused as busy, with exit code 2 and no output. But
+a rewrite through a memory map, or by a write that's under way as the run starts, can be missed. The result
+may then be part of one scan and part of the other.
 
 ## Warnings
 Zhang-Suen thinning can erase a dot of any size, and can eat a stroke that runs at close to 45 degrees
@@ -179,5 +188,6 @@ losses are compared with a plain search of the whole image, and the groups with 
 - Refusing other damage.
 - Replacing the output whole or not at all. That includes a scan that's cut short or rewritten, and
   syncs that fail, while several cores are at work.
+- Refusing a scan that's rewritten, for each way to give one (test/rewritten.py).
 - The machine code. test/vectors.sh runs an AVX-512 build and an AVX2 build against the plain version,
   and says that it was skipped if the processor can't run both.

@@ -2,7 +2,8 @@
 
 ## 2027-01-07, a second review, of commit 604e81e
 
-The code is as it was for the review below, so that one's bug is still there. This one looked elsewhere.
+The code was as it was for the review below, and this one looked elsewhere. Both reviews' bugs have since
+been fixed, and the owner has settled what they asked. NOTES.md and README.md say what holds now.
 
 ### What was tried
 - 42,000 letters and signs in 22 DejaVu typefaces, upright and turned. Also about 39,000 drawn shapes:
