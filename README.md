@@ -181,8 +181,9 @@ losses are compared with a plain search of the whole image, and the groups with 
   ends, each line that came out 12 or more pixels short got one. Points blunter than 50 degrees and small
   ball ends can lose more with no warning, as above. Each threshold is tested from both sides.
 - A short, thick arm is found by its shape (src/plain_arms.stet). It's tested on crossings and joins at 45
-  degrees, from 24 to 120 pixels thick, against measurements of what each arm lost. Close to the limits
-  it can be a step out either way, most often if the arm is skewed or ragged.
+  degrees, from 24 to 120 pixels thick, against measurements of what each arm lost. An arm that's 7
+  or 8 steps short can go either way. In a survey of crossings that were skewed by up to 17 degrees, about
+  1 in 25 of the arms that were due a warning got none.
 
 ### Also only tested
 - Refusing other damage.

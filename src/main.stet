@@ -102,7 +102,7 @@ fn read_whole(file: io.File) -> Bitmap {
   pbm.decode(bytes)
 }
 
-// A file can only be read this way too, if it's open for writing or some of it has been read.
+// This may still be a file: one that's open for writing too, or that has been partly read.
 fn read_stdin_as_stream() -> Bitmap {
   as_opened = Version.of_stdin()
   bytes = io.read_stdin()
