@@ -1,11 +1,10 @@
-// The command line. Only this module and draft.stet read or write anything.
+// The command line. Only this module and draft.stet write anything.
 import cli
-import file_details
 import io
-import system { Disk, FileTime }
-import unix { Metadata, Stderr }
+import unix { Stderr }
 import ./bitmap { Bitmap }
 import ./draft
+import ./input { RawFile, Scan }
 import ./lettering
 import ./losses { Loss }
 import ./pbm
@@ -53,141 +52,24 @@ type WouldLogToScan {}
 type WriteFailed { cause: io.Error }
 type WarningsLost {}
 
-// What a path leads to, or with no path, the file that a standard stream is redirected to. A
-// terminal or a socket doesn't count, since it can be both streams without any harm.
-fn stat_of(path: Path?, stream: Path) -> io.Stat? {
-  stat = try io.stat(path else stream)
-  if path is not none or stat.kind == :file { stat } else { none }
-}
-
-fn refuse_to_overwrite(scan: io.Stat?, lines_path: Path?) {
-  (some(original), some(target)) = (scan, stat_of(lines_path, "/dev/stdout")) else return
-  if target.is_same_file(original) { fail WouldOverwrite {} }
+fn refuse_to_overwrite(scan: io.Stat?, output_path: Path?) {
+  target = if output_path is some(path) { io.stat(path) } else { input.file_behind("/dev/stdout") }
+  (some(original), some(replaced)) = (scan, target) else return
+  if replaced.is_same_file(original) { fail WouldOverwrite {} }
 }
 
 fn refuse_to_log_to(scan_path: Path?) {
-  log = stat_of(none, "/dev/stderr") else return
-  scan = stat_of(scan_path, "/dev/stdin") else return
+  log = input.file_behind("/dev/stderr") else return
+  scan = input.stat_of_scan(scan_path) else return
   if log.is_same_file(scan) { fail WouldLogToScan {} }
 }
 
-// A raw file is read as it's needed. Any other scan is read whole.
-type Scan = on_disk(RawFile) | in_memory(Bitmap)
-type RawFile { file: io.File, header: pbm.Header, as_opened: Version }
+fn open_scan(scan_path: Path?, output_path: Path?) -> Scan {
+  claim if succeeds { refuse_to_overwrite(_, output_path) returned _ }
 
-// A writer can put `modified` back, as `cp -p` does, but only the system sets `changed`.
-data Version { size: Int, modified: FileTime, changed: FileTime }
-
-fn Version.given_by(details: Metadata) -> Version {
-  Version { size: details.size, modified: details.modified, changed: details.changed }
-}
-
-fn Version.of(file: io.File) -> Version { Version.given_by(file_details.metadata_of(file)) }
-
-// None unless it's redirected from a file.
-fn Version.of_stdin() -> Version? {
-  details = try file_details.metadata("/dev/stdin", follow: true)
-  if details.kind == :file { Version.given_by(details) } else { none }
-}
-
-// What's read from a file as it's being rewritten may be parts of two scans.
-fn refuse_if_changed(file: io.File, as_opened: Version) {
-  if Version.of(file) != as_opened { fail file.error(:busy) }
-}
-
-fn read_whole(file: io.File) -> Bitmap {
-  as_opened = Version.of(file)
-  bytes = file.read_all()
-  refuse_if_changed(file, as_opened)
-  pbm.decode(bytes)
-}
-
-// This may still be a file: one that's open for writing too, or that has been partly read.
-fn read_stdin_as_stream() -> Bitmap {
-  as_opened = Version.of_stdin()
-  bytes = io.read_stdin()
-  if Version.of_stdin() != as_opened { fail io.Error { path: "standard input", reason: :busy } }
-  pbm.decode(bytes)
-}
-
-// A file with a longer header than this, or more after its pixels, is read whole.
-const peek_bytes = 4096
-
-fn read_exactly(file: io.File, at: Size, edit into: [u8]) {
-  // Unlike `file.read_at`, this doesn't pass a read that misses the cache to another thread.
-  var filled: Size = 0
-  while filled < into.size {
-    match Disk.read_at(file.handle, at + filled, edit into[filled..]) {
-      :ok(0) => fail file.error(:busy)  // The file has just been cut short.
-      :ok(count) => filled += count
-      :failed(reason) => fail file.error(reason)
-    }
-  }
-}
-
-fn read_part(file: io.File, from: Size, to: Size) -> List<u8> {
-  var bytes = List.filled(to - from, u8(0))
-  read_exactly(file, from, edit bytes)
-  bytes
-}
-
-// Returns the header of a raw file that's sure to be sound, without reading its pixels.
-fn sound_raw_header(file: io.File) -> pbm.Header? {
-  // The file has all of its pixels, and what follows those was read to the end and is whitespace.
-  claim if succeeds and result is some(sound) {
-    any read_part(_, from, to) returned ending {
-      from == sound.full_size() <= to and pbm.is_blank(ending) and io.File.size(file) returned to
-    }
-  }
-
-  size = file.size()
-  header = pbm.header(read_part(file, 0, min(size, peek_bytes))) catch pbm.Problem(_) {
-    return none
-  }
-
-  if not header.is_raw { return none }
-  end = header.raw_end(size)
-  if size - end > peek_bytes { return none }
-  pbm.check_ending(read_part(file, end, size))
-  header
-}
-
-// With no path, this reads standard input, which may also be redirected from the output's file.
-fn open_scan(scan_path: Path?, lines_path: Path?) -> Scan {
-  claim if succeeds { refuse_to_overwrite(_, lines_path) returned _ }
-
-  stat = stat_of(scan_path, "/dev/stdin")
-  refuse_to_overwrite(stat, lines_path)
-  if scan_path is some(path) {
-    if stat?.kind == :file {
-      file = io.open(path)
-      as_opened = Version.of(file)
-      if sound_raw_header(file) is some(header) {
-        return :on_disk(RawFile { file, header, as_opened })
-      }
-
-      return :in_memory(read_whole(file))
-    }
-
-    return :in_memory(pbm.decode(io.reader(path).read_all()))
-  }
-
-  redirected = io.open_stdin() else return :in_memory(read_stdin_as_stream())
-  refuse_to_overwrite(redirected.stat(), lines_path)  // A system may have no /dev/stdin.
-  :in_memory(read_whole(redirected))
-}
-
-fn Scan.into_image(take self) -> Bitmap {
-  match take self {
-    :on_disk(raw) => {
-      header = raw.header
-      end = header.size + header.height * bitmap.row_bytes(header.width)
-      rows = read_part(raw.file, header.size, end)
-      refuse_if_changed(raw.file, raw.as_opened)
-      Bitmap.of_rows(header.width, header.height, rows)
-    }
-    :in_memory(image) => image
-  }
+  source = input.find(scan_path)
+  refuse_to_overwrite(source.stat, output_path)
+  source.open()
 }
 
 // With no path, this writes to standard output. A file is replaced whole or not at all.
@@ -229,7 +111,7 @@ fn try_streaming(scan: RawFile, path: Path) -> Bool {
     any thinning.stream returned losses { warn_of(losses) returned _ }
   }
 
-  claim before draft.Draft.commit(_) { refuse_if_changed(_, scan.as_opened) returned _ }
+  claim before draft.Draft.commit(_) { input.refuse_if_changed(_, scan.as_opened) returned _ }
   claim if succeeds and result { draft.Draft.commit returned _ }
 
   lines = draft.begin(path) else return false
@@ -240,12 +122,12 @@ fn try_streaming(scan: RawFile, path: Path) -> Bool {
       header.height,
       thinning.pace_for(header.width, header.height),
       pbm.raw_header(header.width, header.height),
-      read: (at, edit into) => read_exactly(scan.file, header.size + at, edit into),
+      read: (at, edit into) => scan.read(at, edit into),
       write: (at, bytes) => lines.file.write_at(at, bytes),
       sync: () => lines.sync_so_far(),
     )
 
-    refuse_if_changed(scan.file, scan.as_opened)
+    scan.check_unchanged()
     found
   } catch _ {
     lines.abandon()
