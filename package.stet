@@ -5,7 +5,7 @@ limits src/main.stet
   may read args, /dev/stdin, /dev/stdout, /dev/stderr
   may edit $2, $--sheet, $--lines
   only src/main, src/draft may use files except files.read
-  only src/main, src/draft, src/input may use files
+  only src/main, src/draft, src/identity, src/input may use files
 
 limits bench/batch.stet
   may edit args

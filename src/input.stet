@@ -3,19 +3,8 @@ import file_details
 import io
 import system { Disk, FileTime }
 import ./bitmap { Bitmap }
+import ./identity
 import ./pbm
-
-// The file that a standard stream is redirected to or from. A terminal or a socket doesn't count,
-// since it can be both streams without any harm.
-pub fn file_behind(stream: Path) -> io.Stat? {
-  stat = try io.stat(stream)
-  if stat.kind == :file { stat } else { none }
-}
-
-// With no path, the scan is standard input.
-pub fn stat_of_scan(scan_path: Path?) -> io.Stat? {
-  if scan_path is some(path) { io.stat(path) } else { file_behind("/dev/stdin") }
-}
 
 // A scan that has been found, but not read. `stat` says which file it is, if that can be told.
 pub type Source { pub readonly stat: io.Stat?, way: Way }
@@ -26,8 +15,9 @@ type Way =
   | redirected(io.File)
   | stdin_stream  // This may still be a file: one that's open for writing too, or is partly read.
 
+// With no path, the scan is standard input.
 pub fn find(scan_path: Path?) -> Source {
-  stat = stat_of_scan(scan_path)
+  stat = identity.of_scan(scan_path)
   if scan_path is some(path) {
     way: Way = if stat?.kind == :file { :named_file(path) } else { :named_stream(path) }
     return Source { stat, way }

@@ -12,6 +12,7 @@ import ./piece { Tolerance }
 import ./pinholes { PinholeSize }
 import ./plain
 import ./plain_losses
+import ./safety { SafeFiles, WouldLogToScan, WouldOverwrite }
 import ./svg { Dpi }
 import ./thinning { Outcome }
 import ./tracing
@@ -47,30 +48,8 @@ TraceOptions is cli.Cli {
   dpi as "--dpi N", tolerance as "--tolerance T", pinholes as "--pinholes P"
 }
 
-type WouldOverwrite {}
-type WouldLogToScan {}
 type WriteFailed { cause: io.Error }
 type WarningsLost {}
-
-fn refuse_to_overwrite(scan: io.Stat?, output_path: Path?) {
-  target = if output_path is some(path) { io.stat(path) } else { input.file_behind("/dev/stdout") }
-  (some(original), some(replaced)) = (scan, target) else return
-  if replaced.is_same_file(original) { fail WouldOverwrite {} }
-}
-
-fn refuse_to_log_to(scan_path: Path?) {
-  log = input.file_behind("/dev/stderr") else return
-  scan = input.stat_of_scan(scan_path) else return
-  if log.is_same_file(scan) { fail WouldLogToScan {} }
-}
-
-fn open_scan(scan_path: Path?, output_path: Path?) -> Scan {
-  claim if succeeds { refuse_to_overwrite(_, output_path) returned _ }
-
-  source = input.find(scan_path)
-  refuse_to_overwrite(source.stat, output_path)
-  source.open()
-}
 
 // With no path, this writes to standard output. A file is replaced whole or not at all.
 fn write_image(path: Path?, image: Bitmap) {
@@ -143,36 +122,28 @@ fn try_streaming(scan: RawFile, path: Path) -> Bool {
   true
 }
 
-fn thin_file(scan_path: Path?, lines_path: Path?, options: ThinOptions) {
-  // Nothing is written until the scan has been checked, and then only to the path that it was
+fn thin_file(checked: SafeFiles, options: ThinOptions) {
+  // Nothing is written until the scan has been opened, and then only to the path that it was
   // compared with.
-  claim before draft.begin(path) {
-    open_scan(scan_path, lines_path) returned _ and lines_path == path
-  }
-
-  claim before write_image(path, _) {
-    open_scan(scan_path, lines_path) returned _ and lines_path == path
-  }
-
+  claim before draft.begin(path) { input.Source.open returned _ and checked.output == path }
+  claim before write_image(path, _) { input.Source.open returned _ and checked.output == path }
   claim never uses files except [files.read, try_streaming, write_image]
 
-  scan = open_scan(scan_path, lines_path)
-  if not options.plain and scan is :on_disk(raw) and lines_path is some(path) {
+  scan = checked.scan.open()
+  if not options.plain and scan is :on_disk(raw) and checked.output is some(path) {
     if try_streaming(raw, path) { return }
   }
 
   image = scan.into_image()
   thinned = if options.plain { thin_plainly(image) } else { thinning.thin(image) }
   warn_of(thinned.losses)
-  write_image(lines_path, thinned.lines)
+  write_image(checked.output, thinned.lines)
 }
 
-fn trace_file(scan_path: Path?, drawing_path: Path?, options: TraceOptions) {
-  // Nothing is written until the scan has been checked, and then only to the path that it was
+fn trace_file(checked: SafeFiles, options: TraceOptions) {
+  // Nothing is written until the scan has been opened, and then only to the path that it was
   // compared with.
-  claim before write_drawing(path, _) {
-    open_scan(scan_path, drawing_path) returned _ and drawing_path == path
-  }
+  claim before write_drawing(path, _) { input.Source.open returned _ and checked.output == path }
 
   // The losses have been reported by then. Tracing finds the erased patches, since thinning only
   // sees those of the filled scan.
@@ -191,21 +162,21 @@ fn trace_file(scan_path: Path?, drawing_path: Path?, options: TraceOptions) {
 
   claim never uses files except [files.read, write_drawing]
 
-  scan = open_scan(scan_path, drawing_path).into_image()
+  scan = checked.scan.open().into_image()
   filled = pinholes.fill(scan, options.pinholes)
   thinned = thinning.thin(filled)
   traced = tracing.sparing_pinholes(scan, filled, thinned.lines, options.tolerance)
   warn_of(traced.erased)
   warn_of(thinned.worn_diagonals())
   warn_of(traced.gaps)
-  write_drawing(drawing_path, svg.drawing(traced.cuts, scan.width, scan.height, options.dpi))
+  write_drawing(checked.output, svg.drawing(traced.cuts, scan.width, scan.height, options.dpi))
 }
 
 fn run_trial(sheet_path: Path?, lines_path: Path?) {
   sheet = lettering.sheet()
   if sheet_path is some(path) {
     write_image(path, sheet)
-    if lines_path is not none { refuse_to_overwrite(io.stat(path), lines_path) }
+    if lines_path is not none { safety.refuse_to_overwrite(io.stat(path), lines_path) }
   }
 
   start = Clock.monotonic()
@@ -220,21 +191,9 @@ fn run_trial(sheet_path: Path?, lines_path: Path?) {
 }
 
 fn run(command: Command) {
-  // Anything that's done with a scan can end in a message, so this is checked before all else.
-  claim before thin_file(scan, _, _) { refuse_to_log_to(scan) returned _ }
-  claim before trace_file(scan, _, _) { refuse_to_log_to(scan) returned _ }
-
   match command {
-    :thin(scan, lines, options) => {
-      scan_path = scan.path()
-      refuse_to_log_to(scan_path)
-      thin_file(scan_path, lines.path(), options)
-    }
-    :trace(scan, drawing, options) => {
-      scan_path = scan.path()
-      refuse_to_log_to(scan_path)
-      trace_file(scan_path, drawing.path(), options)
-    }
+    :thin(scan, lines, options) => thin_file(safety.check(scan.path(), lines.path()), options)
+    :trace(scan, drawing, options) => trace_file(safety.check(scan.path(), drawing.path()), options)
     :trial(options) => run_trial(options.sheet?.path(), options.lines?.path())
   }
 }
