@@ -4,8 +4,9 @@ stet 55 sha384:26ddffcae810c9e652173bd82c143449b901fbec22662ef3d37be99e9c436ea6b
 limits src/main.stet
   may read args, /dev/stdin, /dev/stdout, /dev/stderr
   may edit $2, $--sheet, $--lines
-  only src/main, src/draft may use files except files.read
-  only src/main, src/draft, src/identity, src/input may use files
+  only src/main, src/identity, src/input, src/output, src/streaming, src/draft may use files
+  only src/output, src/streaming, src/draft may use files except files.read
+  only src/main, src/streaming may use src/output.stet, src/streaming.stet
 
 limits bench/batch.stet
   may edit args

@@ -1,18 +1,18 @@
-// The command line. Only this module and draft.stet write anything.
+// The command line, the steps of each command, and the exit codes.
 import cli
 import io
-import unix { Stderr }
 import ./bitmap { Bitmap }
 import ./draft
-import ./input { RawFile, Scan }
+import ./input { Scan }
 import ./lettering
-import ./losses { Loss }
+import ./output { WarningsLost, WriteFailed, warn_of }
 import ./pbm
 import ./piece { Tolerance }
 import ./pinholes { PinholeSize }
 import ./plain
 import ./plain_losses
 import ./safety { SafeFiles, WouldLogToScan, WouldOverwrite }
+import ./streaming
 import ./svg { Dpi }
 import ./thinning { Outcome }
 import ./tracing
@@ -48,110 +48,44 @@ TraceOptions is cli.Cli {
   dpi as "--dpi N", tolerance as "--tolerance T", pinholes as "--pinholes P"
 }
 
-type WriteFailed { cause: io.Error }
-type WarningsLost {}
-
-// With no path, this writes to standard output. A file is replaced whole or not at all.
-fn write_image(path: Path?, image: Bitmap) {
-  io.save_or_print(path, add => {
-    add(pbm.raw_header(image.width, image.height))
-    add(image.rows)
-  }) catch cause {
-    fail WriteFailed { cause }
-  }
-}
-
-fn write_drawing(path: Path?, drawing: Str) {
-  io.save_or_print(path, add => add(drawing)) catch cause { fail WriteFailed { cause } }
-}
-
-fn warn_of(losses: [Loss]) {
-  // No warning is dropped, unless its reader has had enough, as `head` does.
-  claim if succeeds {
-    every Stderr.write(_) returned outcome { outcome is :done | :failed(:closed) }
-  }
-
-  for some_losses in losses.chunks(256) {
-    text = some_losses.map(loss => "centerline: warning: {loss.message()}\n").join("")
-    if Stderr.write(text) is :failed(reason) and reason != :closed { fail WarningsLost {} }
-  }
-}
-
 fn thin_plainly(scan: Bitmap) -> Outcome {
   thinned = plain.thin(scan)
   Outcome { losses: plain_losses.find(scan, thinned), lines: thinned.lines }
-}
-
-// Thins from file to file, without holding either image. Returns false if that can't be done,
-// having changed and said nothing. The general way then copes with whatever it was, or reports it.
-fn try_streaming(scan: RawFile, path: Path) -> Bool {
-  // Only a finished draft replaces the output, and only once its losses have been reported.
-  claim before draft.Draft.commit(_) {
-    any thinning.stream returned losses { warn_of(losses) returned _ }
-  }
-
-  claim before draft.Draft.commit(_) { input.refuse_if_changed(_, scan.as_opened) returned _ }
-  claim if succeeds and result { draft.Draft.commit returned _ }
-
-  lines = draft.begin(path) else return false
-  header = scan.header
-  losses = {
-    found = thinning.stream(
-      header.width,
-      header.height,
-      thinning.pace_for(header.width, header.height),
-      pbm.raw_header(header.width, header.height),
-      read: (at, edit into) => scan.read(at, edit into),
-      write: (at, bytes) => lines.file.write_at(at, bytes),
-      sync: () => lines.sync_so_far(),
-    )
-
-    scan.check_unchanged()
-    found
-  } catch _ {
-    lines.abandon()
-    return false
-  }
-
-  warn_of(losses) catch lost {
-    lines.abandon()
-    fail lost
-  }
-
-  lines.commit() catch cause { fail WriteFailed { cause } }
-  true
 }
 
 fn thin_file(checked: SafeFiles, options: ThinOptions) {
   // Nothing is written until the scan has been opened, and then only to the path that it was
   // compared with.
   claim before draft.begin(path) { input.Source.open returned _ and checked.output == path }
-  claim before write_image(path, _) { input.Source.open returned _ and checked.output == path }
-  claim never uses files except [files.read, try_streaming, write_image]
+  claim before output.save_image(path, _) {
+    input.Source.open returned _ and checked.output == path
+  }
+
+  claim never uses files except [files.read, streaming.try_to_thin, output.save_image]
 
   scan = checked.scan.open()
   if not options.plain and scan is :on_disk(raw) and checked.output is some(path) {
-    if try_streaming(raw, path) { return }
+    if streaming.try_to_thin(raw, path) { return }
   }
 
   image = scan.into_image()
   thinned = if options.plain { thin_plainly(image) } else { thinning.thin(image) }
   warn_of(thinned.losses)
-  write_image(checked.output, thinned.lines)
+  output.save_image(checked.output, thinned.lines)
 }
 
 fn trace_file(checked: SafeFiles, options: TraceOptions) {
   // Nothing is written until the scan has been opened, and then only to the path that it was
   // compared with.
-  claim before write_drawing(path, _) { input.Source.open returned _ and checked.output == path }
+  claim before output.save(path, _) { input.Source.open returned _ and checked.output == path }
 
   // The losses have been reported by then. Tracing finds the erased patches, since thinning only
   // sees those of the filled scan.
-  claim before write_drawing(_, _) {
+  claim before output.save(_, _) {
     any thinning.thin returned outcome { warn_of(outcome.worn_diagonals()) returned _ }
   }
 
-  claim before write_drawing(_, _) {
+  claim before output.save(_, _) {
     any tracing.sparing_pinholes returned found {
       warn_of(found.erased) returned _ and warn_of(found.gaps) returned _
     }
@@ -160,7 +94,7 @@ fn trace_file(checked: SafeFiles, options: TraceOptions) {
   // The cuts are kept to the ink of the scan as it was read, with its pinholes.
   claim before tracing.sparing_pinholes(original, _, _, _) { Scan.into_image returned original }
 
-  claim never uses files except [files.read, write_drawing]
+  claim never uses files except [files.read, output.save]
 
   scan = checked.scan.open().into_image()
   filled = pinholes.fill(scan, options.pinholes)
@@ -169,13 +103,14 @@ fn trace_file(checked: SafeFiles, options: TraceOptions) {
   warn_of(traced.erased)
   warn_of(thinned.worn_diagonals())
   warn_of(traced.gaps)
-  write_drawing(checked.output, svg.drawing(traced.cuts, scan.width, scan.height, options.dpi))
+  drawing = svg.drawing(traced.cuts, scan.width, scan.height, options.dpi)
+  output.save(checked.output, [drawing.bytes])
 }
 
 fn run_trial(sheet_path: Path?, lines_path: Path?) {
   sheet = lettering.sheet()
   if sheet_path is some(path) {
-    write_image(path, sheet)
+    output.save_image(path, sheet)
     if lines_path is not none { safety.refuse_to_overwrite(io.stat(path), lines_path) }
   }
 
@@ -183,7 +118,7 @@ fn run_trial(sheet_path: Path?, lines_path: Path?) {
   thinned = thinning.thin(sheet)
   elapsed = Clock.monotonic() - start
   warn_of(thinned.losses)
-  if lines_path is some(path) { write_image(path, thinned.lines) }
+  if lines_path is some(path) { output.save_image(path, thinned.lines) }
 
   (before, after) = (sheet.ink_count().with_commas(), thinned.lines.ink_count().with_commas())
   io.print_error("Drew a sheet of {sheet.width} by {sheet.height} pixels, with {before} of ink.")

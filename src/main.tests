@@ -5,6 +5,7 @@ import server/scenarios {
   run_command, write_file,
 }
 import sim
+import ./losses { Loss }
 import ./pictures { blots, is_brushed, noise, painted_where, pixels }
 import ./slow_tracing
 
