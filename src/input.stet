@@ -36,8 +36,8 @@ pub type RawFile {
   pub readonly as_opened: Version?,
 }
 
-pub fn Source.open(self) -> Scan {
-  match @way {
+pub fn Source.open(take self) -> Scan {
+  match take @way {
     :named_file(path) => open_file(io.open(path))
     :named_stream(path) => :in_memory(pbm.decode(io.reader(path).read_all()))
     :redirected(file) => :in_memory(read_whole(:file(file)))

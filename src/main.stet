@@ -53,31 +53,37 @@ fn thin_plainly(scan: Bitmap) -> Outcome {
   Outcome { losses: plain_losses.find(scan, thinned), lines: thinned.lines }
 }
 
-fn thin_file(checked: SafeFiles, options: ThinOptions) {
+fn thin_file(take checked: SafeFiles, options: ThinOptions) {
   // Nothing is written until the scan has been opened, and then only to the path that it was
   // compared with.
-  claim before draft.begin(path) { input.Source.open returned _ and checked.output == path }
+  claim before draft.begin(path) {
+    input.Source.open returned _ and (old checked).output == path
+  }
+
   claim before output.save_image(path, _) {
-    input.Source.open returned _ and checked.output == path
+    input.Source.open returned _ and (old checked).output == path
   }
 
   claim never uses files except [files.read, streaming.try_to_thin, output.save_image]
 
-  scan = checked.scan.open()
-  if not options.plain and scan is :on_disk(raw) and checked.output is some(path) {
+  output_path = checked.output
+  scan = checked.open_scan()
+  if not options.plain and scan is :on_disk(raw) and output_path is some(path) {
     if streaming.try_to_thin(raw, path) { return }
   }
 
   image = scan.into_image()
   thinned = if options.plain { thin_plainly(image) } else { thinning.thin(image) }
   warn_of(thinned.losses)
-  output.save_image(checked.output, thinned.lines)
+  output.save_image(output_path, thinned.lines)
 }
 
-fn trace_file(checked: SafeFiles, options: TraceOptions) {
+fn trace_file(take checked: SafeFiles, options: TraceOptions) {
   // Nothing is written until the scan has been opened, and then only to the path that it was
   // compared with.
-  claim before output.save(path, _) { input.Source.open returned _ and checked.output == path }
+  claim before output.save(path, _) {
+    input.Source.open returned _ and (old checked).output == path
+  }
 
   // The losses have been reported by then. Tracing finds the erased patches, since thinning only
   // sees those of the filled scan.
@@ -96,7 +102,8 @@ fn trace_file(checked: SafeFiles, options: TraceOptions) {
 
   claim never uses files except [files.read, output.save]
 
-  scan = checked.scan.open().into_image()
+  output_path = checked.output
+  scan = checked.open_scan().into_image()
   filled = pinholes.fill(scan, options.pinholes)
   thinned = thinning.thin(filled)
   traced = tracing.sparing_pinholes(scan, filled, thinned.lines, options.tolerance)
@@ -104,7 +111,7 @@ fn trace_file(checked: SafeFiles, options: TraceOptions) {
   warn_of(thinned.worn_diagonals())
   warn_of(traced.gaps)
   drawing = svg.drawing(traced.cuts, scan.width, scan.height, options.dpi)
-  output.save(checked.output, [drawing.bytes])
+  output.save(output_path, [drawing.bytes])
 }
 
 fn run_trial(sheet_path: Path?, lines_path: Path?) {

@@ -1,13 +1,15 @@
 // Refuses a run that would write into its own scan.
 import io
 import ./identity
-import ./input { Source }
+import ./input { Scan, Source }
 
 pub data WouldOverwrite {}
 pub data WouldLogToScan {}
 
 // A scan that's neither this output nor standard error. Only `check` can make one.
-pub type SafeFiles { pub readonly scan: Source, pub readonly output: Path? }
+pub type SafeFiles { scan: Source, pub readonly output: Path? }
+
+pub fn SafeFiles.open_scan(take self) -> Scan { (take @scan).open() }
 
 // A missing path stands for standard input or standard output.
 pub fn check(scan_path: Path?, output_path: Path?) -> SafeFiles {
