@@ -14,10 +14,8 @@ pub data Finding { loss: Loss, first_column: Size }
 
 // Lists the erased marks and then the worn diagonals, each in the order of their first pixels.
 pub fn in_order(take findings: List<Finding>) -> List<Loss> {
-  findings.sort_by(finding => match finding.loss {
-    :erased_mark(bounds) => (0, bounds.top, finding.first_column)
-    :worn_diagonal(bounds) => (1, bounds.top, finding.first_column)
-    :long_gap(_) => panic("only tracing leaves gaps")
+  findings.sort_by(finding => {
+    (Int(finding.loss.kind), finding.loss.bounds.top, finding.first_column)
   })
 
   findings.map(finding => finding.loss)
@@ -88,7 +86,7 @@ pub fn find_erased(
   edit findings: List<Finding>,
 ) {
   runs.for_each_mark(erased_runs(edit patch, scan, edit lines), mark => {
-    findings.push(Finding { loss: :erased_mark(bounds_of(mark)), first_column: mark[0].left })
+    findings.push(Finding { loss: Loss(:erased_mark, bounds_of(mark)), first_column: mark[0].left })
   })
 }
 
@@ -194,12 +192,12 @@ pub fn find_worn(
   runs.for_each_mark(trails, trail => {
     bounds = bounds_of(trail)
     if is_notable(Scan { tiles: scan, links: patch.links }, lines, trail, bounds) {
-      findings.push(Finding { loss: :worn_diagonal(bounds), first_column: trail[0].left })
+      findings.push(Finding { loss: Loss(:worn_diagonal, bounds), first_column: trail[0].left })
       reported.extend(trail)
     }
   })
 
   for bounds in arms.find(patch, scan, lines, reported) {
-    findings.push(Finding { loss: :worn_diagonal(bounds), first_column: bounds.left })
+    findings.push(Finding { loss: Loss(:worn_diagonal, bounds), first_column: bounds.left })
   }
 }

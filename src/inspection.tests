@@ -68,7 +68,7 @@ fn is_reported(steps: Int, depth: Int, gain: Int = 0, tail: Int = 0, line_at: [I
     lines = painted_where(112, 112, (x, y) => x == y and (y == 0 or line_at.has(y - first)))
     losses = worn_diagonals(scan, lines, tips)
     whole = Bounds { left: first, top: first, right: last, bottom: last + tail }
-    expect losses == [] or losses == [:worn_diagonal(whole)]
+    expect losses == [] or losses == [Loss(:worn_diagonal, whole)]
     not losses.is_empty()
   })
 

@@ -1,16 +1,18 @@
 // What Zhang-Suen thinning erased, or tracing left out, that the engraver would miss.
 import ./marks { Bounds }
 
-pub type Loss = erased_mark(Bounds) | worn_diagonal(Bounds) | long_gap(Bounds)
-
-pub fn Loss.message(self) -> Text {
-  match self {
-    :erased_mark(bounds) => "a dot or stroke was erased completely, {location(bounds)}"
-    :worn_diagonal(bounds) => "the line of a diagonal stroke wore away, {location(bounds)}"
-    :long_gap(bounds) => "a line has a gap where the scan has no ink, {location(bounds)}"
-  }
+// Warnings are listed in the order of these rows.
+pub table Kind  | wording: Str {
+  erased_mark   | "a dot or stroke was erased completely"
+  worn_diagonal | "the line of a diagonal stroke wore away"
+  gap_group     | "a line has a gap where the scan has no ink"
 }
 
-fn location(bounds: Bounds) -> Text {
-  "at x {bounds.left} to {bounds.right}, y {bounds.top} to {bounds.bottom}"
+pub data Loss { kind: Kind, bounds: Bounds }
+
+pub fn Loss.new(kind: Kind, bounds: Bounds) -> Loss { Loss { kind, bounds } }
+
+pub fn Loss.message(self) -> Text {
+  Bounds { left, top, right, bottom } = @bounds
+  "{@kind.wording}, at x {left} to {right}, y {top} to {bottom}"
 }

@@ -14,7 +14,7 @@ fn losses_of(scan: Bitmap) -> List<Loss> {
 
 test "a dot that's erased is reported, and those that leave a point aren't" {
   scan = picture(["#..##..###", "...##..###", ".......###"])
-  expect losses_of(scan) == [:erased_mark(Bounds { left: 3, top: 0, right: 4, bottom: 1 })]
+  expect losses_of(scan) == [Loss(:erased_mark, Bounds { left: 3, top: 0, right: 4, bottom: 1 })]
 }
 
 test "a round dot of any size is reported exactly when nothing is left of it" {
@@ -27,7 +27,7 @@ test "a round dot of any size is reported exactly when nothing is left of it" {
     if thinning.thin(dot).lines.ink_count() == 0 {
       erased += 1
       whole = Bounds { left: 0, top: 0, right: size - 1, bottom: size - 1 }
-      expect losses_of(dot) == [:erased_mark(whole)]
+      expect losses_of(dot) == [Loss(:erased_mark, whole)]
     } else {
       expect losses_of(dot) == []
     }
@@ -46,7 +46,7 @@ test "an erased dot inside a frame is reported, wherever it lies among the tiles
     })
 
     dot = Bounds { left, top, right: left + 1, bottom: top + 1 }
-    expect thinning.thin(scan).losses == [:erased_mark(dot)]
+    expect thinning.thin(scan).losses == [Loss(:erased_mark, dot)]
   }
 }
 
@@ -62,7 +62,7 @@ test "an arm that wears away is reported, though the rest of its letter stays" {
     "#.....##",
   ])
 
-  expect losses_of(scan) == [:worn_diagonal(Bounds { left: 2, top: 3, right: 7, bottom: 7 })]
+  expect losses_of(scan) == [Loss(:worn_diagonal, Bounds { left: 2, top: 3, right: 7, bottom: 7 })]
 }
 
 // A straight stroke through the middle of a sheet. Its center line is 60 pixels long.
@@ -139,10 +139,7 @@ fn Flick.path(self, offset: F64) -> List<Point> {
 }
 
 fn is_near(point: Point, loss: Loss) -> Bool {
-  bounds = match loss {
-    :erased_mark(bounds) | :worn_diagonal(bounds) | :long_gap(bounds) => bounds
-  }
-
+  bounds = loss.bounds
   F64(bounds.left - 2) <= point.x <= F64(bounds.right + 2)
     and F64(bounds.top - 2) <= point.y <= F64(bounds.bottom + 2)
 }
@@ -408,7 +405,8 @@ test "a lost arm's warning runs from the center of its end to the crossing" {
     is_brushed(x, y, (43, 43), (92, 92), 24) or is_brushed(x, y, (28, 92), (92, 28), 24)
   })
 
-  expect losses_of(scan) == [:worn_diagonal(Bounds { left: 43, top: 43, right: 61, bottom: 61 })]
+  expect losses_of(scan)
+    == [Loss(:worn_diagonal, Bounds { left: 43, top: 43, right: 61, bottom: 61 })]
 }
 
 // The search for paper passes over whole tiles here.

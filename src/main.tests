@@ -560,8 +560,8 @@ test "trace warns once of each patch with no line, and of all that thinning the 
   thinned = thin_plainly(slow_tracing.filled(scan, largest))
   erased = slow_tracing.patches_of(scan)
     .filter(patch => not patch.any(at => thinned.lines.has_ink(at.x, at.y)))
-    .map(patch => Loss.erased_mark(slow_tracing.bounds_of(patch)))
-  expected = erased + thinned.losses.filter(loss => loss is :worn_diagonal(_))
+    .map(patch => Loss(:erased_mark, slow_tracing.bounds_of(patch)))
+  expected = erased + thinned.losses.filter(loss => loss.kind == :worn_diagonal)
   expect thinned.losses.all(loss => expected.has(loss))
 
   with_tool(() => {

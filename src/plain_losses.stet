@@ -74,7 +74,7 @@ fn is_notable(scan: Bitmap, lines: Bitmap, trail: [Run]) -> Bool {
 pub fn find(scan: Bitmap, thinned: Thinned) -> List<Loss> {
   var losses = List<Loss>()
   marks.for_each(marks.untouched_by(scan, thinned.lines), mark => {
-    losses.push(:erased_mark(marks.bounds_of(mark)))
+    losses.push(Loss(:erased_mark, marks.bounds_of(mark)))
   })
 
   // Each diagonal comes with the column that it's listed by.
@@ -89,6 +89,6 @@ pub fn find(scan: Bitmap, thinned: Thinned) -> List<Loss> {
 
   plain_arms.for_each(scan, thinned.lines, reported, arm => worn.push((arm, arm.left)))
   worn.sort_by(((bounds, column)) => (bounds.top, column))
-  for (bounds, _) in worn { losses.push(:worn_diagonal(bounds)) }
+  for (bounds, _) in worn { losses.push(Loss(:worn_diagonal, bounds)) }
   losses
 }

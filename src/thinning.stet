@@ -88,7 +88,7 @@ locked port Lines = Rows { add, take_all }
 pub data Outcome { lines: Bitmap, losses: List<Loss> }
 
 pub fn Outcome.worn_diagonals(self) -> List<Loss> {
-  @losses.filter(loss => loss is :worn_diagonal(_))
+  @losses.filter(loss => loss.kind == :worn_diagonal)
 }
 
 // Thins an image that's in memory.

@@ -41,7 +41,7 @@ pub fn along_lines(scan: Bitmap, lines: Bitmap, tolerance: Tolerance) -> Traced 
     pieces.append(straighten(path, scan, tolerance))
   }
 
-  Traced { cuts: pieces, erased: erased.map(dot => Loss.erased_mark(dot.mark)) }
+  Traced { cuts: pieces, erased: erased.map(dot => Loss(:erased_mark, dot.mark)) }
 }
 
 // Whether the cuts stay on the scan's ink, and each of its patches gets one.
@@ -60,11 +60,11 @@ fn suits_scan(pieces: [Piece], scan: Bitmap) -> Bool {
 const noticeable_pixels = 8
 const group_reach = 8
 
-fn long_gaps(gaps: Bitmap) -> List<Loss> {
+fn noticeable_gaps(gaps: Bitmap) -> List<Loss> {
   var found = List<Loss>()
   marks.for_each_group(gaps, group_reach, group => {
     pixels = group.sum(run => run.right - run.left + 1)
-    if pixels >= noticeable_pixels { found.push(:long_gap(marks.bounds_of(group))) }
+    if pixels >= noticeable_pixels { found.push(Loss(:gap_group, marks.bounds_of(group))) }
   })
 
   found
@@ -97,5 +97,5 @@ pub fn sparing_pinholes(
   if suits_scan(unbroken.cuts, scan) { return unbroken }
 
   gaps = lines.without(scan)
-  Traced { ..along_lines(scan, lines.without(gaps), tolerance), gaps: long_gaps(gaps) }
+  Traced { ..along_lines(scan, lines.without(gaps), tolerance), gaps: noticeable_gaps(gaps) }
 }

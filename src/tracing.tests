@@ -93,11 +93,11 @@ test "a gap is reported if it spans 8 pixels, in any direction" {
   scan = painted_where(12, 12, (x, y) => not (lines.has_ink(x, y) and 1 <= max(x, y) <= length))
   gap = marks.Bounds { left: across, top: down, right: 8 * across, bottom: 8 * down }
   losses = sparing_pinholes(scan, filled, lines, 1).gaps
-  if length == 8 { expect losses == [:long_gap(gap)] } else { expect losses.is_empty() }
+  if length == 8 { expect losses == [Loss(:gap_group, gap)] } else { expect losses.is_empty() }
 }
 
 fn gap_warnings(gaps: Bitmap) -> List<Loss> {
-  slow_tracing.noticeable_groups(gaps).map(bounds => Loss.long_gap(bounds))
+  slow_tracing.noticeable_groups(gaps).map(bounds => Loss(:gap_group, bounds))
 }
 
 test "scattered gaps are reported in groups" (density: u8, seed: u32) {
@@ -117,7 +117,7 @@ fn expect_sound_with_pinholes(scan: Bitmap, largest: PinholeSize, tolerance: Tol
     and patches_of(scan).all(patch => unbroken.any(cut => patch.has(cut.from)))
 
   erased = patches_of(scan).filter(patch => not patch.any(at => lines.has_ink(at.x, at.y)))
-  expect traced.erased == erased.map(patch => Loss.erased_mark(slow_tracing.bounds_of(patch)))
+  expect traced.erased == erased.map(patch => Loss(:erased_mark, slow_tracing.bounds_of(patch)))
   if is_allowed {
     expect pieces == unbroken and traced.gaps.is_empty()
   } else {
