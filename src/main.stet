@@ -85,15 +85,12 @@ fn trace_file(take checked: SafeFiles, options: TraceOptions) {
     input.Source.open returned _ and (old checked).output == path
   }
 
-  // The losses have been reported by then. Tracing finds the erased patches, since thinning only
-  // sees those of the filled scan.
+  // The losses have been reported by then.
   claim before output.save(_, _) {
-    any thinning.thin returned outcome { warn_of(outcome.worn_diagonals()) returned _ }
-  }
-
-  claim before output.save(_, _) {
-    any tracing.sparing_pinholes returned found {
-      warn_of(found.erased) returned _ and warn_of(found.gaps) returned _
+    any thinning.thin returned outcome {
+      any tracing.sparing_pinholes returned found {
+        warn_of(found.losses(outcome.losses)) returned _
+      }
     }
   }
 
@@ -107,9 +104,7 @@ fn trace_file(take checked: SafeFiles, options: TraceOptions) {
   filled = pinholes.fill(scan, options.pinholes)
   thinned = thinning.thin(filled)
   traced = tracing.sparing_pinholes(scan, filled, thinned.lines, options.tolerance)
-  warn_of(traced.erased)
-  warn_of(thinned.worn_diagonals())
-  warn_of(traced.gaps)
+  warn_of(traced.losses(thinned.losses))
   drawing = svg.drawing(traced.cuts, scan.width, scan.height, options.dpi)
   output.save(output_path, [drawing.bytes])
 }

@@ -87,10 +87,6 @@ locked port Lines = Rows { add, take_all }
 
 pub data Outcome { lines: Bitmap, losses: List<Loss> }
 
-pub fn Outcome.worn_diagonals(self) -> List<Loss> {
-  @losses.filter(loss => loss.kind == :worn_diagonal)
-}
-
 // Thins an image that's in memory.
 pub fn thin(scan: Bitmap, pace: Pace? = none) -> Outcome {
   require scan.width > 0

@@ -2,16 +2,31 @@
 import ./bitmap { Bitmap }
 import ./dots
 import ./losses { Loss }
-import ./marks
+import ./marks { Bounds }
 import ./ordering
 import ./paths
 import ./piece { Piece, Tolerance }
 import ./straightening { straighten }
 
 pub data Traced {
-  cuts: List<Piece>,   // in cutting order
-  erased: List<Loss>,  // each patch of the scan that has no line, and so is cut as a dot
-  gaps: List<Loss> = [],
+  cuts: List<Piece>,     // in cutting order
+  erased: List<Bounds>,  // each patch of the scan that has no line, and so is cut as a dot
+  gap_groups: List<Bounds> = [],
+}
+
+// All that `trace` warns of, in order. Thinning only saw the filled scan, so the marks that it
+// erased give way to those that tracing found in the scan itself.
+pub fn Traced.losses(self, by_thinning: [Loss]) -> List<Loss> {
+  claim every mark in @erased { result.has(Loss(:erased_mark, mark)) }
+  claim every loss in by_thinning {
+    if loss.kind == :worn_diagonal { result.has(loss) }
+  }
+
+  claim every group in @gap_groups { result.has(Loss(:gap_group, group)) }
+
+  @erased.map(mark => Loss(:erased_mark, mark))
+    + by_thinning.filter(loss => loss.kind == :worn_diagonal)
+    + @gap_groups.map(group => Loss(:gap_group, group))
 }
 
 // `lines` is the scan, thinned.
@@ -41,7 +56,7 @@ pub fn along_lines(scan: Bitmap, lines: Bitmap, tolerance: Tolerance) -> Traced 
     pieces.append(straighten(path, scan, tolerance))
   }
 
-  Traced { cuts: pieces, erased: erased.map(dot => Loss(:erased_mark, dot.mark)) }
+  Traced { cuts: pieces, erased: erased.map(dot => dot.mark) }
 }
 
 // Whether the cuts stay on the scan's ink, and each of its patches gets one.
@@ -60,11 +75,11 @@ fn suits_scan(pieces: [Piece], scan: Bitmap) -> Bool {
 const noticeable_pixels = 8
 const group_reach = 8
 
-fn noticeable_gaps(gaps: Bitmap) -> List<Loss> {
-  var found = List<Loss>()
+fn noticeable_groups(gaps: Bitmap) -> List<Bounds> {
+  var found = List<Bounds>()
   marks.for_each_group(gaps, group_reach, group => {
     pixels = group.sum(run => run.right - run.left + 1)
-    if pixels >= noticeable_pixels { found.push(Loss(:gap_group, marks.bounds_of(group))) }
+    if pixels >= noticeable_pixels { found.push(marks.bounds_of(group)) }
   })
 
   found
@@ -97,5 +112,8 @@ pub fn sparing_pinholes(
   if suits_scan(unbroken.cuts, scan) { return unbroken }
 
   gaps = lines.without(scan)
-  Traced { ..along_lines(scan, lines.without(gaps), tolerance), gaps: noticeable_gaps(gaps) }
+  Traced {
+    ..along_lines(scan, lines.without(gaps), tolerance),
+    gap_groups: noticeable_groups(gaps),
+  }
 }

@@ -91,19 +91,16 @@ test "a gap is reported if it spans 8 pixels, in any direction" {
   filled = painted_where(12, 12, (_, _) => true)
   lines = painted_where(12, 12, (x, y) => x * down == y * across)
   scan = painted_where(12, 12, (x, y) => not (lines.has_ink(x, y) and 1 <= max(x, y) <= length))
-  gap = marks.Bounds { left: across, top: down, right: 8 * across, bottom: 8 * down }
-  losses = sparing_pinholes(scan, filled, lines, 1).gaps
-  if length == 8 { expect losses == [Loss(:gap_group, gap)] } else { expect losses.is_empty() }
-}
-
-fn gap_warnings(gaps: Bitmap) -> List<Loss> {
-  slow_tracing.noticeable_groups(gaps).map(bounds => Loss(:gap_group, bounds))
+  gap = Bounds { left: across, top: down, right: 8 * across, bottom: 8 * down }
+  groups = sparing_pinholes(scan, filled, lines, 1).gap_groups
+  if length == 8 { expect groups == [gap] } else { expect groups.is_empty() }
 }
 
 test "scattered gaps are reported in groups" (density: u8, seed: u32) {
   lines = noise(90, 70, F64(density) / 15_000.0, seed)
   filled = painted_where(90, 70, (_, _) => true)
-  expect sparing_pinholes(filled.without(lines), filled, lines, 1).gaps == gap_warnings(lines)
+  expect sparing_pinholes(filled.without(lines), filled, lines, 1).gap_groups
+    == slow_tracing.noticeable_groups(lines)
 }
 
 // The drawing is that of the filled scan wherever the rules allow, and they hold either way.
@@ -117,16 +114,16 @@ fn expect_sound_with_pinholes(scan: Bitmap, largest: PinholeSize, tolerance: Tol
     and patches_of(scan).all(patch => unbroken.any(cut => patch.has(cut.from)))
 
   erased = patches_of(scan).filter(patch => not patch.any(at => lines.has_ink(at.x, at.y)))
-  expect traced.erased == erased.map(patch => Loss(:erased_mark, slow_tracing.bounds_of(patch)))
+  expect traced.erased == erased.map(patch => slow_tracing.bounds_of(patch))
   if is_allowed {
-    expect pieces == unbroken and traced.gaps.is_empty()
+    expect pieces == unbroken and traced.gap_groups.is_empty()
   } else {
     on_ink = painted_where(scan.width, scan.height, (x, y) => {
       lines.has_ink(x, y) and scan.has_ink(x, y)
     })
 
     expect pieces == along_lines(scan, on_ink, tolerance).cuts
-    expect traced.gaps == gap_warnings(lines.without(scan))
+    expect traced.gap_groups == slow_tracing.noticeable_groups(lines.without(scan))
     expect_sound(scan, on_ink, tolerance)
   }
 }
