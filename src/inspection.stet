@@ -2,22 +2,29 @@
 // rules in a simpler form, and the reasons for them.
 import cpu/simd512
 import ./arms
-import ./losses { Loss }
+import ./losses { Kind, Loss }
 import ./marks { Bounds }
 import ./patch { Patch }
+import ./pixel { Pixel }
 import ./probe { Scan, is_beside }
 import ./runs { Run, Spot }
 import ./tile { Tile }
 
-// A loss, and the column of the first pixel in its top row. For a lost arm, that's its left edge.
-pub data Finding { loss: Loss, first_column: Size }
+// A loss, and the pixel that gives it its place among the others of its kind.
+pub data Finding { loss: Loss, listed_by: Pixel }
 
-// Lists the erased marks and then the worn diagonals, each in the order of their first pixels.
+// An erased mark or a worn trail is listed by its first pixel.
+fn Finding.of_runs(kind: Kind, lost: [Run]) -> Finding {
+  Finding { loss: Loss(kind, bounds_of(lost)), listed_by: Pixel { x: lost[0].left, y: lost[0].y } }
+}
+
+// An arm has no runs, so it's listed by the top left corner of its bounds.
+fn Finding.of_arm(bounds: Bounds) -> Finding {
+  Finding { loss: Loss(:worn_diagonal, bounds), listed_by: Pixel { x: bounds.left, y: bounds.top } }
+}
+
 pub fn in_order(take findings: List<Finding>) -> List<Loss> {
-  findings.sort_by(finding => {
-    (Int(finding.loss.kind), finding.loss.bounds.top, finding.first_column)
-  })
-
+  findings.sort_by(finding => (Int(finding.loss.kind), finding.listed_by))
   findings.map(finding => finding.loss)
 }
 
@@ -86,7 +93,7 @@ pub fn find_erased(
   edit findings: List<Finding>,
 ) {
   runs.for_each_mark(erased_runs(edit patch, scan, edit lines), mark => {
-    findings.push(Finding { loss: Loss(:erased_mark, bounds_of(mark)), first_column: mark[0].left })
+    findings.push(Finding.of_runs(:erased_mark, mark))
   })
 }
 
@@ -153,7 +160,8 @@ fn is_long_enough(width: Int, height: Int, shallowest: Int, deepest: Int) -> Boo
     or (diagonal_steps >= 8 and 3 * gain < 2 * length)
 }
 
-fn is_notable(scan: Scan, lines: [Tile], trail: [Run], bounds: Bounds) -> Bool {
+fn is_notable(scan: Scan, lines: [Tile], trail: [Run]) -> Bool {
+  bounds = bounds_of(trail)
   diagonal_steps = min(bounds.width(), bounds.height())
   if diagonal_steps < 3 { return false }
 
@@ -181,23 +189,32 @@ fn is_notable(scan: Scan, lines: [Tile], trail: [Run], bounds: Bounds) -> Bool {
   false
 }
 
-pub fn find_worn(
+// Finds the trails that are worth a warning, and returns their runs.
+pub fn find_worn_trails(
   patch: Patch,
   scan: [Tile],
   lines: [Tile],
   take trails: List<Run>,
   edit findings: List<Finding>,
-) {
+) -> List<Run> {
   var reported = List<Run>()
   runs.for_each_mark(trails, trail => {
-    bounds = bounds_of(trail)
-    if is_notable(Scan { tiles: scan, links: patch.links }, lines, trail, bounds) {
-      findings.push(Finding { loss: Loss(:worn_diagonal, bounds), first_column: trail[0].left })
+    if is_notable(Scan { tiles: scan, links: patch.links }, lines, trail) {
+      findings.push(Finding.of_runs(:worn_diagonal, trail))
       reported.extend(trail)
     }
   })
 
-  for bounds in arms.find(patch, scan, lines, reported) {
-    findings.push(Finding { loss: Loss(:worn_diagonal, bounds), first_column: bounds.left })
-  }
+  reported
+}
+
+// Finds the arms that got no line and left no trail. `reported` is what `find_worn_trails` gave.
+pub fn find_lost_arms(
+  patch: Patch,
+  scan: [Tile],
+  lines: [Tile],
+  reported: [Run],
+  edit findings: List<Finding>,
+) {
+  for arm in arms.find(patch, scan, lines, reported) { findings.push(Finding.of_arm(arm)) }
 }

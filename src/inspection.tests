@@ -34,7 +34,8 @@ fn worn_diagonals(scan: Bitmap, lines: Bitmap, tips: Bitmap) -> List<Loss> {
   var tip_tiles = patch.places.map(place => tile_at(tips, place))
   trails = trail_runs(edit patch, edit tip_tiles)
   line_tiles = patch.places.map(place => tile_at(lines, place))
-  find_worn(patch, tiles, line_tiles, trails, edit findings)
+  reported = find_worn_trails(patch, tiles, line_tiles, trails, edit findings)
+  find_lost_arms(patch, tiles, line_tiles, reported, edit findings)
 
   losses = in_order(findings)
   expect losses == plain_losses.find(scan, Thinned { lines, tips })

@@ -46,7 +46,8 @@ pub fn Workbench.thin(edit self, edit cluster: Cluster, edit findings: List<Find
   gather(cluster, edit @spare)
   scatter(@lines, edit cluster)
   proof returns_the_lines(start.shape, @lines, spans, cluster.spans)
-  inspection.find_worn(@patch, @spare, @lines, trails, edit findings)
+  reported = inspection.find_worn_trails(@patch, @spare, @lines, trails, edit findings)
+  inspection.find_lost_arms(@patch, @spare, @lines, reported, edit findings)
   if has_erased {
     inspection.find_erased(edit @patch, @spare, edit @lines, edit findings)
   }
