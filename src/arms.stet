@@ -10,6 +10,18 @@ import ./probe { Scan, is_beside }
 import ./runs { Run, Spot }
 import ./tile { Tile }
 
+// plain_arms.stet explains each of these, under the same name. It checks this module, so it has
+// its own copies.
+const notable_steps = 8    // the loss that's worth a warning
+const least_depth = 9.0    // from the center of an arm's end to paper, in pixels
+const solid_reach = 6      // how far around that center there's only ink
+const sight = 2            // how far `is_beside` looks for a line
+const steps_to_center = 6  // A line that's seen any sooner doesn't stop a walk.
+const shortest_arm = 12    // in steps, from its end to where a line comes in sight
+const first_place = 2      // how many steps in the width is first measured
+const least_flare = 2      // in steps aside
+const depth_slack = 1.5    // how much depth a walk can lose, in pixels
+
 // An ink pixel, and the way that it faces.
 data Walker { scan: Scan, at: Spot, heading: Heading }
 
@@ -44,7 +56,7 @@ inline fn length_ahead(end: Walker, lines: [Tile]) -> Int {
   var walker = end, length = 1
   while walker.has_ink(1, 0) {
     walker = walker.moved(1, 0)
-    if length >= 6 and is_beside(lines, walker.at) { break }
+    if length >= steps_to_center and is_beside(lines, walker.at) { break }
     length += 1
   }
 
@@ -54,20 +66,27 @@ inline fn length_ahead(end: Walker, lines: [Tile]) -> Int {
 // How far it is to paper on one side, this many steps in from an end.
 data Width { along: Int, aside: Int }
 
-// Whether this is at least 2 wider than two earlier widths were heading for.
+// Whether this is at least `least_flare` wider than two earlier widths were heading for.
 inline fn Width.outgrows(self, first: Width, second: Width) -> Bool {
   first.along > 0
-    and (@aside - second.aside - 2) * (second.along - first.along)
+    and (@aside - second.aside - least_flare) * (second.along - first.along)
       >= (second.aside - first.aside) * (@along - second.along)
 }
+
+// The places where the width is measured grow by half, so a long arm has only a few.
+inline fn place_after(along: Int) -> Int { max(along * 3 / 2 + 1, first_place) }
+
+// Where to stop looking for paper, so as not to follow the whole stroke that an arm joins. This is
+// one more than in plain_arms.stet, since a width here includes the step onto paper.
+inline fn widest(along: Int) -> Int { 2 * along + 9 }
 
 inline fn flares(end: Walker, length: Int, side: Int) -> Bool {
   (across, down) = end.heading.offset(0, side)
   var walker = end, last = [Width { along: 0, aside: 0 }; 3]
   while last[2].along < length - 1 {
-    along = min(max(last[2].along * 3 / 2 + 1, 2), length - 1)
+    along = min(place_after(last[2].along), length - 1)
     for _ in last[2].along..along { walker = walker.moved(1, 0) }
-    width = Width { along, aside: end.scan.steps_to_paper(walker.at, across, down, 2 * along + 9) }
+    width = Width { along, aside: end.scan.steps_to_paper(walker.at, across, down, widest(along)) }
     if width.outgrows(last[1], last[2]) or width.outgrows(last[0], last[1]) { return true }
     last = [last[1], last[2], width]
   }
@@ -89,14 +108,14 @@ inline fn add_suspects(
   ends.for_each(scan.tiles[position], position, heading, at => {
     end = middle_of_end(Walker { scan, at, heading }) else return
     length = length_ahead(end, lines)
-    if length >= 12 and flares(end, length, -1) and flares(end, length, 1) {
+    if length >= shortest_arm and flares(end, length, -1) and flares(end, length, 1) {
       found.push(Suspect { outermost: pixel_at(patch, at), heading, end: end.at })
     }
   })
 }
 
-// Whether a tile may have a solid square of 8 by 8. An arm's middle has one of 13 by 13, and some
-// tile shows at least 9 by 9 of that.
+// Whether a tile may have a solid square of 8 by 8. By `solid_reach`, an arm's middle has one of 13
+// by 13, and some tile shows at least 9 by 9 of that.
 inline fn is_thick(ink: Tile) -> Bool {
   var solid = [u32(0); 16], any_square: u32 = 0
   for k in 0..16 {
@@ -158,14 +177,25 @@ fn step_after(last: Step, scan: Scan, heading: Heading) -> Step? {
 fn middle_from(suspect: Suspect, scan: Scan, lines: [Tile]) -> List<Step> {
   var deepest = scan.distance_to_paper(suspect.end, 1.0, 0.0)  // There's paper two steps out.
   var middle: List<Step> = [Step { at: suspect.end, depth: deepest, aside: 0 }]
-  while middle.size <= 6 or not is_beside(lines, middle[middle.size - 3].at) {
+  while middle.size <= steps_to_center or not is_beside(lines, middle[middle.size - 1 - sight].at) {
     next = step_after(middle[middle.size - 1], scan, suspect.heading) else break
-    if next.depth < deepest - 1.5 { break }
+    if next.depth < deepest - depth_slack { break }
     deepest = max(deepest, next.depth)
     middle.push(next)
   }
 
   middle
+}
+
+// Whether a part of the middle is long enough, and keeps near the diagonal. It goes `steps` along
+// its heading and `drift` aside, so it covers `steps - drift` pixels one way and `steps + drift`
+// the other. The claim is the rule as `plain_arms.notable_part` words it, in those terms.
+inline fn is_long_diagonal(steps: Int, drift: Int) -> Bool {
+  spec shorter = steps - drift
+  spec longer = steps + drift
+  claim result == (steps >= 8 and shorter + 1 >= 8 and longer <= 2 * shorter)
+
+  steps >= max(max(notable_steps, notable_steps - 1 + drift), 3 * drift)
 }
 
 // Where the part that's worth a warning starts, if there is one.
@@ -174,20 +204,22 @@ fn notable_start(middle: [Step]) -> Size? {
   for last, step in middle {
     if step.depth - F64(last) > middle[first].depth - F64(first) { first = last }
     drift = (step.aside - middle[first].aside).abs()
-    if last - first < max(max(8, 7 + drift), 3 * drift) { continue }
+    if not is_long_diagonal(last - first, drift) { continue }
     (length, gain) = (F64(last - first + 1), step.depth - middle[first].depth)
-    if 3.0 * gain < 2.0 * length or length - gain >= 8.0 {
-      return if middle[first].depth >= 9.0 { first } else { none }
+    is_taper = 3.0 * gain < 2.0 * length  // It gains less than 2 pixels of depth in 3 steps.
+    if is_taper or length - gain >= F64(notable_steps) {
+      return if middle[first].depth >= least_depth { first } else { none }
     }
   }
 
   none
 }
 
-// Whether a line or a reported pixel is within 6 of this one, which has only ink that near.
+// Whether a line or a reported pixel is within `solid_reach` of this one, which has only ink that
+// near.
 fn is_covered(patch: Patch, scan: Scan, lines: [Tile], reported: Set<Pixel>, at: Spot) -> Bool {
-  for down in -6..=6 {
-    for across in -6..=6 {
+  for down in -solid_reach..=solid_reach {
+    for across in -solid_reach..=solid_reach {
       near = scan.moved(at, across, down)
       is_line = Scan { ..scan, tiles: lines }.has_ink(near, 0, 0)
       if is_line or reported.has(pixel_at(patch, near)) { return true }

@@ -58,11 +58,15 @@ inline fn Checkers.is_passed(self, heading: Heading, aside: Int, take beyond: La
   beyond
 }
 
+// How many steps aside to look for ink that sticks out farther. This only affects the speed, since
+// arms.stet tries each pixel that's left along the whole of its end.
+const steps_aside = 6
+
 inline fn Checkers.outermost(self, heading: Heading) -> Lanes {
   (outer, inner) = (@ink_at(heading, -1, 0), @ink_at(heading, 1, 0))
   (previous, previous_inner) = (@ink_at(heading, 0, -1), @ink_at(heading, 1, -1))
   var passed = [u32(0); 16], found = [u32(0); 16]
-  for aside in reverse 1..=6 { passed = @is_passed(heading, aside, passed) }
+  for aside in reverse 1..=steps_aside { passed = @is_passed(heading, aside, passed) }
   for k in 0..16 {
     is_edge = tile.core[k] & @pairs[k] & inner[k] & ~outer[k]
     found[k] = is_edge & ~(previous[k] & previous_inner[k]) & ~passed[k]

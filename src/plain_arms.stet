@@ -1,5 +1,5 @@
 // Finds the lost arms a pixel at a time, on the whole image. This is what arms.stet is checked
-// against, so the two must not share any of their logic.
+// against, so the two must not share any of their logic, or even their constants.
 //
 // Thinning peels in squares. So a diagonal arm that's about as long as it is wide fits in the
 // corner of a square, and is peeled away as that corner, with no line and no trail of tips. The
@@ -7,6 +7,38 @@
 import ./bitmap { Bitmap }
 import ./marks { Bounds, Run }
 import ./pixel { Pixel }
+
+// The loss that's worth a warning, in diagonal steps. NOTES.md has the rule.
+const notable_steps = 8
+
+// How far the center of an arm's end has to be from paper. A thinner arm can't lose 8 steps without
+// leaving a trail.
+const least_depth = 9.0
+
+// At that depth, there's only ink this far from the center, both across and down. A line or an
+// earlier warning that's as near as that already stands for the arm.
+const solid_reach = 6
+
+// A walk into the ink has met a line once that's this near, both across and down. So it can't slip
+// past one.
+const sight = 2
+
+// It takes about this many diagonal steps to get from the thinnest arm's end to the center of that
+// end. The loss is only counted from there, so a line that's seen any sooner doesn't stop a walk.
+const steps_to_center = 6
+
+// So the shortest arm that's worth a warning has this many steps before a line comes in sight.
+const shortest_arm = steps_to_center + notable_steps - sight
+
+// How many steps in from an end its width is first measured.
+const first_place = 2
+
+// How many steps wider than expected a side has to be to flare. One can be due to rounding.
+const least_flare = 2
+
+// How much depth a walk can lose before it has passed the deepest ink. A diagonal step is 1.41
+// pixels, so being one step off the true middle can cost nearly this much.
+const depth_slack = 1.5
 
 // A pixel, and the diagonal that leads from it into the ink.
 data Ray { x: Int, y: Int, across: Int, down: Int }
@@ -64,33 +96,42 @@ fn middle_of_end(scan: Bitmap, outermost: Ray) -> Ray? {
   outermost.moved(1, (first + last).floor_div(2))
 }
 
+// Where to measure the width after this place. The places grow by half, so a long arm has only a
+// few, and each is far enough from the last that rounding doesn't hide which way the edge is going.
+fn place_after(along: Int) -> Int { along * 3 / 2 + 1 }
+
+// The most steps to count aside, so as not to follow the whole stroke that an arm joins. A square
+// corner gains one for each step in, so this allows twice that, and 8 more for a blunt end. It's a
+// straight line, so widths that all reach it don't look like a flare.
+fn widest(along: Int) -> Int { 2 * along + 8 }
+
 // Whether the ink on one side flares out before the ray meets a line, as it does where an arm joins
 // a stroke. The edge of a round end, a bend or a corner never turns outward.
 fn flares(scan: Bitmap, lines: Bitmap, end: Ray, side: Int) -> Bool {
   var length = 0
   while end.moved(length, 0).is_on(scan) {
-    if length >= 6 and end.moved(length, 0).is_within(2, lines) { break }
+    if length >= steps_to_center and end.moved(length, 0).is_within(sight, lines) { break }
     length += 1
   }
 
-  if length < 12 { return false }
-  var places: List<Int> = [2]
+  if length < shortest_arm { return false }
+  var places: List<Int> = [first_place]
   while places[places.size - 1] < length - 1 {
-    places.push(min(places[places.size - 1] * 3 / 2 + 1, length - 1))
+    places.push(min(place_after(places[places.size - 1]), length - 1))
   }
 
   widths = places.map(along => {
     var width = 0
-    while width < 2 * along + 8 and end.moved(along, side * (width + 1)).is_on(scan) { width += 1 }
+    while width < widest(along) and end.moved(along, side * (width + 1)).is_on(scan) { width += 1 }
     width
   })
 
-  // A width is at least 2 more than two of the last three were heading for.
+  // Each two widths in a row say what to expect of the next two.
   for i in 1..places.size {
     for later in i + 1..min(i + 3, places.size) {
       growth = (widths[i] - widths[i - 1]) * (places[later] - places[i])
       expected = widths[i] + growth.ceil_div(places[i] - places[i - 1])
-      if widths[later] >= expected + 2 { return true }
+      if widths[later] >= expected + least_flare { return true }
     }
   }
 
@@ -101,11 +142,12 @@ fn flares(scan: Bitmap, lines: Bitmap, end: Ray, side: Int) -> Bool {
 // from two pixels away, so that takes two more steps.
 fn middle_from(scan: Bitmap, lines: Bitmap, end: Ray) -> List<Ray> {
   var middle: List<Ray> = [end], deepest = end.depth(scan)
-  while middle.size <= 6 or not middle[middle.size - 3].is_within(2, lines) {
+  while middle.size <= steps_to_center
+      or not middle[middle.size - 1 - sight].is_within(sight, lines) {
     choices = [0, 1, -1].map(aside => middle[middle.size - 1].moved(1, aside))
     next = choices.min_by(choice => -choice.depth(scan)) else panic("there are three")
     depth = next.depth(scan)
-    if depth == 0.0 or depth < deepest - 1.5 { break }
+    if depth == 0.0 or depth < deepest - depth_slack { break }
     deepest = max(deepest, depth)
     middle.push(next)
   }
@@ -115,7 +157,8 @@ fn middle_from(scan: Bitmap, lines: Bitmap, end: Ray) -> List<Ray> {
 
 // The part of the middle that should have had a line, if that's worth a warning. It starts where
 // the depth stops gaining a pixel for each step, which is the center of a round end. From there
-// it's judged as a trail of tips is, so long as it keeps near the diagonal.
+// it's judged as a trail of tips is, so long as it keeps near the diagonal, which means that it
+// goes at most twice as far one way as the other.
 fn notable_part(scan: Bitmap, middle: [Ray]) -> List<Ray>? {
   depths = middle.map(at => at.depth(scan))
   leads = List.filled_by(depths.size, step => depths[step] - F64(step))
@@ -125,10 +168,11 @@ fn notable_part(scan: Bitmap, middle: [Ray]) -> List<Ray>? {
     (length, gain) = (F64(last - first + 1), depths[last] - depths[first])
     (across, down) = ((to.x - from.x).abs(), (to.y - from.y).abs())
     (shorter, longer) = (min(across, down), max(across, down))
-    is_diagonal = last - first >= 8 and shorter + 1 >= 8 and longer <= 2 * shorter
-    if is_diagonal and (3.0 * gain < 2.0 * length or length - gain >= 8.0) {
-      // A thinner arm can't lose 8 steps without leaving a trail.
-      return if depths[first] >= 9.0 { copy middle[first..] } else { none }
+    is_diagonal =
+      last - first >= notable_steps and shorter + 1 >= notable_steps and longer <= 2 * shorter
+    is_taper = 3.0 * gain < 2.0 * length
+    if is_diagonal and (is_taper or length - gain >= F64(notable_steps)) {
+      return if depths[first] >= least_depth { copy middle[first..] } else { none }
     }
   }
 
@@ -144,7 +188,7 @@ pub fn for_each(scan: Bitmap, lines: Bitmap, take trails: Bitmap, visit: fn(Boun
       end = middle_of_end(scan, Ray { x: at.x, y: at.y, across, down }) else continue
       if not (flares(scan, lines, end, -1) and flares(scan, lines, end, 1)) { continue }
       arm = notable_part(scan, middle_from(scan, lines, end)) else continue
-      if arm[0].is_within(6, lines) or arm[0].is_within(6, trails) { continue }
+      if arm[0].is_within(solid_reach, lines) or arm[0].is_within(solid_reach, trails) { continue }
       trails.paint(arm[0].x, arm[0].y)  // A ragged end can be found more than once.
       visit(marks.bounds_of(arm.map(step => Run { left: step.x, right: step.x, y: step.y })))
     }
