@@ -25,7 +25,7 @@ a tie goes to the *first* pixel, which is the topmost and then the leftmost.
 - **Paths** (src/paths.stet). Two line pixels are linked by a side, or by a corner if neither pixel
   beside both is on a line. A path runs between stops, which are pixels that haven't exactly two links.
   A ring with no stop starts at its first pixel, and a pixel with no links is a dot.
-- **Erased patches** (src/dots.stet) each come back as a dot, on their ink pixel nearest the middle of
+- **Erased marks** (src/dots.stet) each come back as a dot, on their ink pixel nearest the middle of
   their bounding box. They still get their warnings.
 - **Straightening** (src/straightening.stet). A path becomes one straight piece if its ends differ, all
   its pixels are within T of the piece, and the piece passes through no paper. Touching a corner is
@@ -38,9 +38,9 @@ a tie goes to the *first* pixel, which is the topmost and then the leftmost.
 ### Pinholes
 A dry brush or rough paper leaves white specks in a stroke, and each gets a loop. `--pinholes P` fills
 every hole of at most P pixels before thinning (src/pinholes.stet), so the stroke gets the line that it
-would have had without them. P is from 0 to 1000, and defaults to 0, which fills nothing. A hole is a
-patch of paper whose pixels are joined by their sides, with none in the scan's outermost rows or columns.
-The warnings for diagonals are for thinning the filled scan. But each patch of your own scan that's left
+would have had without them. P is from 0 to 1000, and defaults to 0, which fills nothing. A hole is
+paper whose pixels are joined by their sides, with none in the scan's outermost rows or columns.
+The warnings for diagonals are for thinning the filled scan. But each mark of your own scan that's left
 with no line gets a dot, and one warning that it was erased completely. That includes a thin o whose eye
 was filled, and a speck inside a pinhole.
 
@@ -162,7 +162,7 @@ and in good time, is only tested.
   leave the output as it was.
 - **The steps of `trace`.** Filling, thinning and tracing are each proved by themselves. That each step
   is given your P and T, and the result of the step before, is only tested.
-- **Tracing.** That every patch of ink gets a cut, and that each link is cut exactly once at tolerance 0,
+- **Tracing.** That every mark gets a cut, and that each link is cut exactly once at tolerance 0,
   are only tested: on random scans, on every picture of 4 by 3, and on a full sheet with its dust
   (test/traced_sheet.py). The exact paths, dots, splits and order are tested against a slow version
   (src/slow_tracing.tests). Writing the cuts as SVG is only tested too.

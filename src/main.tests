@@ -325,7 +325,7 @@ test "traces a junction and a ring at tolerance 0" with scenarios {
   expect_traced("--dpi 400 --tolerance 0", scan, svg_text("0.953", "0.318", "15 5", cuts))
 }
 
-test "traces an erased patch as a dot, and still warns of it" with scenarios {
+test "traces an erased mark as a dot, and still warns of it" with scenarios {
   expect_traced(
     "--dpi 254",
     "P1 10 6 0000000010 0110000000 0110000000 0000000000 0000000000 0100011110",
@@ -551,16 +551,16 @@ test "a speck inside a pinhole is reported as erased" with scenarios {
   )
 }
 
-test "trace warns once of each patch with no line, and of all that thinning the filled scan lost" (
+test "trace warns once of each mark with no line, and of all that thinning the filled scan lost" (
   density: u8,
   seed: u32,
 ) with scenarios {
   scan = noise(24, 16, F64(30 + density % 50) / 100.0, seed)
   largest = each(0, 4, 1000)
   thinned = thin_plainly(slow_tracing.filled(scan, largest))
-  erased = slow_tracing.patches_of(scan)
-    .filter(patch => not patch.any(at => thinned.lines.has_ink(at.x, at.y)))
-    .map(patch => Loss(:erased_mark, slow_tracing.bounds_of(patch)))
+  erased = slow_tracing.marks_of(scan)
+    .filter(mark => not mark.any(at => thinned.lines.has_ink(at.x, at.y)))
+    .map(mark => Loss(:erased_mark, slow_tracing.bounds_of(mark)))
   expected = erased + thinned.losses.filter(loss => loss.kind == :worn_diagonal)
   expect thinned.losses.all(loss => expected.has(loss))
 

@@ -1,4 +1,4 @@
-// A mark is a patch of ink whose pixels touch, by their sides or their corners.
+// A mark is ink whose pixels touch, by their sides or their corners.
 import ./bitmap { Bitmap }
 
 // The smallest rectangle around a mark. It includes all four of these edges.

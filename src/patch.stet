@@ -1,4 +1,4 @@
-// A cluster's tiles laid out in one list, and which of them are due to be worked on.
+// A patch is a cluster's tiles, laid out in one list. It tracks which are due to be worked on.
 import masks
 import ./bitmap { Bitmap }
 import ./clusters { Cluster }
@@ -226,7 +226,7 @@ inline fn Wakeups.drain(edit self, edit due: [u32]) -> Size {
     if (old self).has(i) { is_listed(due[..result], i) }
   }
 
-  spec marks = self
+  spec wakeups = self
   var count: Size = 0, spilled: u64 = 0
   @words[0] &= ~u64(3)
   spec words = @words
@@ -234,17 +234,17 @@ inline fn Wakeups.drain(edit self, edit due: [u32]) -> Size {
     var marked = (word | spilled) & 0xffff_ffff
     spec all = marked
     spec var passed = 0
-    proof joins_halves(marks, words, w, spilled)
+    proof joins_halves(wakeups, words, w, spilled)
     (spilled, word) = (word >> 32, 0)
     while marked != 0 {
       invariant 0 <= passed <= 32 and is_rest(all, marked, passed)
-      invariant count <= due.size and has_listed(marks, due[..count], 32 * w + passed - 1)
+      invariant count <= due.size and has_listed(wakeups, due[..count], 32 * w + passed - 1)
 
       spec listed = due[..count]
       proof takes_lowest(all, marked, passed)
       due[count] = u32(32 * w + marked.trailing_zeros() - 1)
       count += 1
-      proof lists_one_more(marks, listed, w, all, passed, marked.trailing_zeros(), due[count - 1])
+      proof lists_one_more(wakeups, listed, w, all, passed, marked.trailing_zeros(), due[count - 1])
       spec passed = marked.trailing_zeros() + 1
       marked &= marked - 1
     }

@@ -1,5 +1,5 @@
-// Fills the small holes in a scan. A hole is a patch of paper whose pixels are joined by their
-// sides, and that has no pixel in the outermost rows or columns.
+// Fills the small holes in a scan. A hole is paper whose pixels are joined by their sides, and that
+// has no pixel in the outermost rows or columns.
 import ./bitmap { Bitmap }
 import ./pixel { Pixel }
 

@@ -29,31 +29,31 @@ pub fn linked_to(lines: Bitmap, p: Pixel) -> List<Pixel> {
   })
 }
 
-// Each patch begins with its first pixel.
-pub fn patches_of(image: Bitmap) -> List<List<Pixel>> {
-  var patches = List<List<Pixel>>(), seen = Set<Pixel>()
+// Each mark begins with its first pixel.
+pub fn marks_of(image: Bitmap) -> List<List<Pixel>> {
+  var marks = List<List<Pixel>>(), seen = Set<Pixel>()
   for first in ink_of(image) {
-    var patch = List<Pixel>(), waiting: List<Pixel> = [first]
+    var mark = List<Pixel>(), waiting: List<Pixel> = [first]
     while waiting.pop() is some(p) {
       if seen.has(p) { continue }
       seen.add(p)
-      patch.push(p)
+      mark.push(p)
       waiting.append(ink_around(image, p))
     }
 
-    if patch.size > 0 { patches.push(patch) }
+    if mark.size > 0 { marks.push(mark) }
   }
 
-  patches
+  marks
 }
 
 // Every path, in both directions.
 fn paths_of(lines: Bitmap) -> List<List<Pixel>> {
   var found = List<List<Pixel>>()
-  for patch in patches_of(lines) {
-    var stops = patch.filter(p => linked_to(lines, p).size != 2)
-    if stops.is_empty() { stops.push(patch[0]) }
-    if patch.size == 1 { found.push(patch) }
+  for mark in marks_of(lines) {
+    var stops = mark.filter(p => linked_to(lines, p).size != 2)
+    if stops.is_empty() { stops.push(mark[0]) }
+    if mark.size == 1 { found.push(mark) }
     for stop in stops {
       for second in linked_to(lines, stop) {
         var path: List<Pixel> = [stop, second]
@@ -74,10 +74,10 @@ fn least(pixels: [Pixel], score: fn(Pixel) -> Int) -> Pixel {
   pixels.sorted_by(p => (score(p), p.y, p.x))[0]
 }
 
-fn dot_for(patch: [Pixel]) -> Pixel {
-  twice_x = least(patch, p => p.x).x + least(patch, p => -p.x).x
-  twice_y = least(patch, p => p.y).y + least(patch, p => -p.y).y
-  least(patch, p => (2 * p.x - twice_x).pow(2) + (2 * p.y - twice_y).pow(2))
+fn dot_for(mark: [Pixel]) -> Pixel {
+  twice_x = least(mark, p => p.x).x + least(mark, p => -p.x).x
+  twice_y = least(mark, p => p.y).y + least(mark, p => -p.y).y
+  least(mark, p => (2 * p.x - twice_x).pow(2) + (2 * p.y - twice_y).pow(2))
 }
 
 // The squared distance from p to the nearest point between a and b, as a fraction.
@@ -117,8 +117,8 @@ pub fn straightened(path: [Pixel], scan: Bitmap, tolerance: Int) -> List<Piece> 
 
 pub fn cuts(scan: Bitmap, lines: Bitmap, tolerance: Int) -> List<Piece> {
   var uncut = paths_of(lines), pieces = List<Piece>(), tool = Pixel { x: 0, y: 0 }
-  for patch in patches_of(scan) {
-    if not patch.any(p => lines.has_ink(p.x, p.y)) { uncut.push([dot_for(patch)]) }
+  for mark in marks_of(scan) {
+    if not mark.any(p => lines.has_ink(p.x, p.y)) { uncut.push([dot_for(mark)]) }
   }
 
   while uncut.size > 0 {
@@ -138,18 +138,17 @@ pub fn filled(scan: Bitmap, largest: Int) -> Bitmap {
   paper = painted_where(scan.width, scan.height, (x, y) => not scan.has_ink(x, y))
   var image = copy scan, seen = Set<Pixel>()
   for first in ink_of(paper) {
-    var patch = List<Pixel>(), waiting: List<Pixel> = [first]
+    var area = List<Pixel>(), waiting: List<Pixel> = [first]
     while waiting.pop() is some(p) {
       if seen.has(p) { continue }
       seen.add(p)
-      patch.push(p)
+      area.push(p)
       waiting.append(ink_around(paper, p).filter(q => q.x == p.x or q.y == p.y))
     }
 
-    is_open =
-      patch.any(p => p.x == 0 or p.y == 0 or p.x == scan.width - 1 or p.y == scan.height - 1)
-    if is_open or patch.size > largest { continue }
-    for p in patch { image.paint(p.x, p.y) }
+    is_open = area.any(p => p.x == 0 or p.y == 0 or p.x == scan.width - 1 or p.y == scan.height - 1)
+    if is_open or area.size > largest { continue }
+    for p in area { image.paint(p.x, p.y) }
   }
 
   image
@@ -171,7 +170,7 @@ fn are_near(gap: [Pixel], other: [Pixel]) -> Bool {
 // The bounds of each group of gaps that gets a warning, in order.
 pub fn noticeable_groups(gaps: Bitmap) -> List<Bounds> {
   var groups = List<List<Pixel>>()
-  for gap in patches_of(gaps) {
+  for gap in marks_of(gaps) {
     joined = gap + groups.filter(group => are_near(group, gap)).flat_map(group => copy group)
     groups.retain(group => not are_near(group, gap))
     groups.push(joined.sorted())

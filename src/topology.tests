@@ -37,7 +37,7 @@ test "the Euler number is the marks less the holes" (width: u8, density: u8, see
   var expected = 0
   marks.for_each(image, _ => { expected += 1 })
 
-  // Each patch of paper is a hole, apart from the one around the image.
+  // Each area of paper is a hole, apart from the one around the image.
   var seen = Set<(Int, Int)>()
   for start in 0..(image.width + 2) * (image.height + 2) {
     var waiting: List<(Int, Int)> = [(start % (image.width + 2) - 1, start / (image.width + 2) - 1)]

@@ -10,7 +10,7 @@ import ./straightening { straighten }
 
 pub data Traced {
   cuts: List<Piece>,     // in cutting order
-  erased: List<Bounds>,  // each patch of the scan that has no line, and so is cut as a dot
+  erased: List<Bounds>,  // each mark of the scan that has no line, and so is cut as a dot
   gap_groups: List<Bounds> = [],
 }
 
@@ -59,7 +59,7 @@ pub fn along_lines(scan: Bitmap, lines: Bitmap, tolerance: Tolerance) -> Traced 
   Traced { cuts: pieces, erased: erased.map(dot => dot.mark) }
 }
 
-// Whether the cuts stay on the scan's ink, and each of its patches gets one.
+// Whether the cuts stay on the scan's ink, and each of its marks gets one.
 fn suits_scan(pieces: [Piece], scan: Bitmap) -> Bool {
   claim if result {
     every cut in pieces { cut.cuts_only_ink(scan) }
@@ -107,7 +107,7 @@ pub fn sparing_pinholes(
   if lines.is_within(scan) { return along_lines(scan, lines, tolerance) }
 
   // Straightening may take the cuts clear of the pinholes, and then no gap is needed. If that
-  // suits the scan, each of its patches with no line has a dot, so it's erased from `filled` too.
+  // suits the scan, each of its marks with no line has a dot, so it's erased from `filled` too.
   unbroken = along_lines(filled, lines, tolerance)
   if suits_scan(unbroken.cuts, scan) { return unbroken }
 

@@ -2,7 +2,7 @@ import ./pictures { blots, noise, painted_where, picture, pixels }
 import ./pinholes { PinholeSize }
 import ./pixel { Pixel }
 import ./plain
-import ./slow_tracing { crosses_paper, ink_of, is_within, linked_to, patches_of }
+import ./slow_tracing { crosses_paper, ink_of, is_within, linked_to, marks_of }
 
 // The links that a level, upright or diagonal piece cuts, each in both directions.
 fn links_along(piece: Piece) -> List<(Pixel, Pixel)> {
@@ -23,7 +23,7 @@ fn expect_sound(scan: Bitmap, lines: Bitmap, tolerance: Tolerance) {
   pieces = along_lines(scan, lines, tolerance).cuts
   expect pieces == slow_tracing.cuts(scan, lines, tolerance)
   expect not pieces.any(cut => crosses_paper(cut.from, cut.to, scan))
-  expect patches_of(scan).all(patch => pieces.any(cut => patch.has(cut.from)))
+  expect marks_of(scan).all(mark => pieces.any(cut => mark.has(cut.from)))
   expect ink_of(lines).all(at => pieces.any(cut => is_within(cut.from, cut.to, at, tolerance)))
   if tolerance == 0 {
     links = ink_of(lines).flat_map(at => linked_to(lines, at).map(next => (at, next)))
@@ -45,7 +45,7 @@ test "thick strokes with pinholes and dust are traced by the rules" (seed: u32) 
   for tolerance in [0, 1, 2, 100] { expect_sound(scan, lines, tolerance) }
 }
 
-test "every picture of 4 by 3 is traced by the rules, as lines and as erased patches" {
+test "every picture of 4 by 3 is traced by the rules, as lines and as erased marks" {
   for bits in 0..4096 {
     scan = painted_where(4, 3, (x, y) => ((bits >> (4 * y + x)) & 1) == 1)
     for tolerance in [0, 1] { expect_sound(scan, scan, tolerance) }
@@ -65,7 +65,7 @@ test "a line that runs through a pinhole keeps its course, with a gap there" {
   expect ends_of_cuts(scan, 1, each(0, 1, 100)) == pixels("4,4 10,4 12,4 18,4")
 }
 
-test "a patch whose whole line is in a pinhole gets a dot on its ink" {
+test "a mark whose whole line is in a pinhole gets a dot on its ink" {
   expect ends_of_cuts(picture(["###", "#.#", "###"]), 1, 1) == pixels("1,0 1,0")
 }
 
@@ -111,10 +111,10 @@ fn expect_sound_with_pinholes(scan: Bitmap, largest: PinholeSize, tolerance: Tol
   pieces = traced.cuts
   unbroken = slow_tracing.cuts(filled, lines, tolerance)
   is_allowed = not unbroken.any(cut => crosses_paper(cut.from, cut.to, scan))
-    and patches_of(scan).all(patch => unbroken.any(cut => patch.has(cut.from)))
+    and marks_of(scan).all(mark => unbroken.any(cut => mark.has(cut.from)))
 
-  erased = patches_of(scan).filter(patch => not patch.any(at => lines.has_ink(at.x, at.y)))
-  expect traced.erased == erased.map(patch => slow_tracing.bounds_of(patch))
+  erased = marks_of(scan).filter(mark => not mark.any(at => lines.has_ink(at.x, at.y)))
+  expect traced.erased == erased.map(mark => slow_tracing.bounds_of(mark))
   if is_allowed {
     expect pieces == unbroken and traced.gap_groups.is_empty()
   } else {

@@ -64,15 +64,15 @@ def around(x, y):
     return product((x - 1, x, x + 1), (y - 1, y, y + 1))
 
 
-def patches_of(ink):
+def marks_of(ink):
     left = set(ink)
     while left:
-        patch = [left.pop()]
-        for pixel in patch:
+        mark = [left.pop()]
+        for pixel in mark:
             touching = left.intersection(around(*pixel))
             left -= touching
-            patch += touching
-        yield patch
+            mark += touching
+        yield mark
 
 
 def links_of(lines):
@@ -88,12 +88,12 @@ def links_cut_by(pieces):
         yield from map(sorted, zip(pixels, pixels[1:]))
 
 
-def check_rules(ink, patches, lines, *options):
+def check_rules(ink, marks, lines, *options):
     for tolerance in [0, 1, 100]:
         pieces = trace(tolerance, *options)
         cut = {pixel for piece in pieces for pixel in pixels_under(*piece)}
         assert cut <= ink
-        assert not any(cut.isdisjoint(patch) for patch in patches)
+        assert not any(cut.isdisjoint(mark) for mark in marks)
         if tolerance == 0:
             assert lines <= cut and sorted(links_cut_by(pieces)) == sorted(links_of(lines))
         if tolerance == 1:
@@ -111,9 +111,9 @@ for _ in range(100_000):
     x, y, width, height = rng.randrange(4095), rng.randrange(4095), *rng.choices([1, 2], k=2)
     ink.update((x + across, y + down) for across in range(width) for down in range(height))
 save_scan(4096, 4096, ink)
-lines, patches = ink_of(run("thin", "scan.pbm", "-")), list(patches_of(ink))
-assert sum(lines.isdisjoint(patch) for patch in patches) > 10_000
-check_rules(ink, patches, lines)
+lines, marks = ink_of(run("thin", "scan.pbm", "-")), list(marks_of(ink))
+assert sum(lines.isdisjoint(mark) for mark in marks) > 10_000
+check_rules(ink, marks, lines)
 
 # With 100,000 pinholes, the lettering keeps a clean sheet's lines wherever there's still ink. The
 # trial's sheet isn't quite clean, since it has holes of one pixel where some strokes meet.
@@ -129,7 +129,7 @@ while pinholes < 100_000:
         pinholes += 1
 save_scan(4096, 4096, ink)
 assert len(lines - ink) > 1000
-check_rules(ink, list(patches_of(ink)), lines & ink, "--pinholes", "2")
+check_rules(ink, list(marks_of(ink)), lines & ink, "--pinholes", "2")
 
 # A zigzag is split one bend at a time, which mustn't take quadratic time or run out of stack.
 zigzag = [(x, x % 2) for x in range(200_000)]

@@ -61,18 +61,25 @@ pub spec fn Patch.is_ready(self, start: Start, passes: Int, tiles: [Tile], count
 }
 
 // Whether this round's changes to tile i's core have woken every tile that has them.
-spec fn Shape.has_told(self, scan: Bitmap, passes: Int, i: Int, marks: Wakeups) -> Bool {
+spec fn Shape.has_told(self, scan: Bitmap, passes: Int, i: Int, wakeups: Wakeups) -> Bool {
   opaque
 
   @has(i) and every x in 2..30, y in 2..30 {
     if @pixel(scan, passes + 2, i, x, y) != @pixel(scan, passes, i, x, y) {
-      marks.knows_of(i, @links[i], x, y)
+      wakeups.knows_of(i, @links[i], x, y)
     }
   }
 }
 
-spec fn Shape.is_done(self, scan: Bitmap, passes: Int, ink: Tile, i: Int, marks: Wakeups) -> Bool {
-  @has_pixels(scan, ink, i, passes + 2, passes) and @has_told(scan, passes, i, marks)
+spec fn Shape.is_done(
+  self,
+  scan: Bitmap,
+  passes: Int,
+  ink: Tile,
+  i: Int,
+  wakeups: Wakeups,
+) -> Bool {
+  @has_pixels(scan, ink, i, passes + 2, passes) and @has_told(scan, passes, i, wakeups)
 }
 
 spec fn Shape.is_midway(
@@ -81,7 +88,7 @@ spec fn Shape.is_midway(
   passes: Int,
   tiles: [Tile],
   waiting: [u32],
-  marks: Wakeups,
+  wakeups: Wakeups,
 ) -> Bool {
   opaque
 
@@ -89,7 +96,7 @@ spec fn Shape.is_midway(
     if is_listed(waiting, i) {
       @has_pixels(scan, tiles[i], i, passes, passes)
     } else {
-      @is_done(scan, passes, tiles[i], i, marks)
+      @is_done(scan, passes, tiles[i], i, wakeups)
     }
   }
 }
@@ -145,10 +152,10 @@ proof fn sleeper_is_done(
   passes: Int,
   ink: Tile,
   i: Int,
-  marks: Wakeups,
+  wakeups: Wakeups,
 ) {
   require shape.has(i), shape.may_sleep(scan, passes, ink, i)
-  claim shape.is_done(scan, passes, ink, i, marks)
+  claim shape.is_done(scan, passes, ink, i, wakeups)
 
   stays_still_inside(shape, scan, passes - 1, i, 1)
 }
@@ -212,10 +219,10 @@ proof fn has_still_told(
   passes: Int,
   i: Int,
   earlier: Wakeups,
-  marks: Wakeups,
+  wakeups: Wakeups,
 ) {
-  require marks.includes(earlier)
-  claim if shape.has_told(scan, passes, i, earlier) { shape.has_told(scan, passes, i, marks) }
+  require wakeups.includes(earlier)
+  claim if shape.has_told(scan, passes, i, earlier) { shape.has_told(scan, passes, i, wakeups) }
 }
 
 proof fn updated_tile_is_done(
@@ -226,7 +233,7 @@ proof fn updated_tile_is_done(
   before: Tile,
   after: Tile,
   kept: Tile,
-  marks: Wakeups,
+  wakeups: Wakeups,
 ) {
   require shape.has(i),
     shape.has_pixels(scan, before, i, passes, passes),
@@ -235,8 +242,8 @@ proof fn updated_tile_is_done(
     after.shows(scan, passes + 2, shape.places[i], 2)
   }
 
-  require marks.knows_of_changes(i, shape.links[i], before, after)
-  claim shape.is_done(scan, passes, kept, i, marks)
+  require wakeups.knows_of_changes(i, shape.links[i], before, after)
+  claim shape.is_done(scan, passes, kept, i, wakeups)
 }
 
 pub proof fn update_goes_on(
@@ -281,7 +288,7 @@ proof fn change_wakes(
   start: Start,
   scan: Bitmap,
   passes: Int,
-  marks: Wakeups,
+  wakeups: Wakeups,
   i: Int,
   x: Int,
   y: Int,
@@ -289,9 +296,9 @@ proof fn change_wakes(
   spec shape = start.shape
 
   require start.is_of(scan), passes >= 0, shape.has(i), 0 <= x < side, 0 <= y < side
-  require every j in 1..shape.places.size - 1 { shape.has_told(scan, passes, j, marks) }
+  require every j in 1..shape.places.size - 1 { shape.has_told(scan, passes, j, wakeups) }
 
-  claim marks.wakes(i)
+  claim wakeups.wakes(i)
     or shape.pixel(scan, passes + 2, i, x, y) == shape.pixel(scan, passes, i, x, y)
 
   (j, u) = sideways(i, x)
@@ -302,7 +309,7 @@ proof fn change_wakes(
   is_same_upright(start, scan, passes, j, u, y)
   is_same_upright(start, scan, passes + 2, j, u, y)
   if not shape.has(k) { return }
-  unfold shape.has_told(scan, passes, k, marks)
+  unfold shape.has_told(scan, passes, k, wakeups)
 }
 
 pub proof fn only_woken_tiles_matter(
@@ -318,17 +325,17 @@ pub proof fn only_woken_tiles_matter(
   require patch.shape() == start.shape, patch.has_due(count), patch.has_woken(earlier, count)
   claim patch.is_ready(start, passes + 2, tiles, count)
 
-  (shape, due, marks) = (start.shape, patch.due[..count], earlier.wakeups)
+  (shape, due, wakeups) = (start.shape, patch.due[..count], earlier.wakeups)
   prove every scan: Bitmap {
     if start.is_of(scan) { shape.is_ready(scan, passes + 2, tiles, due) }
   } by {
     prove every i in 1..tiles.size - 1 {
-      if not marks.wakes(i) { shape.may_sleep(scan, passes + 2, tiles[i], i) }
+      if not wakeups.wakes(i) { shape.may_sleep(scan, passes + 2, tiles[i], i) }
     } by {
       prove every x in 0..side, y in 0..side {
         shape.pixel(scan, passes + 2, i, x, y) == shape.pixel(scan, passes, i, x, y)
       } by {
-        change_wakes(start, scan, passes, marks, i, x, y)
+        change_wakes(start, scan, passes, wakeups, i, x, y)
       }
     }
   }

@@ -50,24 +50,24 @@ spec fn is_rising(due: [u32]) -> Bool {
 }
 
 // Whether `due` has the marked tiles before `end`, in order.
-spec fn has_listed(marks: Wakeups, due: [u32], end: Int) -> Bool {
+spec fn has_listed(wakeups: Wakeups, due: [u32], end: Int) -> Bool {
   opaque
 
   is_rising(due) and (every i in due { i < end }) and every i in 1..end {
-    if marks.has(i) { is_listed(due, i) }
+    if wakeups.has(i) { is_listed(due, i) }
   }
 }
 
-spec fn is_cleared(marks: Wakeups, words: [u64]) -> Bool {
-  marks.words.size > 0 and words == marks.words.with_item_at(0, marks.words[0] & ~u64(3))
+spec fn is_cleared(wakeups: Wakeups, words: [u64]) -> Bool {
+  wakeups.words.size > 0 and words == wakeups.words.with_item_at(0, wakeups.words[0] & ~u64(3))
 }
 
 // Whether `all` has a bit for each marked tile of word w.
-spec fn has_word(marks: Wakeups, w: Int, all: u64) -> Bool {
+spec fn has_word(wakeups: Wakeups, w: Int, all: u64) -> Bool {
   opaque
 
   all < 1 << 32 and every i in max(32 * w - 1, 1)..32 * w + 31 {
-    if marks.has(i) { has_bit(all, i + 1 - 32 * w) }
+    if wakeups.has(i) { has_bit(all, i + 1 - 32 * w) }
   }
 }
 
@@ -80,12 +80,12 @@ proof fn joins_bits(word: u64, earlier: u64) {
   claim every k in 2..64 { has_bit(word & ~u64(3), k) == has_bit(word, k) }
 }
 
-proof fn joins_halves(marks: Wakeups, words: [u64], w: Int, spilled: u64) {
-  require is_cleared(marks, words), 0 <= w < words.size
+proof fn joins_halves(wakeups: Wakeups, words: [u64], w: Int, spilled: u64) {
+  require is_cleared(wakeups, words), 0 <= w < words.size
   require spilled == if w == 0 { 0 } else { words[w - 1] >> 32 }
-  claim has_word(marks, w, (words[w] | spilled) & 0xffff_ffff)
+  claim has_word(wakeups, w, (words[w] | spilled) & 0xffff_ffff)
 
-  joins_bits(marks.words[0], 0)
+  joins_bits(wakeups.words[0], 0)
 }
 
 // Whether `rest` is `all` without its lowest `passed` bits.
@@ -103,7 +103,7 @@ proof fn takes_lowest(all: u64, rest: u64, passed: Int) {
 }
 
 proof fn lists_one_more(
-  marks: Wakeups,
+  wakeups: Wakeups,
   due: [u32],
   w: Int,
   all: u64,
@@ -111,13 +111,13 @@ proof fn lists_one_more(
   bit: Int,
   next: u32,
 ) {
-  require has_listed(marks, due, 32 * w + passed - 1), has_word(marks, w, all)
+  require has_listed(wakeups, due, 32 * w + passed - 1), has_word(wakeups, w, all)
   require 0 <= passed <= bit < 32, next == 32 * w + bit - 1
   require every k in 0..32 {
     if passed <= k < bit { not has_bit(all, k) }
   }
 
-  claim has_listed(marks, due + [next], 32 * w + bit)
+  claim has_listed(wakeups, due + [next], 32 * w + bit)
 }
 
 spec fn Changes.records(self, k: Int, pixels: u32) -> Bool {
@@ -241,7 +241,7 @@ proof fn last_lane_is_free(bits: u64) {
 }
 
 proof fn wakes_all_who_see(
-  marks: Wakeups,
+  wakeups: Wakeups,
   i: u32,
   link: Link,
   before: Tile,
@@ -250,11 +250,11 @@ proof fn wakes_all_who_see(
   changed: Changes,
 ) {
   require are_changes(before, after, changes), every k in 0..16 { changed.records(k, changes[k]) }
-  require marks.has_three(i, changed.in_any_lane())
-  require marks.has_three(link.above, changed.in_lane(1))
-  require marks.has_three(link.below, changed.in_lane(14))
+  require wakeups.has_three(i, changed.in_any_lane())
+  require wakeups.has_three(link.above, changed.in_lane(1))
+  require wakeups.has_three(link.below, changed.in_lane(14))
   claim every x in 2..30, y in 2..30 {
-    if after.has(x, y) != before.has(x, y) { marks.knows_of(i, link, x, y) }
+    if after.has(x, y) != before.has(x, y) { wakeups.knows_of(i, link, x, y) }
   } by {
     k = y / 2
     is_in_seams(changes[k])
