@@ -6,7 +6,7 @@ import ./ends { Heading }
 import ./marks { Bounds }
 import ./patch { Patch }
 import ./pixel { Pixel }
-import ./probe { Scan, is_beside }
+import ./probe { Layer }
 import ./runs { Run, Spot }
 import ./tile { Tile }
 
@@ -15,7 +15,7 @@ import ./tile { Tile }
 const notable_steps = 8    // the loss that's worth a warning
 const least_depth = 9.0    // from the center of an arm's end to paper, in pixels
 const solid_reach = 6      // how far around that center there's only ink
-const sight = 2            // how far `is_beside` looks for a line
+const sight = 2            // how far `has_ink_near` looks for a line
 const steps_to_center = 6  // A line that's seen any sooner doesn't stop a walk.
 const shortest_arm = 12    // in steps, from its end to where a line comes in sight
 const first_place = 2      // how many steps in the width is first measured
@@ -23,7 +23,7 @@ const least_flare = 2      // in steps aside
 const depth_slack = 1.5    // how much depth a walk can lose, in pixels
 
 // An ink pixel, and the way that it faces.
-data Walker { scan: Scan, at: Spot, heading: Heading }
+data Walker { scan: Layer, at: Spot, heading: Heading }
 
 inline fn Walker.has_ink(self, along: Int, aside: Int) -> Bool {
   (across, down) = @heading.offset(along, aside)
@@ -52,11 +52,11 @@ inline fn middle_of_end(outermost: Walker) -> Walker? {
 }
 
 // How many pixels lie straight ahead, up to paper or a line.
-inline fn length_ahead(end: Walker, lines: [Tile]) -> Int {
+inline fn length_ahead(end: Walker, lines: Layer) -> Int {
   var walker = end, length = 1
   while walker.has_ink(1, 0) {
     walker = walker.moved(1, 0)
-    if length >= steps_to_center and is_beside(lines, walker.at) { break }
+    if length >= steps_to_center and lines.has_ink_near(walker.at) { break }
     length += 1
   }
 
@@ -100,8 +100,8 @@ data Suspect { outermost: Pixel, heading: Heading, end: Spot }
 inline fn add_suspects(
   edit found: List<Suspect>,
   patch: Patch,
-  scan: Scan,
-  lines: [Tile],
+  scan: Layer,
+  lines: Layer,
   position: Size,
   heading: Heading,
 ) {
@@ -132,7 +132,7 @@ inline fn is_thick(ink: Tile) -> Bool {
   any_square != 0
 }
 
-simd fn suspects(patch: Patch, scan: Scan, lines: [Tile]) -> List<Suspect> {
+simd fn suspects(patch: Patch, scan: Layer, lines: Layer) -> List<Suspect> {
   simd512.enable()
 
   var found = List<Suspect>()
@@ -160,7 +160,7 @@ fn pixel_at(patch: Patch, at: Spot) -> Pixel {
 data Step { at: Spot, depth: F64, aside: Int }
 
 // The deepest of the three pixels that are one step farther in, if any is ink.
-fn step_after(last: Step, scan: Scan, heading: Heading) -> Step? {
+fn step_after(last: Step, scan: Layer, heading: Heading) -> Step? {
   walker = Walker { scan, at: last.at, heading }
   var best: Step? = none
   for aside in [0, 1, -1] {
@@ -174,10 +174,11 @@ fn step_after(last: Step, scan: Scan, heading: Heading) -> Step? {
   best
 }
 
-fn middle_from(suspect: Suspect, scan: Scan, lines: [Tile]) -> List<Step> {
+fn middle_from(suspect: Suspect, scan: Layer, lines: Layer) -> List<Step> {
   var deepest = scan.distance_to_paper(suspect.end, 1.0, 0.0)  // There's paper two steps out.
   var middle: List<Step> = [Step { at: suspect.end, depth: deepest, aside: 0 }]
-  while middle.size <= steps_to_center or not is_beside(lines, middle[middle.size - 1 - sight].at) {
+  while middle.size <= steps_to_center
+      or not lines.has_ink_near(middle[middle.size - 1 - sight].at) {
     next = step_after(middle[middle.size - 1], scan, suspect.heading) else break
     if next.depth < deepest - depth_slack { break }
     deepest = max(deepest, next.depth)
@@ -217,12 +218,11 @@ fn notable_start(middle: [Step]) -> Size? {
 
 // Whether a line or a reported pixel is within `solid_reach` of this one, which has only ink that
 // near.
-fn is_covered(patch: Patch, scan: Scan, lines: [Tile], reported: Set<Pixel>, at: Spot) -> Bool {
+fn is_covered(patch: Patch, lines: Layer, reported: Set<Pixel>, at: Spot) -> Bool {
   for down in -solid_reach..=solid_reach {
     for across in -solid_reach..=solid_reach {
-      near = scan.moved(at, across, down)
-      is_line = Scan { ..scan, tiles: lines }.has_ink(near, 0, 0)
-      if is_line or reported.has(pixel_at(patch, near)) { return true }
+      near = lines.moved(at, across, down)
+      if lines.has_ink(near, 0, 0) or reported.has(pixel_at(patch, near)) { return true }
     }
   }
 
@@ -230,8 +230,7 @@ fn is_covered(patch: Patch, scan: Scan, lines: [Tile], reported: Set<Pixel>, at:
 }
 
 // Returns the bounds of each lost arm. `trails` has the runs of those that are reported already.
-pub fn find(patch: Patch, tiles: [Tile], lines: [Tile], trails: [Run]) -> List<Bounds> {
-  scan = Scan { tiles, links: patch.links }
+pub fn find(patch: Patch, scan: Layer, lines: Layer, trails: [Run]) -> List<Bounds> {
   var found = List<Bounds>(), reported = Set<Pixel>()
   candidates = suspects(patch, scan, lines)
   if candidates.is_empty() { return found }
@@ -243,7 +242,7 @@ pub fn find(patch: Patch, tiles: [Tile], lines: [Tile], trails: [Run]) -> List<B
   for suspect in candidates {
     middle = middle_from(suspect, scan, lines)
     first = notable_start(middle) else continue
-    if is_covered(patch, scan, lines, reported, middle[first].at) { continue }
+    if is_covered(patch, lines, reported, middle[first].at) { continue }
 
     // The middle never turns back, so its ends are opposite corners.
     (a, b) = (pixel_at(patch, middle[first].at), pixel_at(patch, middle[middle.size - 1].at))

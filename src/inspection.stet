@@ -6,7 +6,7 @@ import ./losses { Kind, Loss }
 import ./marks { Bounds }
 import ./patch { Patch }
 import ./pixel { Pixel }
-import ./probe { Scan, is_beside }
+import ./probe { Layer }
 import ./runs { Run, Spot }
 import ./tile { Tile }
 
@@ -141,7 +141,7 @@ pub simd fn trail_runs(edit patch: Patch, edit tips: [Tile]) -> List<Run> {
 
 // The smallest radius at which one of eight points around a pixel is paper. As the radius grows,
 // each point walks away from the pixel, and the diagonal ones take five steps in seven.
-fn depth(scan: Scan, from: Spot) -> Int {
+fn depth(scan: Layer, from: Spot) -> Int {
   var radius = 1 << 56  // more than any image's side
   for (x, y) in [(0, -1), (0, 1), (-1, 0), (1, 0)] {
     radius = scan.steps_to_paper(from, x, y, radius)
@@ -160,7 +160,7 @@ fn is_long_enough(width: Int, height: Int, shallowest: Int, deepest: Int) -> Boo
     or (diagonal_steps >= 8 and 3 * gain < 2 * length)
 }
 
-fn is_notable(scan: Scan, lines: [Tile], trail: [Run]) -> Bool {
+fn is_notable(scan: Layer, lines: Layer, trail: [Run]) -> Bool {
   bounds = bounds_of(trail)
   diagonal_steps = min(bounds.width(), bounds.height())
   if diagonal_steps < 3 { return false }
@@ -173,7 +173,7 @@ fn is_notable(scan: Scan, lines: [Tile], trail: [Run]) -> Bool {
     (trail[0], trail[last])
   }
 
-  wore_outward = is_beside(lines, shallow_end.start) and not is_beside(lines, deep_end.start)
+  wore_outward = lines.has_ink_near(shallow_end.start) and not lines.has_ink_near(deep_end.start)
   if wore_outward and diagonal_steps >= 8 { return true }
 
   var left = shallow_end.left, right = shallow_end.right, shallowest = Int.max_value(), deepest = 0
@@ -191,15 +191,14 @@ fn is_notable(scan: Scan, lines: [Tile], trail: [Run]) -> Bool {
 
 // Finds the trails that are worth a warning, and returns their runs.
 pub fn find_worn_trails(
-  patch: Patch,
-  scan: [Tile],
-  lines: [Tile],
+  scan: Layer,
+  lines: Layer,
   take trails: List<Run>,
   edit findings: List<Finding>,
 ) -> List<Run> {
   var reported = List<Run>()
   runs.for_each_mark(trails, trail => {
-    if is_notable(Scan { tiles: scan, links: patch.links }, lines, trail) {
+    if is_notable(scan, lines, trail) {
       findings.push(Finding.of_runs(:worn_diagonal, trail))
       reported.extend(trail)
     }
@@ -211,8 +210,8 @@ pub fn find_worn_trails(
 // Finds the arms that got no line and left no trail. `reported` is what `find_worn_trails` gave.
 pub fn find_lost_arms(
   patch: Patch,
-  scan: [Tile],
-  lines: [Tile],
+  scan: Layer,
+  lines: Layer,
   reported: [Run],
   edit findings: List<Finding>,
 ) {

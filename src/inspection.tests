@@ -34,8 +34,9 @@ fn worn_diagonals(scan: Bitmap, lines: Bitmap, tips: Bitmap) -> List<Loss> {
   var tip_tiles = patch.places.map(place => tile_at(tips, place))
   trails = trail_runs(edit patch, edit tip_tiles)
   line_tiles = patch.places.map(place => tile_at(lines, place))
-  reported = find_worn_trails(patch, tiles, line_tiles, trails, edit findings)
-  find_lost_arms(patch, tiles, line_tiles, reported, edit findings)
+  (scan_layer, line_layer) = (Layer.of(patch, tiles), Layer.of(patch, line_tiles))
+  reported = find_worn_trails(scan_layer, line_layer, trails, edit findings)
+  find_lost_arms(patch, scan_layer, line_layer, reported, edit findings)
 
   losses = in_order(findings)
   expect losses == plain_losses.find(scan, Thinned { lines, tips })

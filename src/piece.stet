@@ -10,12 +10,12 @@ pub data Piece { from: Pixel, to: Pixel }
 pub type Tolerance = Int where 0 <= it <= 100
 
 // The point that's `taken` of `steps` equal steps along a piece.
-pub spec data Point { taken: Int, steps: Int }
+pub spec data PointOnPiece { taken: Int, steps: Int }
 
-pub spec fn Point.is_between_ends(self) -> Bool { 0 <= @taken <= @steps and @steps > 0 }
+pub spec fn PointOnPiece.is_between_ends(self) -> Bool { 0 <= @taken <= @steps and @steps > 0 }
 
 // How far the point is past a pixel's center along one axis, times its `steps`.
-pub spec fn Point.offset(self, from: Int, to: Int, center: Int) -> Int {
+pub spec fn PointOnPiece.offset(self, from: Int, to: Int, center: Int) -> Int {
   (from - center) * @steps + (to - from) * @taken
 }
 
@@ -23,7 +23,7 @@ pub spec fn Point.offset(self, from: Int, to: Int, center: Int) -> Int {
 pub spec fn Piece.passes_through(self, x: Int, y: Int) -> Bool {
   opaque
 
-  any point: Point {
+  any point: PointOnPiece {
     point.is_between_ends()
       and 2 * point.offset(@from.x, @to.x, x).abs() < point.steps
       and 2 * point.offset(@from.y, @to.y, y).abs() < point.steps
@@ -38,7 +38,7 @@ pub spec fn Piece.cuts_only_ink(self, scan: Bitmap) -> Bool {
   }
 }
 
-pub spec fn Piece.is_within_at(self, point: Point, distance: Int, x: Int, y: Int) -> Bool {
+pub spec fn Piece.is_within_at(self, point: PointOnPiece, distance: Int, x: Int, y: Int) -> Bool {
   (across, down) = (point.offset(@from.x, @to.x, x), point.offset(@from.y, @to.y, y))
   point.is_between_ends()
     and across * across + down * down <= distance * distance * point.steps * point.steps
@@ -48,7 +48,7 @@ pub spec fn Piece.is_within_at(self, point: Point, distance: Int, x: Int, y: Int
 pub spec fn Piece.comes_within(self, distance: Int, x: Int, y: Int) -> Bool {
   opaque
 
-  any point: Point { @is_within_at(point, distance, x, y) }
+  any point: PointOnPiece { @is_within_at(point, distance, x, y) }
 }
 
 // A squared distance from a piece is a fraction with this denominator.

@@ -1,17 +1,20 @@
 // Looks around in a patch's tiles, from a pixel of ink. Paper that's far from ink may have no tile.
-import ./patch { Link }
+import ./patch { Link, Patch }
 import ./runs { Spot }
 import ./tile { Tile, core_side, margin }
 
-pub data Scan { tiles: [Tile], links: [Link] }
+// One image in a patch's tiles: the scan, or its lines.
+pub data Layer { tiles: [Tile], links: [Link] }
+
+pub fn Layer.of(patch: Patch, tiles: [Tile]) -> Layer { Layer { tiles, links: patch.links } }
 
 // Whether there's ink at an offset from a pixel. The margin reaches two pixels each way.
-pub inline fn Scan.has_ink(self, from: Spot, across: Int, down: Int) -> Bool {
+pub inline fn Layer.has_ink(self, from: Spot, across: Int, down: Int) -> Bool {
   ((@tiles[from.tile].row(from.y + down) <<% (from.x + across)) >> 31) != 0
 }
 
-// The pixel at an offset, which has to be ink, in this tile or a neighbor.
-pub inline fn Scan.moved(self, from: Spot, across: Int, down: Int) -> Spot {
+// The pixel at an offset, in this tile or a neighbor. It has to be ink in the scan.
+pub inline fn Layer.moved(self, from: Spot, across: Int, down: Int) -> Spot {
   var at = from.tile, x = from.x + across, y = from.y + down
   if x < margin { (at, x) = (at - 1, x + core_side) }
   if x >= margin + core_side { (at, x) = (at + 1, x - core_side) }
@@ -21,7 +24,7 @@ pub inline fn Scan.moved(self, from: Spot, across: Int, down: Int) -> Spot {
 }
 
 // The number of steps from an ink pixel to paper in one direction, or `limit` if that's less.
-pub inline fn Scan.steps_to_paper(self, from: Spot, across: Int, down: Int, limit: Int) -> Int {
+pub inline fn Layer.steps_to_paper(self, from: Spot, across: Int, down: Int, limit: Int) -> Int {
   var at = from
   for steps in 1..limit {
     if not @has_ink(at, across, down) { return steps }
@@ -33,7 +36,7 @@ pub inline fn Scan.steps_to_paper(self, from: Spot, across: Int, down: Int, limi
 
 // The number of steps from an ink pixel to the nearest paper in its row. It searches a tile at a
 // time, from `first` tiles away, and may give up with any answer whose square is at least `enough`.
-inline fn Scan.steps_along_row(self, from: Spot, first: Int, enough: Int) -> Int {
+inline fn Layer.steps_along_row(self, from: Spot, first: Int, enough: Int) -> Int {
   var right = 0, hops = first
   loop {
     columns = u32.max_value() >> (if hops == 0 { from.x } else { 2 * margin })
@@ -56,7 +59,7 @@ inline fn Scan.steps_along_row(self, from: Spot, first: Int, enough: Int) -> Int
 
 // The exact distance from an ink pixel to the nearest paper, which is within 2 of `estimate`.
 // If it's less than `to_beat`, so is the answer, but that may not be exact.
-pub fn Scan.distance_to_paper(self, from: Spot, estimate: F64, to_beat: F64) -> F64 {
+pub fn Layer.distance_to_paper(self, from: Spot, estimate: F64, to_beat: F64) -> F64 {
   whole = estimate.to_int() else panic("a distance in an image is finite")
   (clear, beaten) = (max(whole - 3, 0), to_beat * to_beat - 0.5)
   var least = (whole + 3) * (whole + 3)
@@ -74,9 +77,9 @@ pub fn Scan.distance_to_paper(self, from: Spot, estimate: F64, to_beat: F64) -> 
   F64(least).sqrt()
 }
 
-// Whether a line comes within two pixels of one in a tile's core. The margin reaches that far.
-pub fn is_beside(lines: [Tile], spot: Spot) -> Bool {
+// Whether there's ink within two pixels of one in a tile's core. The margin reaches that far.
+pub fn Layer.has_ink_near(self, spot: Spot) -> Bool {
   var columns: u32 = 0
-  for y in spot.y - 2..=spot.y + 2 { columns |= lines[spot.tile].row(y) }
+  for y in spot.y - 2..=spot.y + 2 { columns |= @tiles[spot.tile].row(y) }
   ((columns <<% (spot.x - 2)) >> (tile.side - 5)) != 0
 }

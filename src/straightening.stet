@@ -1,7 +1,7 @@
 // Replaces a path's pixel steps with straight pieces.
 import ./bitmap { Bitmap }
 import ./hulls { Hulls }
-import ./piece { Piece, Point, Tolerance }
+import ./piece { Piece, PointOnPiece, Tolerance }
 import ./pixel { Pixel }
 
 fn can_replace(piece: Piece, part: [Pixel], scan: Bitmap, tolerance: Tolerance) -> Bool {
@@ -24,7 +24,7 @@ pub fn straighten(path: [Pixel], scan: Bitmap, tolerance: Tolerance) -> List<Pie
   if path.size == 1 {
     dot = Piece { from: path[0], to: path[0] }
     if not dot.is_on_ink(scan) { panic("a path is on ink") }
-    prove dot.is_within_at(Point { taken: 0, steps: 1 }, tolerance, path[0].x, path[0].y)
+    prove dot.is_within_at(PointOnPiece { taken: 0, steps: 1 }, tolerance, path[0].x, path[0].y)
     return [dot]
   }
 

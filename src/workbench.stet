@@ -4,6 +4,7 @@ import ./clusters { Cluster }
 import ./inspection { Finding }
 import ./patch { Patch, Start, gather, is_whole_cluster, returns_the_lines, scatter }
 import ./peeling
+import ./probe { Layer }
 import ./tile { Tile }
 import ./topology { euler_number }
 
@@ -46,8 +47,9 @@ pub fn Workbench.thin(edit self, edit cluster: Cluster, edit findings: List<Find
   gather(cluster, edit @spare)
   scatter(@lines, edit cluster)
   proof returns_the_lines(start.shape, @lines, spans, cluster.spans)
-  reported = inspection.find_worn_trails(@patch, @spare, @lines, trails, edit findings)
-  inspection.find_lost_arms(@patch, @spare, @lines, reported, edit findings)
+  (scan, lines) = (Layer.of(@patch, @spare), Layer.of(@patch, @lines))
+  reported = inspection.find_worn_trails(scan, lines, trails, edit findings)
+  inspection.find_lost_arms(@patch, scan, lines, reported, edit findings)
   if has_erased {
     inspection.find_erased(edit @patch, @spare, edit @lines, edit findings)
   }

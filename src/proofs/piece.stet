@@ -36,7 +36,7 @@ proof fn stays_in_band(piece: Piece, x: Int, y: Int) {
   claim if piece.passes_through(x, y) { piece.has_in_band(x, y) }
 
   (from, to) = (piece.from, piece.to)
-  prove every point: Point {
+  prove every point: PointOnPiece {
     if point.is_between_ends()
         and 2 * point.offset(from.x, to.x, x).abs() < point.steps
         and 2 * point.offset(from.y, to.y, y).abs() < point.steps {
@@ -145,18 +145,18 @@ proof fn has_nearest_point(piece: Piece, at: Pixel, distance: Int) {
     (max(across * across + down * down, 1), x * across + y * down, x * down - y * across)
   spec (limit, is_near) = (distance * distance * scale, piece.comes_within(distance, at.x, at.y))
   claim if (x * x + y * y) * scale <= limit { is_near } by {
-    prove piece.is_within_at(Point { taken: 0, steps: 1 }, distance, at.x, at.y)
+    prove piece.is_within_at(PointOnPiece { taken: 0, steps: 1 }, distance, at.x, at.y)
   }
 
   claim if (u * u + v * v) * scale <= limit { is_near } by {
-    prove piece.is_within_at(Point { taken: 1, steps: 1 }, distance, at.x, at.y)
+    prove piece.is_within_at(PointOnPiece { taken: 1, steps: 1 }, distance, at.x, at.y)
   }
 
   claim if 0 < along < scale and aside * aside <= limit { is_near } by {
     prove scale == across * across + down * down
     foot_is_within(across, down, x, y, distance)
     prove piece.is_within_at(
-      Point { taken: along, steps: across * across + down * down },
+      PointOnPiece { taken: along, steps: across * across + down * down },
       distance,
       at.x,
       at.y,
