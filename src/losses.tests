@@ -1,7 +1,7 @@
 import random
 import ./bitmap { Bitmap }
 import ./brush { Point }
-import ./pictures { is_brushed, noise, painted_where, picture }
+import ./pictures { is_brushed, noise, painted_where, picture, thick_x }
 import ./plain
 import ./plain_losses
 import ./thinning
@@ -401,12 +401,8 @@ test "both versions find the same arms in a skewed or ragged crossing" (seed: u3
 }
 
 test "a lost arm's warning runs from the center of its end to the crossing" {
-  scan = painted_where(120, 120, (x, y) => {
-    is_brushed(x, y, (43, 43), (92, 92), 24) or is_brushed(x, y, (28, 92), (92, 28), 24)
-  })
-
-  expect losses_of(scan)
-    == [Loss(:worn_diagonal, Bounds { left: 43, top: 43, right: 61, bottom: 61 })]
+  arm = Bounds { left: 43, top: 43, right: 61, bottom: 61 }
+  expect losses_of(thick_x(32)) == [Loss(:worn_diagonal, arm)]
 }
 
 // The search for paper passes over whole tiles here.

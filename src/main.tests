@@ -6,7 +6,7 @@ import server/scenarios {
 }
 import sim
 import ./losses { Loss }
-import ./pictures { blots, is_brushed, noise, painted_where, pixels }
+import ./pictures { blots, noise, painted_where, pixels, thick_x }
 import ./slow_tracing
 
 const bar = "P1 8 3 11111111 11111111 11111111"
@@ -19,6 +19,12 @@ fn with_tool(scene: fn()) {
 fn refusal(exit_code: Int, message: Str) -> CommandResult {
   CommandResult { exit_code, stderr: "centerline: {message}\n" }
 }
+
+fn warning(words: Str, place: Str) -> Text { "centerline: warning: {words}, at {place}\n" }
+
+fn erased_warning(place: Str) -> Text { warning("a dot or stroke was erased completely", place) }
+fn worn_warning(place: Str) -> Text { warning("the line of a diagonal stroke wore away", place) }
+fn gap_warning(place: Str) -> Text { warning("a line has a gap where the scan has no ink", place) }
 
 test "thins a file, by either version" with scenarios {
   with_tool(() => {
@@ -68,19 +74,16 @@ test "whatever fails, the lines are the old ones or the new ones" with scenarios
 
 test "an erased dot gets a warning, and the lines are still written" with scenarios {
   with_tool(() => {
-    expect run_command("thin - -", input: "P1 5 2 01100 01101") == CommandResult {
-      stdout: "P4\n5 2\n\0\u{8}",
-      stderr: "centerline: warning: a dot or stroke was erased completely, at x 1 to 2, y 0 to 1\n",
-    }
+    expect run_command("thin - -", input: "P1 5 2 01100 01101")
+      == CommandResult { stdout: "P4\n5 2\n\0\u{8}", stderr: erased_warning("x 1 to 2, y 0 to 1") }
   })
 }
 
 test "a diagonal that wears away gets a warning, from either version" with scenarios {
   with_tool(() => {
     scan = "P1 6 6 100000 110000 011000 001100 000110 000001"
-    expect run_command("thin - lines.pbm {each("", "--plain")}", input: scan) == CommandResult {
-      stderr: "centerline: warning: the line of a diagonal stroke wore away, at x 0 to 3, y 0 to 3\n",
-    }
+    expect run_command("thin - lines.pbm {each("", "--plain")}", input: scan)
+      == CommandResult { stderr: worn_warning("x 0 to 3, y 0 to 3") }
   })
 }
 
@@ -98,16 +101,14 @@ fn raw_dot(comment: Str = "", ending: Str = "") -> List<u8> {
   concat(["P4\n#{comment}\n8 2\n", [u8(0xc0), 0xc0], ending])
 }
 
-const dot_warning =
-  "centerline: warning: a dot or stroke was erased completely, at x 0 to 1, y 0 to 1\n"
-
 test "a raw file may have a header or an ending of any length" with scenarios {
   with_tool(() => {
     write_file("dot.pbm", raw_dot("x".repeat(each(0, 4087, 4088)), "\n".repeat(each(0, 1, 4097))))
-    expect run_command("thin dot.pbm lines.pbm") == CommandResult { stderr: dot_warning }
+    expect run_command("thin dot.pbm lines.pbm")
+      == CommandResult { stderr: erased_warning("x 0 to 1, y 0 to 1") }
     expect read_file("lines.pbm") == "P4\n8 2\n\0\0"
     expect run_command("thin dot.pbm -")
-      == CommandResult { stdout: "P4\n8 2\n\0\0", stderr: dot_warning }
+      == CommandResult { stdout: "P4\n8 2\n\0\0", stderr: erased_warning("x 0 to 1, y 0 to 1") }
   })
 }
 
@@ -128,8 +129,10 @@ test "a raw file's warnings are given even if its lines can't be written" with s
   with_tool(() => {
     write_file("dot.pbm", raw_dot())
     problem = refusal(3, "couldn't write the image: \"x/lines.pbm\": no such file or folder")
-    expect run_command("thin dot.pbm x/lines.pbm")
-      == CommandResult { exit_code: 3, stderr: dot_warning + problem.stderr }
+    expect run_command("thin dot.pbm x/lines.pbm") == CommandResult {
+      exit_code: 3,
+      stderr: erased_warning("x 0 to 1, y 0 to 1") + problem.stderr,
+    }
   })
 }
 
@@ -208,7 +211,7 @@ test "if one sync fails while several cores are at work, the lines are written a
     )
 
     expect failure is not none and main_host().edit_disk(disk => disk.failing_syncs) == 0
-    expect run == CommandResult { stderr: dot_warning }
+    expect run == CommandResult { stderr: erased_warning("x 0 to 1, y 0 to 1") }
     expect_to_keep(large_lines)
   })
 }
@@ -221,8 +224,11 @@ test "if syncs keep failing while several cores are at work, the earlier lines s
     good_syncs = each(0, 3)
     main_host().edit_disk(disk => { disk.syncs_before_failure = good_syncs })
     problem = refusal(3, "couldn't write the image: \"lines.pbm\": the system reported an error")
-    expect run_command("thin scan.pbm lines.pbm")
-      == CommandResult { exit_code: 3, stderr: dot_warning + problem.stderr }
+    expect run_command("thin scan.pbm lines.pbm") == CommandResult {
+      exit_code: 3,
+      stderr: erased_warning("x 0 to 1, y 0 to 1") + problem.stderr,
+    }
+
     expect_to_keep("earlier")
   })
 }
@@ -330,7 +336,7 @@ test "traces an erased mark as a dot, and still warns of it" with scenarios {
     "--dpi 254",
     "P1 10 6 0000000010 0110000000 0110000000 0000000000 0000000000 0100011110",
     svg_text("1.000", "0.600", "10 6", ["1,1 1,1", "1,5 1,5", "5,5 8,5", "8,0 8,0"]),
-    "centerline: warning: a dot or stroke was erased completely, at x 1 to 2, y 1 to 2\n",
+    erased_warning("x 1 to 2, y 1 to 2"),
   )
 }
 
@@ -369,14 +375,6 @@ test "traces a blank scan, and a dot where the tool starts" with scenarios {
   expect_traced("--dpi 9600", "P1 1 1 1", svg_text("0.003", "0.003", "1 1", ["0,0 0,0"]))
 }
 
-// An x in a brush 48 thick. Its upper left arm is short, and the others reach this far from 60,60.
-fn thick_x(reach: Int) -> List<u8> {
-  (near, far) = (60 - reach, 60 + reach)
-  pbm.encode(painted_where(120, 120, (x, y) => {
-    is_brushed(x, y, (43, 43), (far, far), 24) or is_brushed(x, y, (near, far), (far, near), 24)
-  }))
-}
-
 test "each short arm that's lost where thick diagonals cross gets a warning" with scenarios {
   with_tool(() => {
     (reach, lost_arms, cuts) = each(
@@ -384,7 +382,7 @@ test "each short arm that's lost where thick diagonals cross gets a warning" wit
       (17, 4, ["60,60 60,60"][..]),
     )
 
-    write_file("x.pbm", thick_x(reach))
+    write_file("x.pbm", pbm.encode(thick_x(reach)))
     traced = run_command("trace --dpi 300 x.pbm -")
     expect traced.exit_code == 0 and traced.stdout == svg_text("10.160", "10.160", "120 120", cuts)
     expect traced.stderr.count("wore away") == lost_arms == traced.stderr.lines().size
@@ -457,22 +455,18 @@ test "the tool lifts over a pinhole that's on the center line" with scenarios {
   expect_traced("--dpi 300 --pinholes 1", speckled_bar(24, 9, "11,4"), drawing)
 }
 
-test "a long gap in a line gets a warning" with scenarios {
+test "a gap of 8 pixels in a line gets a warning" with scenarios {
   expect_traced(
     "--dpi 300 --pinholes 8",
     speckled_bar(24, 9, "8,4 9,4 10,4 11,4 12,4 13,4 14,4 15,4"),
     svg_text("2.032", "0.762", "24 9", ["4,4 7,4", "16,4 18,4"]),
-    "centerline: warning: a line has a gap where the scan has no ink, at x 8 to 15, y 4 to 4\n",
+    gap_warning("x 8 to 15, y 4 to 4"),
   )
 }
 
 // The pixels from `first` to `last` in row 4, for `speckled_bar`.
 fn streak(first: Int, last: Int) -> Text {
   List.filled_by(last - first + 1, i => "{first + i},4 ").join("")
-}
-
-fn gap_warning(place: Str) -> Text {
-  "centerline: warning: a line has a gap where the scan has no ink, at {place}\n"
 }
 
 test "short gaps that take most of a line get one warning between them" with scenarios {
@@ -518,17 +512,14 @@ test "a chain of gaps along a diagonal is one group" with scenarios {
   })
 }
 
-test "the warnings are for thinning the filled scan" with scenarios {
+test "a small o that vanishes once its eye is filled is reported as erased, and gets a dot"
+    with scenarios {
   expect_traced(
     "--dpi 254 --pinholes 4",
     "P1 6 6 000000 001100 010010 010010 001100 000000",
     svg_text("0.600", "0.600", "6 6", ["2,1 2,1"]),
-    "centerline: warning: a dot or stroke was erased completely, at x 1 to 4, y 1 to 4\n",
+    erased_warning("x 1 to 4, y 1 to 4"),
   )
-}
-
-fn erased_warning(place: Str) -> Text {
-  "centerline: warning: a dot or stroke was erased completely, at {place}\n"
 }
 
 test "an o whose whole line is in its filled eye is reported as erased" with scenarios {

@@ -80,3 +80,11 @@ pub fn is_brushed(x: Int, y: Int, a: (Int, Int), b: (Int, Int), radius: Int) -> 
   (u, v) = ((x - a.0) * whole - across * share, (y - a.1) * whole - down * share)
   u * u + v * v <= (radius * whole).pow(2)
 }
+
+// An x in a brush 48 thick. Its upper left arm is short, and the others reach this far from 60,60.
+pub fn thick_x(reach: Int) -> Bitmap {
+  (near, far) = (60 - reach, 60 + reach)
+  painted_where(120, 120, (x, y) => {
+    is_brushed(x, y, (43, 43), (far, far), 24) or is_brushed(x, y, (near, far), (far, near), 24)
+  })
+}

@@ -85,7 +85,7 @@ test "there's no gap if the cut misses the pinhole, unless that leaves out a spe
     == pixels("2,2 0,3 4,0 4,0 6,2 8,3")
 }
 
-test "a gap is reported if it spans 8 pixels, in any direction" {
+test "a gap by itself is reported if it has 8 pixels but not 7, in any direction" {
   (across, down) = each((1, 0), (0, 1), (1, 1))
   length = each(7, 8)
   filled = painted_where(12, 12, (_, _) => true)
