@@ -1,8 +1,11 @@
 // What the tests in this folder share. They run the real main on a simulated machine.
-import server/scenarios { CommandResult, main_host, power_loss, read_file_bytes, write_file }
+import server/scenarios {
+  CommandResult, main_host, power_loss, read_file, read_file_bytes, run_command, write_file,
+}
 import /src/bitmap { Bitmap }
-import /src/main { with_cores }
+import /src/main { with_tool, with_cores }
 import /src/pbm
+import /src/pictures { pixels }
 
 pub const bar_lines = "P4\n8 3\n\0\u{7c}\0"
 
@@ -59,4 +62,40 @@ pub fn expect_to_keep(lines: [u8]) {
   expect main_host().edit_disk(disk => disk.files.keys().sorted()) == ["lines.pbm", "scan.pbm"]
   power_loss()
   expect read_file_bytes("lines.pbm") is some(kept) and kept == lines
+}
+
+pub fn svg_text(width: Str, height: Str, pixels: Str, polylines: [Str]) -> Text {
+  "<svg xmlns=\"http://www.w3.org/2000/svg\" width=\"{width}mm\" height=\"{height}mm\" "
+    + "viewBox=\"-0.5 -0.5 {pixels}\" fill=\"none\" stroke=\"black\" stroke-linecap=\"round\">\n"
+    + polylines.map(points => "<polyline points=\"{points}\"/>\n").join("")
+    + "</svg>\n"
+}
+
+pub fn expect_traced(options: Str, scan: Str, drawing: Str, warnings: Str = "") {
+  with_tool(() => {
+    expect run_command("trace {options} - -", input: scan)
+      == CommandResult { stdout: drawing, stderr: warnings }
+
+    write_file("scan.pbm", each(copy scan.bytes, pbm.encode(pbm.decode(scan))))
+    expect run_command("trace {options} scan.pbm -")
+      == CommandResult { stdout: drawing, stderr: warnings }
+    expect run_command("trace {options} scan.pbm out.svg") == CommandResult { stderr: warnings }
+    expect read_file("out.svg") == drawing
+  })
+}
+
+// A bar with a margin of one pixel, and paper at each of `specks`.
+pub fn speckled_bar(width: Size, height: Size, specks: Str) -> Text {
+  paper = pixels(specks)
+  var text = "P1\n{width} {height}\n"
+  for y in 0..height {
+    for x in 0..width {
+      is_in_bar = 0 < x < width - 1 and 0 < y < height - 1
+      text.add(if is_in_bar and not paper.any(at => (at.x, at.y) == (x, y)) { "1" } else { "0" })
+    }
+
+    text.add("\n")
+  }
+
+  text
 }
