@@ -36,6 +36,16 @@ test "a damaged raw file is refused before anything is written" with scenarios {
   })
 }
 
+test "nothing is printed for a scan that has a second page, or is cut short" with scenarios {
+  with_tool(() => {
+    expect run_command("thin - -", input: "{bar}\n{bar}\n")
+      == refusal(1, "there's more data after the image, such as a second page")
+    write_file("scan.pbm", "P4\n8 3\n~~")
+    expect run_command("trace --dpi 300 scan.pbm -")
+      == refusal(1, "the file ends before the image does")
+  })
+}
+
 test "the scan is never overwritten" with scenarios {
   with_tool(() => {
     expect run_command("thin bar.pbm ./bar.pbm")
@@ -49,6 +59,8 @@ test "a file that can't be read or written is named" with scenarios {
     expect run_command("thin x lines.pbm") == refusal(2, "\"x\": no such file or folder")
     expect run_command("thin bar.pbm x/lines.pbm")
       == refusal(3, "couldn't write the image: \"x/lines.pbm\": no such file or folder")
+    expect run_command("trace --dpi 300 - missing/drawing.svg", input: bar)
+      == refusal(3, "couldn't write the image: \"missing/drawing.svg\": no such file or folder")
   })
 }
 

@@ -27,3 +27,19 @@ test "a raw file gives the same lines and warnings by either version" (seed: u32
     expect read_file_bytes("lines.pbm") == read_file_bytes("plain.pbm")
   })
 }
+
+test "thins an o from a plain file with comments" with scenarios {
+  with_tool(() => {
+    scan =
+      "P1\n# an o\n8 6\n00111000\n01000111\n01000111\n01000111\n01000111\n00111000\n# the end\n"
+    expect run_command("thin {each("", "--plain")} - -", input: scan)
+      == CommandResult { stdout: "P4\n8 6\n8DBDD8" }
+  })
+}
+
+test "the bits that pad a raw row are ignored, and are written blank" with scenarios {
+  with_tool(() => {
+    write_file("scan.pbm", "P4\n5 7\nCC\{\{\{CC")
+    expect run_command("thin scan.pbm -") == CommandResult { stdout: "P4\n5 7\n@@@@@@@" }
+  })
+}

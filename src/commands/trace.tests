@@ -1,5 +1,6 @@
 // The drawings that `trace` writes.
-import server/scenarios
+import server/scenarios { CommandResult, run_command, write_file }
+import /src/main { with_tool }
 import ./helpers { erased_warning, expect_traced, svg_text }
 
 test "traces a thick bar as one cut, at true size" with scenarios {
@@ -55,4 +56,28 @@ test "traces a loop and its tail without lifting the tool" with scenarios {
 test "traces a blank scan, and a dot where the tool starts" with scenarios {
   expect_traced("--dpi 1", "P1 1 1 0", svg_text("25.400", "25.400", "1 1", []))
   expect_traced("--dpi 9600", "P1 1 1 1", svg_text("0.003", "0.003", "1 1", ["0,0 0,0"]))
+}
+
+test "traces the lines that thin wrote, without the dot that it erased" with scenarios {
+  scan = """
+    P1 18 10
+    000000000000000000
+    011111111111000110
+    011111111111000110
+    011111111111000000
+    000001110000000000
+    000001110000000000
+    000001110000000000
+    000001110000000000
+    000001110000000000
+    000000000000000000
+    """
+  drawing = svg_text("1.524", "0.847", "18 10", ["2,2 6,2 9,2", "6,2 6,6"])
+  with_tool(() => {
+    write_file("scan.pbm", scan)
+    expect run_command("thin scan.pbm lines.pbm")
+      == CommandResult { stderr: erased_warning("x 15 to 16, y 1 to 2") }
+    expect run_command("trace --dpi 300 --tolerance 0 lines.pbm -")
+      == CommandResult { stdout: drawing }
+  })
 }

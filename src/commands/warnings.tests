@@ -62,9 +62,16 @@ test "a speck inside a pinhole is reported as erased" with scenarios {
 
 test "a diagonal that wears away gets a warning, from either version" with scenarios {
   with_tool(() => {
-    scan = "P1 6 6 100000 110000 011000 001100 000110 000001"
+    (scan, place) = each(
+      ("P1 6 6 100000 110000 011000 001100 000110 000001", "x 0 to 3, y 0 to 3"),
+      (
+        "P1 8 8 10000000 11000000 01100000 00110000 00011000 00001100 00000110 00000001",
+        "x 0 to 5, y 0 to 5",
+      ),
+    )
+
     expect run_command("thin - lines.pbm {each("", "--plain")}", input: scan)
-      == CommandResult { stderr: worn_warning("x 0 to 3, y 0 to 3") }
+      == CommandResult { stderr: worn_warning(place) }
   })
 }
 
