@@ -26,7 +26,8 @@ try_each_way() {
           code=0
           eval "\"\$PROGRAM\" $command $input $output" 2> err || code=$?
           if [ $to = scan ]; then
-            [ $code = 2 ] && grep -q 'would overwrite' err && cmp -s $original scan && continue
+            [ $code = 2 ] && grep -q 'would overwrite the original' err &&
+              cmp -s $original scan && continue
           else
             [ $code = 0 ] && cmp -s $expected lines && cmp -s $original scan && continue
           fi
@@ -46,8 +47,8 @@ try_each_log() {
   printf 'P4\n8 3\n\377' > damaged.pbm
   for original in plain.pbm dot.pbm damaged.pbm; do
     for input in scan scan.soft scan.hard '- < scan' '- <> scan' '/dev/stdin < scan'; do
-      for output in lines - scan missing/lines loop '- >> scan' '- > /dev/full'; do
-        for log in '2>> scan' '2<> scan' '2>> scan.hard'; do
+      for output in lines earlier - scan missing/lines loop '- >> scan' '- > /dev/full'; do
+        for log in '2>> scan' '2<> scan' '2>> scan.hard' '>> scan 2>&1'; do
           rm -f scan* lines*
           cp $original scan
           ln scan scan.hard
@@ -55,7 +56,8 @@ try_each_log() {
 
           code=0
           eval "\"\$PROGRAM\" $command $input $output $log" > out || code=$?
-          [ $code = 2 ] && cmp -s $original scan && [ ! -s out ] && [ ! -e lines ] && continue
+          [ $code = 2 ] && cmp -s $original scan && [ ! -s out ] && [ ! -e lines ] &&
+            cmp -s expected.pbm earlier && continue
           echo "$original: $command $input $output $log exited with $code"
           failures=$((failures + 1))
         done
@@ -64,6 +66,7 @@ try_each_log() {
   done
 }
 
+cp expected.pbm earlier
 ln -s loop loop  # Even looking at this output fails.
 try_each_log thin
 try_each_log 'trace --dpi 300'

@@ -1,5 +1,6 @@
 #!/bin/sh
 # Tests the output and exit codes of the built program, $PROGRAM. It runs in an empty folder.
+# overwrite.sh tests that the scan is left alone.
 set -eu
 
 # Runs a command, saves what it prints in the files out and err, and checks its exit code.
@@ -28,14 +29,6 @@ cmp expected.pbm out
 expect_exit 0 "$PROGRAM" thin - - < bar.pbm
 cmp expected.pbm out
 
-ln -s bar.pbm link.pbm
-expect_exit 2 "$PROGRAM" thin bar.pbm link.pbm
-expect_text err 'would overwrite the original'
-expect_exit 2 "$PROGRAM" thin - bar.pbm < bar.pbm
-expect_text err 'would overwrite the original'
-expect_exit 2 sh -c '"$PROGRAM" thin bar.pbm - >> bar.pbm'
-expect_text err 'would overwrite the original'
-
 # A raw scan's lines replace a file and keep its mode, and a link to the file stays a link.
 printf 'P4\n8 3\n\377\377\377' > raw.pbm
 ln -s kept.pbm to_kept.pbm
@@ -56,14 +49,6 @@ for command in thin 'thin --plain' 'trace --dpi 300'; do
   expect_exit 3 sh -c '"$PROGRAM" $1 dot.pbm lines.pbm 2> /dev/full' sh "$command"
   cmp expected.pbm lines.pbm
   if ls -A | grep '^\.'; then exit 1; fi  # No draft is left.
-done
-
-# Neither a warning nor a refusal is written into the scan.
-for redirection in 'lines.pbm 2>> scan.pbm' 'lines.pbm 2<> scan.pbm' '- >> scan.pbm 2>&1'; do
-  cp dot.pbm scan.pbm
-  expect_exit 2 sh -c "\"\$PROGRAM\" thin scan.pbm $redirection"
-  cmp dot.pbm scan.pbm
-  cmp expected.pbm lines.pbm
 done
 
 # A reader that stops early doesn't stop the lines. These dots have more warnings than a pipe holds.
