@@ -55,42 +55,24 @@ fn flood(edit image: Bitmap, edit hole: List<Pixel>, at: Pixel) {
   hole.push(at)
 }
 
-// Fills the pinhole whose first pixel this is, if there is one. Giving up at any earlier pixel
-// saves searching the same paper from each bump in its outline.
-fn fill_from(edit image: Bitmap, first: Pixel, largest: PinholeSize) {
-  claim every scan: Bitmap {
-    if is_filling_of(old image, scan, largest) { is_filling_of(image, scan, largest) }
+// Floods the paper around `first`, and returns whether that's a pinhole whose first pixel this is.
+// Giving up at any earlier pixel saves searching the same paper from each bump in its outline.
+fn search(edit image: Bitmap, edit hole: List<Pixel>, first: Pixel, largest: PinholeSize) -> Bool {
+  proved require hole.is_empty()
+  claim is_flooded(image, old image, hole)
+  claim if result {
+    hole.size <= largest and every at in hole { is_enclosed(image, at) }
   }
 
-  var hole = List<Pixel>(), explored: Size = 0
+  var explored: Size = 0
   flood(edit image, edit hole, first)
   while explored < hole.size {
     invariant is_flooded(image, old image, hole)
     invariant explored <= hole.size and explored <= largest
-    invariant every i in 0..explored {
-      not is_outermost(image, hole[i]) and has_ink_on_all_sides(image, hole[i].x, hole[i].y)
-    }
+    invariant every i in 0..explored { is_enclosed(image, hole[i]) }
 
     at = hole[explored]
-    if hole.size > largest or is_outermost(image, at) or at < first {
-      for done, painted in hole {
-        invariant every x: Int, y: Int {
-          image.is_inked(x, y)
-            == (is_ink_or_listed(old image, hole, x, y) and not is_listed(hole[..done], x, y))
-        }
-
-        image.erase(painted.x, painted.y)
-      }
-
-      prove every scan: Bitmap {
-        if is_filling_of(old image, scan, largest) { is_filling_of(image, scan, largest) }
-      } by {
-        fills_a_pinhole(scan, old image, image, [], largest)
-      }
-
-      return
-    }
-
+    if hole.size > largest or is_outermost(image, at) or at < first { return false }
     flood(edit image, edit hole, Pixel { x: at.x, y: at.y - 1 })
     flood(edit image, edit hole, Pixel { x: at.x - 1, y: at.y })
     flood(edit image, edit hole, Pixel { x: at.x + 1, y: at.y })
@@ -98,7 +80,38 @@ fn fill_from(edit image: Bitmap, first: Pixel, largest: PinholeSize) {
     explored += 1
   }
 
-  // Every side of the hole has been explored, so it's walled in.
+  true
+}
+
+// Undoes the flooding of a hole.
+fn unflood(edit image: Bitmap, edit hole: List<Pixel>) {
+  claim hole.is_empty()
+  claim image.width == (old image).width and image.height == (old image).height
+  claim every x: Int, y: Int {
+    image.is_inked(x, y) == ((old image).is_inked(x, y) and not is_listed(old hole, x, y))
+  }
+
+  for done, at in hole {
+    invariant every x: Int, y: Int {
+      image.is_inked(x, y) == ((old image).is_inked(x, y) and not is_listed(hole[..done], x, y))
+    }
+
+    image.erase(at.x, at.y)
+  }
+
+  hole.clear()
+}
+
+// Fills the pinhole whose first pixel this is, if there is one.
+fn fill_from(edit image: Bitmap, first: Pixel, largest: PinholeSize) {
+  claim every scan: Bitmap {
+    if is_filling_of(old image, scan, largest) { is_filling_of(image, scan, largest) }
+  }
+
+  var hole = List<Pixel>()
+  if not search(edit image, edit hole, first, largest) { unflood(edit image, edit hole) }
+
+  // What's still flooded is either a whole pinhole or nothing.
   prove every scan: Bitmap {
     if is_filling_of(old image, scan, largest) { is_filling_of(image, scan, largest) }
   } by {

@@ -8,6 +8,10 @@ spec fn has_ink_on_all_sides(image: Bitmap, x: Int, y: Int) -> Bool {
     and image.is_inked(x, y + 1)
 }
 
+spec fn is_enclosed(image: Bitmap, at: Pixel) -> Bool {
+  not is_outermost(image, at) and has_ink_on_all_sides(image, at.x, at.y)
+}
+
 // The image is the scan with some of its pinholes filled, each of them completely.
 spec fn is_filling_of(image: Bitmap, scan: Bitmap, largest: Int) -> Bool {
   opaque
@@ -44,9 +48,7 @@ proof fn fills_a_pinhole(
   require is_filling_of(before, scan, largest),
     is_flooded(image, before, hole),
     hole.size <= largest
-  require every at in hole {
-    not is_outermost(image, at) and has_ink_on_all_sides(image, at.x, at.y)
-  }
+  require every at in hole { is_enclosed(image, at) }
 
   claim is_filling_of(image, scan, largest)
 
