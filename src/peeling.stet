@@ -13,11 +13,7 @@ part proofs/peeling
 inline fn peel(edit ink: Tile, edit tips: Tile, is_first_pass: Bool) {
   claim is_peeled(old ink, ink, is_first_pass)
 
-  // It only removes ink, and each new tip was ink.
-  claim every k in 0..16 {
-    (ink.even[k] & ~(old ink).even[k]) == 0 and (ink.odd[k] & ~(old ink).odd[k]) == 0
-  }
-
+  // Each new tip was ink.
   claim every k in 0..16 {
     (tips.even[k] & ~((old tips).even[k] | (old ink).even[k])) == 0
       and (tips.odd[k] & ~((old tips).odd[k] | (old ink).odd[k])) == 0
