@@ -233,11 +233,7 @@ fn Agenda.paste_job(edit self) -> Job? {
   count = @finished_bands(at_most: 4 * @pace.bands_per_job)
   if count == 0 or count < min(@pace.bands_per_job, @band_count - @next_to_paste) { return none }
   var lines = List<List<Span>>()
-  while lines.size < count and @bands.pop_front() is some(band) {
-    invariant lines.size <= count and lines.size <= (old @bands).size
-
-    lines.push(take band.lines)
-  }
+  while lines.size < count and @bands.pop_front() is some(band) { lines.push(take band.lines) }
 
   @next_to_paste += count
   proof pastes_the_first_bands(old self, self, lines)

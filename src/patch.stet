@@ -237,7 +237,10 @@ inline fn Wakeups.drain(edit self, edit due: [u32]) -> Size {
     proof joins_halves(wakeups, words, w, spilled)
     (spilled, word) = (word >> 32, 0)
     while marked != 0 {
+      // What's left of the word is all but its lowest `passed` bits.
       invariant 0 <= passed <= 32 and is_rest(all, marked, passed)
+
+      // Each tile up to those bits has been listed, if it was marked.
       invariant count <= due.size and has_listed(wakeups, due[..count], 32 * w + passed - 1)
 
       spec listed = due[..count]

@@ -68,7 +68,6 @@ fn search(edit image: Bitmap, edit hole: List<Pixel>, first: Pixel, largest: Pin
   flood(edit image, edit hole, first)
   while explored < hole.size {
     invariant is_flooded(image, old image, hole)
-    invariant explored <= hole.size and explored <= largest
     invariant every i in 0..explored { is_enclosed(image, hole[i]) }
 
     at = hole[explored]
@@ -91,13 +90,7 @@ fn unflood(edit image: Bitmap, edit hole: List<Pixel>) {
     image.is_inked(x, y) == ((old image).is_inked(x, y) and not is_listed(old hole, x, y))
   }
 
-  for done, at in hole {
-    invariant every x: Int, y: Int {
-      image.is_inked(x, y) == ((old image).is_inked(x, y) and not is_listed(hole[..done], x, y))
-    }
-
-    image.erase(at.x, at.y)
-  }
+  for at in hole { image.erase(at.x, at.y) }
 
   hole.clear()
 }

@@ -84,6 +84,7 @@ pub fn thin(scan: Bitmap) -> Thinned {
   var lines = copy scan, tips = Bitmap.blank(scan.width, scan.height)
   spec var passes = 0
   loop {
+    // The lines are the scan after a whole number of rounds.
     invariant passes >= 0 and passes % 2 == 0 and model.is_after(scan, passes, lines)
 
     halfway = after_pass(lines, true, edit tips)

@@ -106,7 +106,6 @@ proof fn tile_bit_is_a_line(goal: Goal, place: Place, ink: Tile, bit: Int) {
     }
   } by {
     model.adds_no_ink(goal.scan, place.x(x), place.y(y))
-    prove in_file == bit_of(goal, place.x(x), place.y(y))
   }
 }
 
@@ -133,14 +132,12 @@ proof fn adds_place(goal: Goal, before: [u8], rows: [u8], file: [u8], span: Span
   i = place.column - span.start.column
   ink = span.tiles[i]
   prove span.place(i) == place and has_tile(rows, row_bytes, left_of(span, i), ink)
-  unfold has_new_rows(before, rows, file)
   prove every x in 2..30, y in 2..30 {
     if survives(goal.scan, place.x(x), place.y(y)) {
       is_set(file, bit_of(goal, place.x(x), place.y(y)))
     }
   } by {
     model.adds_no_ink(goal.scan, place.x(x), place.y(y))
-    bitmap.rows_are_in_order(row_bytes, place.y(y), min(28 * place.band + 28, height))
   }
 }
 
@@ -195,7 +192,6 @@ proof fn new_bit(
   (before, file, blank) = (earlier.file(), paster.file(), grown[earlier.bytes.size - 1..])
   if at < 0 or bit / 8 < earlier.sent.size { return }
 
-  has_same_bit(file, rows, bit, 1 - before.size)
   has_same_bit(before, blank, bit, 1 - before.size)
   if is_span_bit(goal.row_bytes(), spans, at) {
     pasted_bit_is_a_line(goal, spans, earlier.next_band, at)

@@ -164,19 +164,11 @@ spec fn Cutter.has_covered(self, spans: [Span], band: Int, end: Int) -> Bool {
   }
 }
 
-proof fn seam_has_a_pixel(ink: u32) {
-  claim if (ink & tile.right_seam) != 0 {
-    row_has(ink, 28) or row_has(ink, 29) or row_has(ink, 30) or row_has(ink, 31)
-  }
-}
-
 proof fn sees_seams(cutter: Cutter, column: Int, window: Window, ink: u32) {
   require window.is_at(28 * column - 4, cutter.width), window.sees(cutter.any_row, ink)
   require 28 * column - 4 < cutter.width
   claim if ink == 0 { cutter.is_blank(column) and not cutter.has_left_seam(column) }
   claim if (ink & tile.right_seam) != 0 { cutter.has_left_seam(column + 1) }
-
-  seam_has_a_pixel(ink)
 }
 
 proof fn merges_pixel(cutter: Cutter, x: Int, y: Int) {
@@ -184,9 +176,7 @@ proof fn merges_pixel(cutter: Cutter, x: Int, y: Int) {
   claim if row_pixel(cutter.rows, cutter.width, x, y) { cutter.has_column(x) }
 
   row_bytes = cutter.width.ceil_div(8)
-  bit = 8 * (slack_before + y * row_bytes) + x
   if not (0 <= x < cutter.width) { return }
-  prove bit / 8 == 1 + y * row_bytes + x / 8 and bit % 8 == x % 8 and y * row_bytes >= 0
   prove x / 8 < cutter.any_row.size - 1
     and is_within(cutter.rows[1..], y * row_bytes + x / 8, cutter.any_row[1..][x / 8])
 }

@@ -29,14 +29,6 @@ pub spec fn is_scattered(tiles: [Tile], before: [Span], after: [Span]) -> Bool {
     and every i, ink in tiles_of(after) { i + 1 < tiles.size and ink == tiles[i + 1] }
 }
 
-proof fn ends_with_last(spans: [Span]) {
-  require spans.size > 0
-
-  spec earlier = spans[..spans.size - 1]
-  claim places_of(spans) == places_of(earlier) + places_in(spans[spans.size - 1])
-  claim tiles_of(spans) == tiles_of(earlier) + spans[spans.size - 1].tiles
-}
-
 proof fn keeps_places(before: [Span], after: [Span]) {
   require have_same_places(before, after)
   claim places_of(after) == places_of(before) and tiles_of(after).size == places_of(after).size
@@ -44,7 +36,6 @@ proof fn keeps_places(before: [Span], after: [Span]) {
   if after.size == 0 { return }
   last = after.size - 1
   keeps_places(before[..last], after[..last])
-  ends_with_last(after)
 }
 
 proof fn each_tile_is_cut(scan: Bitmap, spans: [Span]) {

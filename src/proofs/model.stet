@@ -34,8 +34,6 @@ pub proof fn stillness_spreads(scan: Bitmap, passes: Int, x: Int, y: Int) {
   require passes >= 0
   require every u in x - 1..x + 2, v in y - 1..y + 2 { is_still(scan, passes, u, v) }
   claim is_still(scan, passes + 1, x, y)
-
-  prove ring_after(scan, passes + 2, x, y) == ring_after(scan, passes, x, y)
 }
 
 pub spec fn stays(image: Bitmap, x: Int, y: Int, is_first_pass: Bool) -> Bool {
@@ -132,11 +130,6 @@ spec fn square_has_settled(scan: Bitmap, passes: Int, x: Int, y: Int, count: Int
   passes >= 0 and every i in 0..count { has_settled(scan, passes, x - 1 + i % 3, y - 1 + i / 3) }
 }
 
-proof fn square_stays_settled(scan: Bitmap, passes: Int, later: Int, x: Int, y: Int, count: Int) {
-  require passes <= later, square_has_settled(scan, passes, x, y, count)
-  claim square_has_settled(scan, later, x, y, count)
-}
-
 proof fn square_settles(scan: Bitmap, x: Int, y: Int, count: Int) {
   require count >= 0
   claim any time: Passes { square_has_settled(scan, time.count, x, y, count) }
@@ -188,7 +181,6 @@ proof fn both_passes_spare(scan: Bitmap, lines: Bitmap, x: Int, y: Int) {
         and stays(lines, x, y, false) == lines.is_inked(x, y)
     }
   } by {
-    square_stays_settled(scan, time.count, time.count + 1, x, y, 9)
     pass_spares(scan, lines, time.count, x, y)
     pass_spares(scan, lines, time.count + 1, x, y)  // the other kind of pass
   }
@@ -207,7 +199,7 @@ proof fn lines_are_settled(scan: Bitmap, lines: Bitmap) {
     both_passes_spare(scan, lines, x, y)
   }
 
-  one_more_pass(lines, 0, lines, lines)
+  one_more_pass(lines, 0, lines, lines)  // The first pass changes nothing.
   one_more_pass(lines, 1, lines, lines)  // So a whole round leaves the lines as they are.
   stops_for_good(lines, 0, lines)
 }

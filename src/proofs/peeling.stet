@@ -15,7 +15,6 @@ proof fn peels_pixel(before: Tile, after: Tile, is_first_pass: Bool, x: Int, y: 
 
   k = y / 2
   if y % 2 == 0 {
-    prove (k + 15) % 16 == k - 1
     neighbors.peels_each_pixel(before.odd[k - 1], before.even[k], before.odd[k], is_first_pass, x)
   } else {
     neighbors.peels_each_pixel(before.even[k], before.odd[k], before.even[k + 1], is_first_pass, x)

@@ -52,12 +52,10 @@ proof fn fills_a_pinhole(
 
   claim is_filling_of(image, scan, largest)
 
-  prove every at in hole { is_ink_or_listed(scan, hole, at.x, at.y - 1) }
-  prove every at in hole { is_ink_or_listed(scan, hole, at.x - 1, at.y) }
-  prove every at in hole { is_ink_or_listed(scan, hole, at.x + 1, at.y) }
-  prove every at in hole { is_ink_or_listed(scan, hole, at.x, at.y + 1) }
+  prove every at in hole { is_ink_or_listed(scan, hole, at.x, at.y - 1) }  // above
+  prove every at in hole { is_ink_or_listed(scan, hole, at.x - 1, at.y) }  // on the left
+  prove every at in hole { is_ink_or_listed(scan, hole, at.x + 1, at.y) }  // on the right
+  prove every at in hole { is_ink_or_listed(scan, hole, at.x, at.y + 1) }  // below
   prove is_walled_in(scan, hole)
-  prove every at in hole { is_in_pinhole(scan, largest, at.x, at.y) } by {
-    unfold is_in_pinhole(scan, largest, at.x, at.y)
-  }
+  prove every at in hole { is_in_pinhole(scan, largest, at.x, at.y) }
 }

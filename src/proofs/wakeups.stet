@@ -71,21 +71,10 @@ spec fn has_word(wakeups: Wakeups, w: Int, all: u64) -> Bool {
   }
 }
 
-proof fn joins_bits(word: u64, earlier: u64) {
-  claim every k in 0..32 {
-    has_bit((word | (earlier >> 32)) & 0xffff_ffff, k)
-      == (has_bit(word, k) or has_bit(earlier, k + 32))
-  }
-
-  claim every k in 2..64 { has_bit(word & ~u64(3), k) == has_bit(word, k) }
-}
-
 proof fn joins_halves(wakeups: Wakeups, words: [u64], w: Int, spilled: u64) {
   require is_cleared(wakeups, words), 0 <= w < words.size
   require spilled == if w == 0 { 0 } else { words[w - 1] >> 32 }
   claim has_word(wakeups, w, (words[w] | spilled) & 0xffff_ffff)
-
-  joins_bits(wakeups.words[0], 0)
 }
 
 // Whether `rest` is `all` without its lowest `passed` bits.
