@@ -41,7 +41,6 @@
 - With pinholes filled, the drawing is exactly that of the filled scan, unless that would break rule 7 or
   rule 8. Then the center lines leave out every pixel that's in a pinhole, and are traced over the scan as
   it was.
-- `trace` can't tell dust from lettering, so every speck is cut.
 - Above tolerance 0, both sides of a narrow loop can straighten to the same piece, which is then cut twice.
 
 ### Files
@@ -53,8 +52,6 @@
 - A scan counts as rewritten if its size or its times change while it's being read, whether it's named or
   is redirected to standard input. So one that's cut short, moved or given a new mode just then is refused
   as busy too. A rewrite within one tick of the disk's clock, which is 2 seconds on FAT, can be missed.
-- Naming the scan as the output is refused with exit code 2, even through a link, `< scan` or `>> scan`.
-  Any other output file is replaced, whole or not at all.
 - If a write or a sync fails while a scan streams through, it's tried once more with both images in
   memory. Only a second failure is reported.
 - Ctrl-C can leave a hidden draft beside the output. The next run with that output removes it.
